@@ -1,0 +1,29 @@
+# Notes
+
+## Open questions
+SPEC.md leaves these open. Each has the answer that the program gives today.
+
+- **What does a snapshot look like?** No format is given, so the program has its own: a few lines of
+  text that list the regions of memory, and then their raw bytes.
+- **What's a fixed global?** Anything in a region that the snapshot gives a name. The region may
+  move between runs, since a chain starts at an offset from it.
+- **May an offset be negative?** No. A pointer leads to the start of an object, or into it.
+- **May a pointer be unaligned?** No. It's stored at a multiple of its size, though it may point at
+  any byte, and the marked value may be at any byte.
+- **Which is favored, a short chain or small offsets?** The short chain. Offsets only order chains
+  of the same length.
+
+## Rules that must always hold
+1. Every printed chain reaches the marked address in every snapshot that I supplied.
+2. Adding a snapshot never makes a rejected chain valid.
+3. No chain follows a pointer outside the captured memory.
+4. A search that was cut short says so. One that doesn't say so has missed no chain within my limits.
+5. Shorter chains come first, and then those with smaller offsets.
+6. A damaged snapshot is refused with a reason, and never crashes the command.
+
+## Other rules
+- Zero is never a pointer, even if address 0 was captured.
+- A chain may pass through the same object twice. Leaving out the chains that loop in every snapshot
+  would break rule 2, since a new snapshot could make one of them stop looping.
+- An offset may lead from one region into another, even across a gap. Only the pointer itself, and
+  the address that it holds, have to be captured.
