@@ -1,0 +1,114 @@
+// A snapshot is the captured memory of one run of a game. Its file begins with lines of text:
+//
+//   snapshot 1
+//   pointer-size 8
+//   region 0x400000 0x2000 game
+//   region 0x7f0000000000 0x100000
+//
+// Each region has a start, a size, and a name if it holds fixed globals. After an empty line come
+// the bytes of all the regions, end to end.
+//
+// Three kinds of number say where something is. An *address* is the game's own. A *position* counts
+// bytes of captured memory, so it skips the gaps between regions. A *slot* counts pointer-sized
+// words in the same way.
+import ./hex
+
+must not panic
+
+pub table PointerSize | bytes: Int | shift: Int {
+  four                | 4          | 2
+  eight               | 8          | 3
+}
+
+pub data Region { name: Text?, start: u64, end: u64, position: Size }
+  where start < end, end - start <= 1 << 56
+
+pub type Snapshot {
+  pub readonly pointer_size: PointerSize,
+  pub readonly regions: List<Region>,
+  file: List<u8>,
+  header_size: Size,
+} where header_size <= file.size
+
+pub table Problem  | message: Str {
+  not_a_snapshot   | "expected \"snapshot 1\""
+  bad_pointer_size | "expected \"pointer-size 4\" or \"pointer-size 8\""
+  bad_region       | "expected \"region 0xSTART 0xSIZE\" with an optional name, or an empty line"
+  empty_region     | "the region is empty"
+  unaligned        | "the region's start and size have to be multiples of the pointer size"
+  out_of_range     | "the region doesn't fit in the address space"
+  out_of_order     | "the region starts before the end of the one above it"
+  bad_name         | "a name can't be empty, or have a quote, a backslash or a control character"
+  repeated_name    | "another region has the same name"
+  missing_bytes    | "the file ends before this region does"
+  extra_bytes      | "the file has more bytes than its regions account for"
+}
+
+pub data Damaged { line: Int, problem: Problem }
+
+pub fn parse(take file: List<u8>) -> Snapshot fails Damaged {
+  if not file.starts_with("snapshot 1\n") { fail Damaged { line: 1, problem: :not_a_snapshot } }
+  (header, after_header) = file.cut_bytes("\n\n")
+  lines = header.split('\n').list()
+  pointer_size = parse_pointer_size(lines.get(1) else "")
+    else fail Damaged { line: 2, problem: :bad_pointer_size }
+  memory = after_header else fail Damaged { line: lines.size, problem: :bad_region }
+
+  var regions = List<Region>(), names = Set<Text>()
+  var position: Size = 0
+  for index in 2..lines.size {
+    line = index + 1
+    region = parse_region(lines[index], pointer_size, position, memory.size) catch problem {
+      fail Damaged { line, problem }
+    }
+
+    if regions.last() is some(previous) and region.start < previous.end {
+      fail Damaged { line, problem: :out_of_order }
+    }
+
+    if region.name is some(name) {
+      if names.has(name) { fail Damaged { line, problem: :repeated_name } }
+      names.add(name)
+    }
+
+    position += region.size()
+    regions.push(region)
+  }
+
+  if position < memory.size { fail Damaged { line: lines.size, problem: :extra_bytes } }
+  header_size = file.size - memory.size
+  Snapshot { pointer_size, regions, file, header_size }
+}
+
+fn parse_pointer_size(line: [u8]) -> PointerSize? {
+  if line == "pointer-size 4" { :four } else if line == "pointer-size 8" { :eight } else { none }
+}
+
+fn parse_region(line: [u8], pointer_size: PointerSize, position: Size, memory_size: Size) -> Region
+    fails Problem {
+  text = line.utf8() else fail :bad_region
+  ("region", some(fields)) = text.cut(' ') else fail :bad_region
+  (start_text, some(after_start)) = fields.cut(' ') else fail :bad_region
+  (size_text, name) = after_start.cut(' ')
+  start = hex.parse(start_text) else fail :bad_region
+  size = hex.parse(size_text) else fail :bad_region
+
+  if size == 0 { fail :empty_region }
+  alignment = u64(pointer_size.bytes)
+  if start % alignment != 0 or size % alignment != 0 { fail :unaligned }
+  end = start.checked_add(size) else fail :out_of_range
+  if pointer_size == :four and end > 1 << 32 { fail :out_of_range }
+  if name is some(given) and not is_valid_name(given) { fail :bad_name }
+  if i128(size) > memory_size - position { fail :missing_bytes }
+  Region { name, start, end, position }
+}
+
+// Names are printed between quotes, and have to be safe to paste into a timer's script.
+fn is_valid_name(name: Str) -> Bool {
+  not name.is_empty() and name.chars.all(c => c is not '"' | '\\' and not c.is_unsafe_to_print())
+}
+
+pub fn Region.size(self) -> Size { Int(@end - @start) }
+
+// The bytes of all the regions, end to end.
+pub fn Snapshot.memory(self) -> [u8] { @file[@header_size..] }

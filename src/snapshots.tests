@@ -1,0 +1,76 @@
+fn file_of(header: Str, memory_size: Size) -> List<u8> {
+  concat([header, List.filled_by(memory_size, i => u8.wrap(i))])
+}
+
+fn with_regions(lines: Str, memory_size: Size) -> List<u8> {
+  file_of("snapshot 1\npointer-size 8\n{lines}\n\n", memory_size)
+}
+
+fn two_regions() -> List<u8> {
+  with_regions("region 0x1000 0x10 My Game.exe\nregion 0xffff800000000000 0x8", 24)
+}
+
+test "a snapshot's regions and memory are read" {
+  snapshot = parse(two_regions())
+  expect snapshot.pointer_size == :eight
+  expect snapshot.regions == [
+    Region { name: "My Game.exe", start: 0x1000, end: 0x1010, position: 0 },
+    Region { name: none, start: 0xffff800000000000, end: 0xffff800000000008, position: 16 },
+  ]
+  expect snapshot.memory() == List.filled_by(24, i => u8(i))
+}
+
+test "empty lines in the memory aren't part of the header" {
+  snapshot = parse("snapshot 1\npointer-size 4\nregion 0xfffffffc 0x4\n\n\n\n\n\n".bytes)
+  expect snapshot.memory() == "\n\n\n\n"
+}
+
+test "a bad header is refused at its line" {
+  expect parse([]) fails Damaged { line: 1, problem: :not_a_snapshot }
+  expect parse(file_of("snapshot 2\n", 0)) fails Damaged { line: 1, problem: :not_a_snapshot }
+  expect parse(file_of("snapshot 1\npointer-size 2\n\n", 0)) fails Damaged {
+    line: 2,
+    problem: :bad_pointer_size,
+  }
+
+  expect parse(file_of("snapshot 1\npointer-size 4\nregion 0xfffffffc 0x8\n\n", 8)) fails Damaged {
+    line: 3,
+    problem: :out_of_range,
+  }
+}
+
+fn problem_after_first_region(line: Str) -> Problem? {
+  _ = parse(with_regions("region 0x100 0x10 game\n{line}", 24)) catch damaged {
+    expect damaged.line == 4
+    return damaged.problem
+  }
+
+  none
+}
+
+test "each mistake in a region is named" {
+  expect problem_after_first_region("region 0x110 0x8 library") is none
+  expect problem_after_first_region(each("region 0x110", "region 272 8", "area 0x110 0x8"))
+    == :bad_region
+  expect problem_after_first_region("region 0x110 0x0") == :empty_region
+  expect problem_after_first_region(each("region 0x114 0x8", "region 0x110 0x4")) == :unaligned
+  expect problem_after_first_region("region 0xfffffffffffffff8 0x10") == :out_of_range
+  expect problem_after_first_region(each("region 0x108 0x8", "region 0x0 0x8")) == :out_of_order
+  expect problem_after_first_region("region 0x110 0x8 {each("", "a\"b", "a\\", "a\r")}")
+    == :bad_name
+  expect problem_after_first_region("region 0x110 0x8 game") == :repeated_name
+  expect problem_after_first_region("region 0x110 0x7000000000000000") == :missing_bytes
+}
+
+test "a file that's too short or too long is refused" {
+  file = two_regions()
+  for size in 0..file.size { expect parse(file[..size]) fails Damaged { .. } }
+  expect parse(file + [0]) fails Damaged { problem: :extra_bytes, .. }
+}
+
+test "a changed byte is refused, or leaves regions that fill the memory" (at: u8, byte: u8) {
+  var file = two_regions()
+  file[Int(at) % file.size] = byte
+  snapshot = parse(file) catch _ { return }
+  expect snapshot.regions.sum(region => region.size()) == snapshot.memory().size
+}
