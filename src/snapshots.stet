@@ -112,3 +112,36 @@ pub fn Region.size(self) -> Size { Int(@end - @start) }
 
 // The bytes of all the regions, end to end.
 pub fn Snapshot.memory(self) -> [u8] { @file[@header_size..] }
+
+// Returns the index of the first region that ends above `address`. That's the one that holds it, or
+// else the next one, or else the number of regions.
+pub fn Snapshot.region_from(self, address: u64) -> Size {
+  @regions.partition_point(region => region.end <= address)
+}
+
+// Returns none if the byte at `address` wasn't captured.
+pub fn Snapshot.position_of(self, address: u64) -> Int? {
+  region = try @regions.get(@region_from(address))
+  if address < region.start { return none }
+  region.position + Int(address - region.start)
+}
+
+pub fn Snapshot.is_captured(self, address: u64) -> Bool { @position_of(address) is not none }
+
+// Returns the region of fixed globals that has this name.
+pub fn Snapshot.globals(self, name: Str) -> read Region? {
+  @regions.first_where(region => region.name is some(own) and own == name)
+}
+
+// Returns the pointer that's stored at `address`. It has to be aligned, it can't be null, and both
+// the pointer and what it points to have to be captured.
+pub fn Snapshot.pointer_at(self, address: u64) -> u64? {
+  if address % u64(@pointer_size.bytes) != 0 { return none }
+  position = try @position_of(address)
+  value = match @pointer_size {
+    :four => u64(try @memory().le32(position))
+    :eight => try @memory().le64(position)
+  }
+
+  if value != 0 and @is_captured(value) { value } else { none }
+}

@@ -1,0 +1,41 @@
+// Tests describe memory by a sketch, and turn that into a snapshot by way of its file.
+import ./chains { Run }
+import ./snapshots { Snapshot }
+
+pub data Area { start: u64, size: u64, name: Text = "" }
+
+// `words` has the value at each aligned address. The rest are zero.
+pub data Sketch { areas: List<Area>, words: Map<u64, u64>, pointer_bytes: u64 = 8 }
+
+pub fn Sketch.file(self) -> List<u8> {
+  var header = "snapshot 1\npointer-size {@pointer_bytes}\n", memory = List<u8>()
+  for area in @areas {
+    header.add("region 0x{area.start.hex(1)} 0x{area.size.hex(1)} {area.name}".trim() + "\n")
+    var bytes = List.filled(Int(area.size), u8(0))
+    for address, value in @words {
+      if address < area.start or address - area.start >= area.size { continue }
+      at = Int(address - area.start)
+      if @pointer_bytes == 8 {
+        bytes.store_le64(at, value)
+      } else {
+        bytes.store_le32(at, u32(value))
+      }
+    }
+
+    memory.append(bytes)
+  }
+
+  concat([header, "\n", memory])
+}
+
+pub fn Sketch.snapshot(self) -> Snapshot { snapshots.parse(@file()) }
+
+pub fn Sketch.run(self, marked: u64) -> Run { Run { snapshot: @snapshot(), marked } }
+
+// The globals, called "game", are at 0x100..0x200, and the heap is at 0x1000..0x2000.
+pub fn small_game(words: [(u64, u64)]) -> Sketch {
+  Sketch {
+    areas: [Area { start: 0x100, size: 0x100, name: "game" }, Area { start: 0x1000, size: 0x1000 }],
+    words: Map.of_pairs(words),
+  }
+}
