@@ -113,6 +113,18 @@ pub fn Region.size(self) -> Size { Int(@end - @start) }
 // The bytes of all the regions, end to end.
 pub fn Snapshot.memory(self) -> [u8] { @file[@header_size..] }
 
+pub fn Snapshot.slot_count(self) -> Size { @memory().size >> @pointer_size.shift }
+
+// Returns what's stored in a slot, whether or not it's a pointer.
+pub inline fn Snapshot.word(self, slot: Size) -> u64 {
+  require slot < @slot_count()
+
+  match @pointer_size {
+    :four => u64(@memory().load_le32(slot * 4))
+    :eight => @memory().load_le64(slot * 8)
+  }
+}
+
 // Returns the index of the first region that ends above `address`. That's the one that holds it, or
 // else the next one, or else the number of regions.
 pub fn Snapshot.region_from(self, address: u64) -> Size {
@@ -138,10 +150,6 @@ pub fn Snapshot.globals(self, name: Str) -> read Region? {
 pub fn Snapshot.pointer_at(self, address: u64) -> u64? {
   if address % u64(@pointer_size.bytes) != 0 { return none }
   position = try @position_of(address)
-  value = match @pointer_size {
-    :four => u64(try @memory().le32(position))
-    :eight => try @memory().le64(position)
-  }
-
+  value = @word(position >> @pointer_size.shift)
   if value != 0 and @is_captured(value) { value } else { none }
 }
