@@ -110,6 +110,8 @@ fn is_valid_name(name: Str) -> Bool {
 
 pub fn Region.size(self) -> Size { Int(@end - @start) }
 
+pub fn Region.end_position(self) -> Int { @position + @size() }
+
 // The bytes of all the regions, end to end.
 pub fn Snapshot.memory(self) -> [u8] { @file[@header_size..] }
 
