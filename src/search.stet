@@ -1,0 +1,174 @@
+// Finds the best chains that work in every run.
+//
+// It takes one depth at a time. First it searches backward in each snapshot, for the slots that are
+// that many pointers from the value. Then it starts at the globals that all of those searches
+// reached, and walks down their trails in step, taking only the offsets that they all share.
+import ./chains { Chain, Offset, Run }
+import ./shortlists { Shortlist }
+import ./sweeps
+import ./trails { Trail }
+
+pub type Depth = Int where 0 <= it <= 255
+pub type Count = Int where it >= 1
+
+pub data Limits { max_depth: Depth, max_offset: Offset, max_chains: Count }
+
+pub type Ending =
+  | complete      // There are no other chains within the limits on depth and offset.
+  | enough_found  // These are the best chains, and there may be others.
+
+pub data Findings { chains: List<Chain>, ending: Ending }
+
+// The chains are in order of depth, the sum of their offsets, and then their text's parts.
+pub fn find(runs: [Run], limits: Limits) -> Findings {
+  require runs.size > 0
+  require runs.all(run => run.snapshot.pointer_size == runs[0].snapshot.pointer_size)
+  require runs.all(run => run.snapshot.is_captured(run.marked))
+
+  findings = propose(runs, limits)
+  if not findings.chains.all(chain => chain.is_stable(runs)) {
+    panic("the search found a chain that doesn't work")
+  }
+
+  findings
+}
+
+fn propose(runs: [Run], limits: Limits) -> Findings {
+  globals = shared_globals(runs)
+  var trails = runs.map(run => Trail(run, limits.max_offset))
+  var chains = chains_without_pointers(runs, globals)
+  for depth in 1..=limits.max_depth {
+    if chains.size >= limits.max_chains { break }
+    trails.parallel_each((i, edit trail) => trail.deepen(runs[i]))
+    if trails.any(trail => trail.level(depth).is_empty()) { break }
+
+    var walk = Walk(runs, trails, depth, limits.max_offset, limits.max_chains - chains.size)
+    for each in globals { walk.start_from(each) }
+    chains.append(walk.shortlist.best_first())
+  }
+
+  Findings {
+    chains,
+    ending: if chains.size >= limits.max_chains { :enough_found } else { :complete },
+  }
+}
+
+// A region of globals that every snapshot has: where it starts in each, and the least of its sizes.
+type Globals { name: Text, starts: List<u64>, size: u64 }
+
+// They're sorted by name, so that the order of the snapshots can't affect the answer.
+fn shared_globals(runs: [Run]) -> List<Globals> {
+  names = runs[0].snapshot.regions.filter_map(region => region.name).sorted()
+  names.filter_map(name => {
+    var starts = List<u64>(), size = u64.max_value()
+    for run in runs {
+      region = try run.snapshot.globals(name)
+      starts.push(region.start)
+      size = min(size, region.end - region.start)
+    }
+
+    Globals { name, starts, size }
+  })
+}
+
+// If the value is itself a global, that's the one chain of depth 0.
+fn chains_without_pointers(runs: [Run], globals: [Globals]) -> List<Chain> {
+  globals.filter_map(each => {
+    root = try offset_to_value(runs, each.starts)
+    if root < each.size { Chain { base: each.name, root: Int(root), offsets: [] } } else { none }
+  })
+}
+
+// Returns the offset from `bases` to the marked address, if it's the same in every run.
+fn offset_to_value(runs: [Run], bases: [u64]) -> u64? {
+  offset = try runs[0].marked.checked_sub(bases[0])
+  for i in 1..runs.size {
+    if runs[i].marked.checked_sub(bases[i]) != offset { return none }
+  }
+
+  offset
+}
+
+// Where a walk is, after it has followed some of a chain's pointers. The lists have an item for
+// each run.
+type Frame {
+  bases: List<u64>,        // the addresses that the next offset is added to
+  first_slots: List<Int>,  // where the block that's being swept starts
+  offset: Int = 0,         // the offset that's being tried
+}
+
+// A depth-first walk over the chains of one depth. It meets them in the order that breaks ties.
+type Walk {
+  runs: [Run],
+  trails: [Trail],
+  depth: Depth,
+  max_offset: Offset,
+  shortlist: Shortlist,
+  base: Text = "",
+  frames: List<Frame>,  // indexed by the number of pointers that are left to follow
+}
+
+fn Walk.new(runs: [Run], trails: [Trail], depth: Depth, max_offset: Offset, room: Count) -> Walk {
+  frame = Frame { bases: List.filled(runs.size, u64(0)), first_slots: List.filled(runs.size, 0) }
+  Walk {
+    runs,
+    trails,
+    depth,
+    max_offset,
+    shortlist: Shortlist(room),
+    frames: List.filled(depth + 1, frame),
+  }
+}
+
+fn Walk.start_from(edit self, globals: Globals) {
+  @base = globals.name
+  @frames[@depth].bases = globals.starts
+  @sweep(@depth, 0, globals.size - 1)
+}
+
+// Tries each offset up to `last_offset` that leads to a pointer on all the trails. `sum` is that of
+// the offsets so far, and `left` counts the pointers that are still to be followed.
+fn Walk.sweep(edit self, left: Int, sum: Int, last_offset: u64) {
+  shift = @runs[0].snapshot.pointer_size.shift
+  var block_offset = sweeps.first_aligned_offset(@runs, @frames[left].bases) else return
+  while block_offset <= last_offset {
+    edit frame = @frames[left]
+    block = sweeps.block_at(@runs, @trails, left, frame.bases, block_offset, edit frame.first_slots)
+      else return
+
+    var bits = block.bits
+    while bits != 0 {
+      bit = bits.trailing_zeros()
+      bits &= bits - 1
+      offset = Int(block_offset) + (bit << shift)
+      if offset > Int(last_offset) { return }
+
+      // A root's offset is only where a global happens to be, so it doesn't count against a chain.
+      cost = if left == @depth { 0 } else { offset }
+      if sum + cost >= @shortlist.cutoff() { return }
+      @frames[left].offset = offset
+      @follow(left, bit, sum + cost)
+    }
+
+    block_offset += block.size
+  }
+}
+
+// Follows the pointer that's at `bit` of the block, in every run.
+fn Walk.follow(edit self, left: Int, bit: Int, sum: Int) {
+  for i, run in @runs {
+    @frames[left - 1].bases[i] = run.snapshot.word(@frames[left].first_slots[i] + bit)
+  }
+
+  if left == 1 { @finish(sum) } else { @sweep(left - 1, sum, u64(@max_offset)) }
+}
+
+// The last pointer was on the trails' first level, so its offset is known to be within the limit.
+fn Walk.finish(edit self, sum: Int) {
+  offset = Int(offset_to_value(@runs, @frames[0].bases) else return)
+  if sum + offset >= @shortlist.cutoff() { return }
+
+  @frames[0].offset = offset
+  offsets = List.filled_by(@depth, i => Offset(@frames[@depth - 1 - i].offset))
+  @shortlist.add(Chain { base: @base, root: @frames[@depth].offset, offsets })
+}
