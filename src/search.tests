@@ -1,3 +1,5 @@
+import random
+import ./model
 import ./sketches { Area, Sketch, small_game }
 
 const usual = Limits { max_depth: 4, max_offset: 0x100, max_chains: 10 }
@@ -57,4 +59,59 @@ test "an offset can cross a wide gap, and stops at the top of the address space"
 
   expect lines_found([sketch.run(top + 9)], Limits { ..usual, max_offset: 0xffff_ffff })
     == [`"game", 0x0, 0xffffffff, 0x1`]
+}
+
+// A random game, and limits to search it with.
+type Trial { samples: List<model.Sample>, runs: List<Run>, limits: Limits }
+
+fn Trial.new(seed: Int) -> Trial {
+  var rng = random.new(seed)
+  samples = model.any_samples(edit rng, 1 + rng.below(3))
+  limits = Limits {
+    max_depth: rng.below(6),
+    max_offset: rng.below([32, 200, 1000, 2000][rng.below(4)]),
+    max_chains: 1 + rng.below([3, 20, 1_000_000][rng.below(3)]),
+  }
+
+  Trial { samples, runs: samples.map(sample => sample.sketch.run(sample.marked)), limits }
+}
+
+fn Trial.all_chains(self) -> List<Chain> {
+  model.all_chains(@samples, @limits.max_depth, @limits.max_offset)
+}
+
+// Returns how many chains there were.
+fn Trial.compare_with_model(self) -> Int {
+  expected = @all_chains()
+  findings = find(@runs, @limits)
+  expect findings.chains == expected.first_items(@limits.max_chains)
+  expect findings.ending
+    == if expected.size < @limits.max_chains { Ending.complete } else { :enough_found }
+  expected.size
+}
+
+test "the search finds just what a slow model does, in the same order" (seed: Int) {
+  _ = Trial(seed).compare_with_model()
+}
+
+test "the random games often have several chains that hold in several runs" {
+  var rich_games = 0
+  for seed in 0..300 {
+    trial = Trial(seed)
+    if trial.compare_with_model() > 3 and trial.runs.size > 1 { rich_games += 1 }
+  }
+
+  expect rich_games >= 30
+}
+
+test "adding a snapshot never brings a chain back" (seed: Int) {
+  trial = Trial(seed)
+  limits = Limits { ..trial.limits, max_chains: Int.max_value() }
+  before = Set.of(lines_found(trial.runs[..1], limits))
+  expect lines_found(trial.runs, limits).all(line => before.has(line))
+}
+
+test "the order of the snapshots doesn't matter" (seed: Int) {
+  trial = Trial(seed)
+  expect find(trial.runs.reversed(), trial.limits) == find(trial.runs, trial.limits)
 }

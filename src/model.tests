@@ -1,0 +1,150 @@
+// A slow model of the search, and random games to try it on. It reads sketches and not snapshots,
+// and searches forward with no index, so it shares no code with the real thing.
+import random
+import ./chains { Chain }
+import ./sketches { Area, Sketch }
+
+pub data Sample { sketch: Sketch, marked: u64 }
+
+fn Sample.has(self, address: i128) -> Bool {
+  @sketch.areas.any(area => area.start <= address < i128(area.start) + area.size)
+}
+
+fn Sample.is_reached_by(self, chain: Chain) -> Bool {
+  area = @sketch.areas.first_where(each => each.name == chain.base) else return false
+  if chain.root >= Int(area.size) { return false }
+
+  var address = i128(area.start) + chain.root
+  for offset in chain.offsets {
+    if not @has(address) { return false }
+    pointer = @sketch.words.get(u64(address)) else return false
+    if pointer == 0 or not @has(pointer) { return false }
+    address = i128(pointer) + offset
+  }
+
+  address == @marked
+}
+
+// Adds every way to go on from `chain`, which ends by reading the word at `address`.
+fn Sample.extend(
+  self,
+  chain: Chain,
+  address: u64,
+  max_depth: Int,
+  max_offset: Int,
+  edit candidates: List<Chain>,
+) {
+  if chain.offsets.size == max_depth { return }
+  pointer = @sketch.words.get(address) else return
+  if 0 <= i128(@marked) - pointer <= max_offset {
+    candidates.push(Chain { ..chain, offsets: chain.offsets + [Int(@marked - pointer)] })
+  }
+
+  for next, _ in @sketch.words {
+    if 0 <= i128(next) - pointer <= max_offset {
+      longer = Chain { ..chain, offsets: chain.offsets + [Int(next - pointer)] }
+      @extend(longer, next, max_depth, max_offset, edit candidates)
+    }
+  }
+}
+
+// Returns every chain within the limits that works in all the samples, best first.
+pub fn all_chains(samples: [Sample], max_depth: Int, max_offset: Int) -> List<Chain> {
+  first = samples[0]
+  var candidates = List<Chain>()
+  for area in first.sketch.areas {
+    if area.name.is_empty() { continue }
+    for address in first.sketch.words.keys() + [first.marked] {
+      if not (area.start <= address < area.start + area.size) { continue }
+      chain = Chain { base: area.name, root: Int(address - area.start), offsets: [] }
+      candidates.push_unique(chain)
+      if first.sketch.words.has(address) {
+        first.extend(chain, address, max_depth, max_offset, edit candidates)
+      }
+    }
+  }
+
+  var chains = candidates.filter(chain => samples.all(sample => sample.is_reached_by(chain)))
+  chains.sort_by(chain => {
+    (chain.offsets.size, chain.offsets.sum(), chain.base, chain.root, chain.offsets)
+  })
+
+  chains.dedup()
+  chains
+}
+
+// A place in one of a game's objects. The first two objects are its globals.
+data Place { object: Int, offset: Int }
+
+type Game { pointer_bytes: Int, sizes: List<Int>, links: List<(Place, Place)>, value: Place }
+
+fn Game.any_field(self, edit rng: random.Rng) -> Place {
+  object = rng.below(@sizes.size)
+  Place { object, offset: rng.below(@sizes[object] / @pointer_bytes) * @pointer_bytes }
+}
+
+fn Game.any_byte(self, edit rng: random.Rng) -> Place {
+  object = rng.below(@sizes.size)
+  Place { object, offset: rng.below(@sizes[object]) }
+}
+
+fn any_game(edit rng: random.Rng) -> Game {
+  pointer_bytes = if rng.chance(0.5) { 4 } else { 8 }
+
+  // Some objects are longer than the 64 slots that the search tests at once.
+  sizes = List.filled_by(3 + rng.below(4), _ => {
+    pointer_bytes * (1 + rng.below(if rng.chance(0.3) { 150 } else { 6 }))
+  })
+
+  var game = Game { pointer_bytes, sizes, links: [], value: Place { object: 0, offset: 0 } }
+  game.value = game.any_byte(edit rng)
+  for _ in 0..8 + rng.below(16) {
+    to = game.any_byte(edit rng)
+    game.links.push(
+      (game.any_field(edit rng), if rng.chance(0.8) { Place { ..to, offset: 0 } } else { to })
+    )
+  }
+
+  game
+}
+
+// Lays the objects out in a new order. Each gets a region, which may touch the one before, or joins
+// that one. A few pointers are then spoiled, and in a rare run one of the globals is missing.
+fn Game.any_run(self, edit rng: random.Rng) -> Sample {
+  var order = List.filled_by(@sizes.size, object => object)
+  rng.shuffle(edit order)
+  names = ["game", if rng.chance(0.9) { "engine" } else { "" }]
+
+  var next: u64 = if @pointer_bytes == 8 and rng.chance(0.3) { 0xffff_8000_0000_0000 } else { 0 }
+  var areas = List<Area>(), starts = List.filled(@sizes.size, u64(0))
+  for object in order {
+    name = names.get(object) else ""
+    size = u64(@sizes[object])
+    if name.is_empty() and not areas.is_empty() and rng.chance(0.5) {
+      areas[areas.size - 1].size += size
+    } else {
+      next += u64(@pointer_bytes * rng.below(3) * rng.below(10))
+      areas.push(Area { start: next, size, name })
+    }
+
+    starts[object] = next
+    next += size
+  }
+
+  var words = Map<u64, u64>()
+  for (from, to) in @links {
+    slip = if rng.chance(0.1) { rng.below(24) } else { 0 }
+    words[starts[from.object] + u64(from.offset)] = starts[to.object] + u64(to.offset + slip)
+  }
+
+  Sample {
+    sketch: Sketch { areas, words, pointer_bytes: u64(@pointer_bytes) },
+    marked: starts[@value.object] + u64(@value.offset),
+  }
+}
+
+// Returns runs of one random game.
+pub fn any_samples(edit rng: random.Rng, count: Size) -> List<Sample> {
+  game = any_game(edit rng)
+  List.filled_by(count, _ => game.any_run(edit rng))
+}
