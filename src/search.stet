@@ -11,11 +11,13 @@ import ./trails { Trail }
 pub type Depth = Int where 0 <= it <= 255
 pub type Count = Int where it >= 1
 
-pub data Limits { max_depth: Depth, max_offset: Offset, max_chains: Count }
+// A step is to test one block of slots, or to follow one pointer, in all the runs.
+pub data Limits { max_depth: Depth, max_offset: Offset, max_chains: Count, max_steps: Count }
 
 pub type Ending =
-  | complete      // There are no other chains within the limits on depth and offset.
-  | enough_found  // These are the best chains, and there may be others.
+  | complete          // There are no other chains within the limits on depth and offset.
+  | enough_found      // These are the best chains, and there may be others.
+  | cut_short(Depth)  // The steps ran out at this depth, so only the shallower ones are complete.
 
 pub data Findings { chains: List<Chain>, ending: Ending }
 
@@ -36,15 +38,18 @@ pub fn find(runs: [Run], limits: Limits) -> Findings {
 fn propose(runs: [Run], limits: Limits) -> Findings {
   globals = shared_globals(runs)
   var trails = runs.map(run => Trail(run, limits.max_offset))
-  var chains = chains_without_pointers(runs, globals)
+  var chains = chains_without_pointers(runs, globals), steps_left = Int(limits.max_steps)
   for depth in 1..=limits.max_depth {
     if chains.size >= limits.max_chains { break }
     trails.parallel_each((i, edit trail) => trail.deepen(runs[i]))
     if trails.any(trail => trail.level(depth).is_empty()) { break }
 
-    var walk = Walk(runs, trails, depth, limits.max_offset, limits.max_chains - chains.size)
-    for each in globals { walk.start_from(each) }
+    room = limits.max_chains - chains.size
+    var walk = Walk(runs, trails, depth, limits.max_offset, room, steps_left)
+    is_finished = walk.try_all(globals)
+    steps_left = walk.steps_left
     chains.append(walk.shortlist.best_first())
+    if not is_finished { return Findings { chains, ending: :cut_short(depth) } }
   }
 
   Findings {
@@ -104,11 +109,19 @@ type Walk {
   depth: Depth,
   max_offset: Offset,
   shortlist: Shortlist,
+  steps_left: Int,
   base: Text = "",
   frames: List<Frame>,  // indexed by the number of pointers that are left to follow
 }
 
-fn Walk.new(runs: [Run], trails: [Trail], depth: Depth, max_offset: Offset, room: Count) -> Walk {
+fn Walk.new(
+  runs: [Run],
+  trails: [Trail],
+  depth: Depth,
+  max_offset: Offset,
+  room: Count,
+  steps_left: Int,
+) -> Walk {
   frame = Frame { bases: List.filled(runs.size, u64(0)), first_slots: List.filled(runs.size, 0) }
   Walk {
     runs,
@@ -116,8 +129,25 @@ fn Walk.new(runs: [Run], trails: [Trail], depth: Depth, max_offset: Offset, room
     depth,
     max_offset,
     shortlist: Shortlist(room),
+    steps_left,
     frames: List.filled(depth + 1, frame),
   }
+}
+
+type OutOfSteps {}
+
+fn Walk.take_step(edit self) {
+  if @steps_left == 0 { fail OutOfSteps {} }
+  @steps_left -= 1
+}
+
+// Returns false if the steps ran out first.
+fn Walk.try_all(edit self, globals: [Globals]) -> Bool {
+  for each in globals {
+    @start_from(each) catch _ { return false }
+  }
+
+  true
 }
 
 fn Walk.start_from(edit self, globals: Globals) {
@@ -132,6 +162,7 @@ fn Walk.sweep(edit self, left: Int, sum: Int, last_offset: u64) {
   shift = @runs[0].snapshot.pointer_size.shift
   var block_offset = sweeps.first_aligned_offset(@runs, @frames[left].bases) else return
   while block_offset <= last_offset {
+    @take_step()
     edit frame = @frames[left]
     block = sweeps.block_at(@runs, @trails, left, frame.bases, block_offset, edit frame.first_slots)
       else return
@@ -156,6 +187,7 @@ fn Walk.sweep(edit self, left: Int, sum: Int, last_offset: u64) {
 
 // Follows the pointer that's at `bit` of the block, in every run.
 fn Walk.follow(edit self, left: Int, bit: Int, sum: Int) {
+  @take_step()
   for i, run in @runs {
     @frames[left - 1].bases[i] = run.snapshot.word(@frames[left].first_slots[i] + bit)
   }

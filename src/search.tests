@@ -2,7 +2,7 @@ import random
 import ./model
 import ./sketches { Area, Sketch, small_game }
 
-const usual = Limits { max_depth: 4, max_offset: 0x100, max_chains: 10 }
+const usual = Limits { max_depth: 4, max_offset: 0x100, max_chains: 10, max_steps: 1000 }
 
 fn lines_found(runs: [Run], limits: Limits = usual) -> List<Text> {
   find(runs, limits).chains.map(chain => chain.line())
@@ -45,6 +45,12 @@ test "the ending says whether there may be more" {
   expect find([lucky_run()], Limits { ..usual, max_chains: 1 }).ending == :enough_found
 }
 
+test "a search that's cut short keeps what it found" {
+  findings = find([lucky_run()], Limits { ..usual, max_steps: 3 })
+  expect findings.ending == :cut_short(2)
+  expect findings.chains.map(chain => chain.line()) == [`"game", 0x8, 0x14`]
+}
+
 test "an offset can cross a wide gap, and stops at the top of the address space" {
   top: u64 = 0xffff_ffff_ffff_ff00
   below = top - 0xffff_ffff
@@ -71,6 +77,7 @@ fn Trial.new(seed: Int) -> Trial {
     max_depth: rng.below(6),
     max_offset: rng.below([32, 200, 1000, 2000][rng.below(4)]),
     max_chains: 1 + rng.below([3, 20, 1_000_000][rng.below(3)]),
+    max_steps: Int.max_value(),
   }
 
   Trial { samples, runs: samples.map(sample => sample.sketch.run(sample.marked)), limits }
@@ -114,4 +121,17 @@ test "adding a snapshot never brings a chain back" (seed: Int) {
 test "the order of the snapshots doesn't matter" (seed: Int) {
   trial = Trial(seed)
   expect find(trial.runs.reversed(), trial.limits) == find(trial.runs, trial.limits)
+}
+
+test "a search that misses a chain says that it was cut short" (seed: Int, steps: u8) {
+  trial = Trial(seed)
+  expected = trial.all_chains()
+  findings = find(trial.runs, Limits { ..trial.limits, max_steps: Int(steps) + 1 })
+  if findings.ending is :cut_short(depth) {
+    shallower = expected.filter(chain => chain.offsets.size < depth)
+    expect findings.chains.first_items(shallower.size) == shallower
+    expect findings.chains.all(chain => expected.has(chain))
+  } else {
+    expect findings.chains == expected.first_items(trial.limits.max_chains)
+  }
 }
