@@ -1,0 +1,33 @@
+// What the user is told about a search.
+import ./hex
+import ./search { Findings, Limits }
+
+// The listing is for standard output, and the notice for standard error.
+pub data Report { listing: Text, notice: Text?, exit_code: u8 }
+
+const none_exist_code: u8 = 1
+const cut_short_code: u8 = 3
+
+pub fn describe(findings: Findings, limits: Limits) -> Report {
+  var listing = ""
+  for chain in findings.chains { listing.add("{chain.line()}\n") }
+
+  match findings.ending {
+    :cut_short(depth) => Report {
+      listing,
+      notice: "the search was cut short at depth {depth}, so chains that long or longer may be missing. Raise --max-steps, lower --max-offset or add a snapshot",
+      exit_code: cut_short_code,
+    }
+    :enough_found => Report {
+      listing,
+      notice: "stopped at the best {limits.max_chains}, and there may be more. Raise --max-chains to look",
+      exit_code: 0,
+    }
+    :complete if findings.chains.is_empty() => Report {
+      listing,
+      notice: "no chain works in every snapshot, up to depth {limits.max_depth} and offset {hex.format(u64(limits.max_offset))}",
+      exit_code: none_exist_code,
+    }
+    :complete => Report { listing, notice: none, exit_code: 0 }
+  }
+}
