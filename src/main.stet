@@ -6,11 +6,13 @@ import ./chains { Offset, Run }
 import ./hex
 import ./reports
 import ./search { Count, Depth }
+import ./simulated_game { CrowdSize }
 import ./snapshots
 
 // Finds chains of pointers that reach the same game value in every run.
 type Command =
-  | find(Find)  // print the chains that work in all the snapshots, best first
+  | find(Find)          // print the chains that work in all the snapshots, best first
+  | simulate(Simulate)  // print a snapshot of a simulated game, and say where its level is
 
 type Marks = List<(cli.File, Address)> where it.size > 0, "at least one is needed"
 
@@ -22,7 +24,13 @@ data Find {
   max_steps: Count = 500_000_000,  // give up after this much work
 }
 
+data Simulate {
+  seed: Int,                    // which run of the game to capture
+  objects: CrowdSize = 20_000,  // how many entities and assets it has
+}
+
 Command is cli.Cli
+Simulate is cli.Cli
 
 Find is cli.Cli {
   marks as "-s --snapshot FILE ADDRESS",
@@ -103,6 +111,17 @@ fn find_chains(options: Find) -> u8 {
   report.exit_code
 }
 
+fn simulate_game(options: Simulate) -> u8 {
+  if Terminal.is_terminal(:output) {
+    fail Refusal { message: "a snapshot is binary, so send it to a file, as in `> run.snap`" }
+  }
+
+  game = simulated_game.capture(options.seed, options.objects)
+  print(game.file)
+  say("level {game.level} is at {hex.format(game.level_address)}")
+  0
+}
+
 fn print(output: [u8]) {
   io.write_stdout(output) catch e { fail Refusal { message: "output was lost: {e.unquoted()}" } }
 }
@@ -114,6 +133,7 @@ fn main() -> u8 {
   {
     match command {
       :find(options) => find_chains(options)
+      :simulate(options) => simulate_game(options)
     }
   } catch refusal {
     say(refusal.message)

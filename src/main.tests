@@ -83,3 +83,9 @@ test "a bad command line is refused" with scenarios {
       == refusal("--max-offset must be hexadecimal, from 0x0 to 0xffffffff (see --help)")
   })
 }
+
+test "a snapshot isn't printed on a terminal" with scenarios {
+  with_snapshots(() => {
+    expect run_command("simulate --seed 1", has_terminal: true).exit_code == 2
+  })
+}
