@@ -4,7 +4,8 @@
 // that many pointers from the value. Then it starts at the globals that all of those searches
 // reached, and walks down their trails in step, taking only the offsets that they all share.
 import ./chains { Chain, Offset, Run }
-import ./shortlists { Shortlist }
+import ./memos { Memo }
+import ./shortlists { Shortlist, beyond_any_sum }
 import ./sweeps
 import ./trails { Trail }
 
@@ -109,10 +110,14 @@ type Walk {
   depth: Depth,
   max_offset: Offset,
   shortlist: Shortlist,
+  memo: Memo,
   steps_left: Int,
   base: Text = "",
   frames: List<Frame>,  // indexed by the number of pointers that are left to follow
 }
+
+// A larger memo misses the cache more often than it saves a sweep.
+const max_memo_entries = 1 << 18
 
 fn Walk.new(
   runs: [Run],
@@ -129,6 +134,7 @@ fn Walk.new(
     depth,
     max_offset,
     shortlist: Shortlist(room),
+    memo: Memo(runs.size, min(runs[0].snapshot.slot_count(), max_memo_entries)),
     steps_left,
     frames: List.filled(depth + 1, frame),
   }
@@ -153,54 +159,72 @@ fn Walk.try_all(edit self, globals: [Globals]) -> Bool {
 fn Walk.start_from(edit self, globals: Globals) {
   @base = globals.name
   @frames[@depth].bases = globals.starts
-  @sweep(@depth, 0, globals.size - 1)
+  _ = @sweep(@depth, 0, globals.size - 1)
 }
 
 // Tries each offset up to `last_offset` that leads to a pointer on all the trails. `sum` is that of
 // the offsets so far, and `left` counts the pointers that are still to be followed.
-fn Walk.sweep(edit self, left: Int, sum: Int, last_offset: u64) {
+//
+// This and the methods below return a floor for the memo: the rest of any chain from here has
+// offsets that add up to at least that much. It's `beyond_any_sum` at a dead end.
+fn Walk.sweep(edit self, left: Depth, sum: Int, last_offset: u64) -> Int {
   shift = @runs[0].snapshot.pointer_size.shift
-  var block_offset = sweeps.first_aligned_offset(@runs, @frames[left].bases) else return
+  var floor = beyond_any_sum
+  var block_offset = sweeps.first_aligned_offset(@runs, @frames[left].bases) else return floor
   while block_offset <= last_offset {
     @take_step()
     edit frame = @frames[left]
     block = sweeps.block_at(@runs, @trails, left, frame.bases, block_offset, edit frame.first_slots)
-      else return
+      else break
 
     var bits = block.bits
     while bits != 0 {
       bit = bits.trailing_zeros()
       bits &= bits - 1
       offset = Int(block_offset) + (bit << shift)
-      if offset > Int(last_offset) { return }
+      if offset > Int(last_offset) { return floor }
 
       // A root's offset is only where a global happens to be, so it doesn't count against a chain.
       cost = if left == @depth { 0 } else { offset }
-      if sum + cost >= @shortlist.cutoff() { return }
+      if sum + cost >= @shortlist.cutoff() { return min(floor, cost) }
       @frames[left].offset = offset
-      @follow(left, bit, sum + cost)
+      floor = min(floor, cost + @follow(left, bit, sum + cost))
     }
 
     block_offset += block.size
   }
+
+  floor
 }
 
 // Follows the pointer that's at `bit` of the block, in every run.
-fn Walk.follow(edit self, left: Int, bit: Int, sum: Int) {
+fn Walk.follow(edit self, left: Depth, bit: Int, sum: Int) -> Int {
   @take_step()
+  next = left - 1
   for i, run in @runs {
-    @frames[left - 1].bases[i] = run.snapshot.word(@frames[left].first_slots[i] + bit)
+    @frames[next].bases[i] = run.snapshot.word(@frames[left].first_slots[i] + bit)
   }
 
-  if left == 1 { @finish(sum) } else { @sweep(left - 1, sum, u64(@max_offset)) }
+  if next == 0 { return @finish(sum) }
+
+  // The trails' first level is so sparse that it's quicker to sweep than to ask the memo.
+  if next == 1 { return @sweep(next, sum, u64(@max_offset)) }
+
+  known = @memo.floor(u8(next), @frames[next].bases)
+  if sum + known >= @shortlist.cutoff() { return known }
+  floor = @sweep(next, sum, u64(@max_offset))
+  @memo.record(u8(next), @frames[next].bases, floor)
+  floor
 }
 
 // The last pointer was on the trails' first level, so its offset is known to be within the limit.
-fn Walk.finish(edit self, sum: Int) {
-  offset = Int(offset_to_value(@runs, @frames[0].bases) else return)
-  if sum + offset >= @shortlist.cutoff() { return }
+fn Walk.finish(edit self, sum: Int) -> Int {
+  offset = Int(offset_to_value(@runs, @frames[0].bases) else return beyond_any_sum)
+  if sum + offset < @shortlist.cutoff() {
+    @frames[0].offset = offset
+    offsets = List.filled_by(@depth, i => Offset(@frames[@depth - 1 - i].offset))
+    @shortlist.add(Chain { base: @base, root: @frames[@depth].offset, offsets })
+  }
 
-  @frames[0].offset = offset
-  offsets = List.filled_by(@depth, i => Offset(@frames[@depth - 1 - i].offset))
-  @shortlist.add(Chain { base: @base, root: @frames[@depth].offset, offsets })
+  offset
 }

@@ -67,6 +67,28 @@ test "an offset can cross a wide gap, and stops at the top of the address space"
     == [`"game", 0x0, 0xffffffff, 0x1`]
 }
 
+// Twelve layers, each with eight pointers to the next. The last of them points at 0x1c00.
+fn layers(marked: u64) -> Run {
+  var words: List<(u64, u64)> = [(0x100, 0x1000)]
+  for layer in 0..12 {
+    start = u64(0x1000 + layer * 0x100)
+    for field in 0..8 { words.push((start + u64(field * 8), start + 0x100)) }
+  }
+
+  small_game(words).run(marked)
+}
+
+test "billions of chains through the same objects take few steps" {
+  limits = Limits { max_depth: 20, max_offset: 0x80, max_chains: 2, max_steps: 1000 }
+  expect find([layers(0x1c00), layers(0x1c04)], limits)
+    == Findings { chains: [], ending: :complete }
+
+  findings = find([layers(0x1c04), layers(0x1c04)], limits)
+  expect findings.ending == :enough_found
+  expect findings.chains.map(chain => chain.offsets)
+    == [[0, 0, 0, 0, 0, 0, 0, 0, 0, 0, 0, 0, 4], [0, 0, 0, 0, 0, 0, 0, 0, 0, 0, 0, 8, 4]]
+}
+
 // A random game, and limits to search it with.
 type Trial { samples: List<model.Sample>, runs: List<Run>, limits: Limits }
 

@@ -20,11 +20,10 @@ pub fn Shortlist.cutoff(self) -> Int {
   }
 }
 
+// If there's no room, the worst chain is dropped, which may be this one.
 pub fn Shortlist.add(edit self, take chain: Chain) {
-  require chain.offsets.sum() < @cutoff()
-
-  if @worst_first.size == @room { _ = @worst_first.pop(is_worse) }
   @worst_first.push(Entry { sum: chain.offsets.sum(), arrival: @arrivals, chain }, is_worse)
+  if @worst_first.size > @room { _ = @worst_first.pop(is_worse) }
   @arrivals += 1
 }
 
