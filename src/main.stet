@@ -1,5 +1,6 @@
 // The command line: reads the snapshots, runs the search, and prints what it found.
 import cli
+import cores
 import io
 import system
 import ./chains { Offset, Run }
@@ -129,6 +130,7 @@ fn print(output: [u8]) {
 fn say(message: Str) { Log.line("stable-paths: {system.unquoted_line(message)}") }
 
 fn main() -> u8 {
+  cores.use_huge_pages()  // The search reads gigabytes in no particular order.
   command = cli.read<Command>("stable-paths") catch e { return cli.report(e) }
   {
     match command {
