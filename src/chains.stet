@@ -21,13 +21,34 @@ pub fn Chain.line(self) -> Text {
   line
 }
 
+// Whether the offsets lead from `start` to `end`, by way of captured pointers alone.
+spec fn leads(snapshot: Snapshot, start: u64, offsets: [Offset], end: u64) -> Bool {
+  last = offsets.last() else return end == start
+  any address: u64 {
+    leads(snapshot, start, offsets[..offsets.size - 1], address)
+      and snapshot.holds_pointer(address, end - last)
+  }
+}
+
+pub spec fn Chain.reaches(self, snapshot: Snapshot, end: u64) -> Bool {
+  any region in snapshot.regions {
+    region.name == @base
+      and @root < region.size()
+      and leads(snapshot, region.start + u64(@root), @offsets, end)
+  }
+}
+
 // Returns the address where the chain ends, or none if it breaks on the way.
 pub fn Chain.follow(self, snapshot: Snapshot) -> u64? {
+  claim if result is some(end) { @reaches(snapshot, end) }
+
   globals = try snapshot.globals(@base)
   if @root >= globals.size() { return none }
 
   var address = globals.start + u64(@root)
-  for offset in @offsets {
+  for done, offset in @offsets {
+    invariant leads(snapshot, globals.start + u64(@root), @offsets[..done], address)
+
     pointer = try snapshot.pointer_at(address)
     address = try pointer.checked_add(u64(offset))
   }
@@ -37,5 +58,9 @@ pub fn Chain.follow(self, snapshot: Snapshot) -> u64? {
 
 // Whether the chain reaches the marked address in every run.
 pub fn Chain.is_stable(self, runs: [Run]) -> Bool {
+  claim if result {
+    every run in runs { @reaches(run.snapshot, run.marked) }
+  }
+
   runs.all(run => @follow(run.snapshot) == run.marked)
 }

@@ -9,6 +9,13 @@ const none_exist_code: u8 = 1
 const cut_short_code: u8 = 3
 
 pub fn describe(findings: Findings, limits: Limits) -> Report {
+  claim result.listing.bytes == findings.chains.flat_map(chain => "{chain.line()}\n".bytes)
+
+  // Silence means that the listing is all there is.
+  claim (result.notice is none) == (findings.ending == :complete and findings.chains.size > 0)
+  claim (result.exit_code == 3) == (findings.ending is :cut_short(_))
+  claim (result.exit_code == 1) == (findings.ending == :complete and findings.chains.size == 0)
+
   var listing = ""
   for chain in findings.chains { listing.add("{chain.line()}\n") }
 

@@ -24,9 +24,10 @@ pub data Findings { chains: List<Chain>, ending: Ending }
 
 // The chains are in order of depth, the sum of their offsets, and then their text's parts.
 pub fn find(runs: [Run], limits: Limits) -> Findings {
-  require runs.size > 0
-  require runs.all(run => run.snapshot.pointer_size == runs[0].snapshot.pointer_size)
-  require runs.all(run => run.snapshot.is_captured(run.marked))
+  require can_be_compared(runs)
+  claim every chain in result.chains {
+    every run in runs { chain.reaches(run.snapshot, run.marked) }
+  }
 
   findings = propose(runs, limits)
   if not findings.chains.all(chain => chain.is_stable(runs)) {
@@ -36,6 +37,21 @@ pub fn find(runs: [Run], limits: Limits) -> Findings {
   findings
 }
 
+// A chain that one snapshot rejects is never found, whichever snapshots come with it.
+pub proof fn rejected_chains_stay_rejected(chain: Chain, run: Run, runs: [Run], limits: Limits) {
+  require can_be_compared(runs), any each in runs { identical(each, run) }
+  require not chain.reaches(run.snapshot, run.marked)
+  claim if find(runs, limits) returns findings { not findings.chains.has(chain) }
+}
+
+fn can_be_compared(runs: [Run]) -> Bool {
+  runs.size > 0 and runs.all(run => {
+    run.snapshot.pointer_size == runs[0].snapshot.pointer_size
+      and run.snapshot.is_captured(run.marked)
+  })
+}
+
+// This is the fast search, which is only tested. `find` checks each chain that it comes up with.
 fn propose(runs: [Run], limits: Limits) -> Findings {
   globals = shared_globals(runs)
   var trails = runs.map(run => Trail(run, limits.max_offset))

@@ -29,6 +29,22 @@ pub type Snapshot {
   file: List<u8>,
   header_size: Size,
 } where header_size <= file.size
+  claim is_laid_out(@regions, @pointer_size, @file.size - @header_size)
+
+// The regions are aligned, they ascend without overlapping, and their bytes are all in the memory.
+spec fn is_laid_out(regions: [Region], pointer_size: PointerSize, memory_size: Int) -> Bool {
+  (every region in regions { fits(region, pointer_size, memory_size) })
+    and every j in 0..regions.size {
+      every i in 0..j { regions[i].end <= regions[j].start }
+    }
+}
+
+spec fn fits(region: Region, pointer_size: PointerSize, memory_size: Int) -> Bool {
+  region.start % u64(pointer_size.bytes) == 0
+    and region.end % u64(pointer_size.bytes) == 0
+    and region.position % pointer_size.bytes == 0
+    and region.position + region.size() <= memory_size
+}
 
 pub table Problem  | message: Str {
   not_a_snapshot   | "expected \"snapshot 1\""
@@ -57,6 +73,9 @@ pub fn parse(take file: List<u8>) -> Snapshot fails Damaged {
   var regions = List<Region>(), names = Set<Text>()
   var position: Size = 0
   for index in 2..lines.size {
+    invariant is_laid_out(regions, pointer_size, memory.size)
+    invariant position % pointer_size.bytes == 0
+
     line = index + 1
     region = parse_region(lines[index], pointer_size, position, memory.size) catch problem {
       fail Damaged { line, problem }
@@ -135,21 +154,52 @@ pub fn Snapshot.region_from(self, address: u64) -> Size {
 
 // Returns none if the byte at `address` wasn't captured.
 pub fn Snapshot.position_of(self, address: u64) -> Int? {
+  claim (result is not none) == any region in @regions { region.start <= address < region.end }
+  claim every region in @regions {
+    if region.start <= address < region.end {
+      result is some(position) and position == region.position + Int(address - region.start)
+    }
+  }
+
   region = try @regions.get(@region_from(address))
   if address < region.start { return none }
   region.position + Int(address - region.start)
 }
 
-pub fn Snapshot.is_captured(self, address: u64) -> Bool { @position_of(address) is not none }
+pub fn Snapshot.is_captured(self, address: u64) -> Bool {
+  claim result == any region in @regions { region.start <= address < region.end }
+
+  @position_of(address) is not none
+}
 
 // Returns the region of fixed globals that has this name.
 pub fn Snapshot.globals(self, name: Str) -> read Region? {
   @regions.first_where(region => region.name is some(own) and own == name)
 }
 
-// Returns the pointer that's stored at `address`. It has to be aligned, it can't be null, and both
-// the pointer and what it points to have to be captured.
+// Whether `value` is a pointer that's stored at `address`. It has to be aligned, it can't be null,
+// and both all of its bytes and what it points to have to be captured.
+pub spec fn Snapshot.holds_pointer(self, address: u64, value: Int) -> Bool {
+  address % u64(@pointer_size.bytes) == 0
+    and value != 0
+    and (any region in @regions { region.start <= value < region.end })
+    and any region in @regions {
+      region.start <= address
+        and address + @pointer_size.bytes <= region.end
+        and @stores(region.position + Int(address - region.start), value)
+    }
+}
+
+spec fn Snapshot.stores(self, position: Int, value: Int) -> Bool {
+  match @pointer_size {
+    :four => @memory().le32(position) is some(word) and word == value
+    :eight => @memory().le64(position) is some(word) and word == value
+  }
+}
+
 pub fn Snapshot.pointer_at(self, address: u64) -> u64? {
+  claim every value: u64 { (result == value) == @holds_pointer(address, value) }
+
   if address % u64(@pointer_size.bytes) != 0 { return none }
   position = try @position_of(address)
   value = @word(position >> @pointer_size.shift)
