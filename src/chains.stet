@@ -47,6 +47,7 @@ pub fn Chain.follow(self, snapshot: Snapshot) -> u64? {
 
   var address = globals.start + u64(@root)
   for done, offset in @offsets {
+    // The offsets so far have led here by captured pointers alone.
     invariant leads(snapshot, globals.start + u64(@root), @offsets[..done], address)
 
     pointer = try snapshot.pointer_at(address)

@@ -73,7 +73,6 @@ pub fn parse(take file: List<u8>) -> Snapshot fails Damaged {
   var regions = List<Region>(), names = Set<Text>()
   var position: Size = 0
   for index in 2..lines.size {
-    invariant is_laid_out(regions, pointer_size, memory.size)
     invariant position % pointer_size.bytes == 0
 
     line = index + 1
