@@ -27,3 +27,16 @@ SPEC.md leaves these open. Each has the answer that the program gives today.
   would break rule 2, since a new snapshot could make one of them stop looping.
 - An offset may lead from one region into another, even across a gap. Only the pointer itself, and
   the address that it holds, have to be captured.
+- Chains with the same length and the same sum of offsets are ordered by their region's name, their
+  offset in it, and then their other offsets. The order of the snapshots doesn't affect that.
+- A value that's itself a global has a chain with no pointers, which comes first.
+- A chain that `--max-chains` or `--max-steps` left out wasn't rejected, so it may appear once another
+  snapshot has removed the ones ahead of it.
+- `--max-steps` counts only the work of comparing the snapshots, and not that of indexing each one and
+  searching backward in it. The same command is always cut short at the same place.
+- `find` refuses a marked address that wasn't captured, a snapshot with no named region, and
+  snapshots with different pointer sizes.
+- A region's name is the rest of its line. It can't be repeated in a snapshot, or have a quote, a
+  backslash or a control character.
+- Addresses, sizes and offsets are hexadecimal, and need their `0x`.
+- `simulate` refuses to print a snapshot on a terminal.
