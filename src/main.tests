@@ -1,5 +1,7 @@
 // These tests run the real main on a simulated machine.
+import random
 import server/scenarios { CommandResult, run_command, write_file }
+import ./model
 import ./sketches { Area, Sketch, small_game }
 
 // In the snapshot `a` the value is at 0x1804, and in `b` it's at 0x1404.
@@ -23,6 +25,53 @@ test "it prints the chains that work in all the snapshots" with scenarios {
     expect run_command("find -s a 0x1804 -o 0x100")
       == CommandResult { stdout: lucky_line + stable_line }
     expect run_command("find -s a 0x1804 -s b 0x1404") == CommandResult { stdout: stable_line }
+  })
+}
+
+// Each snapshot spoils one global that works in all the others. Only the last global is never
+// spoiled.
+test "every snapshot counts, however many there are" with scenarios {
+  scenarios.run(main, autostart: false, () => {
+    count = each(1, 2, 3, 4, 31)
+    var command = "find -o 0x4"
+    for number in 0..count {
+      object = u64(0x1000 + number * 0x40)
+      words = List.filled_by(count + 1, global => {
+        (u64(0x100 + global * 8), if global == number { object + 8 } else { object })
+      })
+
+      write_file("{number}.snap", small_game(words).file())
+      command.add(" -s {number}.snap {hex.format(object + 4)}")
+    }
+
+    expect run_command(command)
+      == CommandResult { stdout: "\"game\", {hex.format(u64(count * 8))}, 0x4\n" }
+  })
+}
+
+test "one file may be given twice, and both of its addresses count" with scenarios {
+  with_snapshots(() => {
+    expect run_command("find -s a 0x1804 -s a 0x1804 -o 0x10").stdout == stable_line
+    expect run_command("find -s a 0x1804 -s a 0x1800 -o 0x10").exit_code == 1
+  })
+}
+
+test "it prints just what a slow model finds in random games" (seed: Int) with scenarios {
+  scenarios.run(main, autostart: false, () => {
+    var rng = random.new(seed)
+    samples = model.any_samples(edit rng, 1 + rng.below(5))
+    max_depth = rng.below(5)
+    max_offset = rng.below(400)
+    var command = "find -n 1000000 -d {max_depth} -o {hex.format(u64(max_offset))}"
+    for number, sample in samples {
+      write_file("{number}.snap", sample.sketch.file())
+      command.add(" -s {number}.snap {hex.format(sample.marked)}")
+    }
+
+    expected = model.all_chains(samples, max_depth, max_offset)
+    outcome = run_command(command)
+    expect outcome.stdout == expected.map(chain => "{chain.line()}\n").join("")
+    expect outcome.exit_code == if expected.is_empty() { 1 } else { 0 }
   })
 }
 
