@@ -148,3 +148,36 @@ pub fn any_samples(edit rng: random.Rng, count: Size) -> List<Sample> {
   game = any_game(edit rng)
   List.filled_by(count, _ => game.any_run(edit rng))
 }
+
+// Returns runs of a game whose objects are in layers, and point to those in the next. Its best
+// chains are deep, and meet at the same objects, which is what the search's memo has to get right.
+pub fn any_layered_samples(edit rng: random.Rng, count: Size) -> List<Sample> {
+  width = 2 + rng.below(2)
+  layer_count = 4 + rng.below(2)
+  object_count = width * layer_count + 1
+  var game = Game {
+    pointer_bytes: 8,
+    sizes: List.filled(object_count, 0x80),
+    links: [],
+    value: Place { object: object_count - 1, offset: 0 },
+  }
+
+  for object in 0..object_count - 1 {
+    next_layer = (object / width + 1) * width
+    for _ in 0..1 + rng.below(3) {
+      to = Place { object: min(next_layer + rng.below(width), object_count - 1), offset: 0 }
+      game.links.push((Place { object, offset: 8 * rng.below(8) }, to))
+    }
+  }
+
+  List.filled_by(count, _ => game.any_run(edit rng))
+}
+
+// Returns runs of a random game whose objects are megabytes long, as a real game's regions are.
+pub fn any_large_samples(edit rng: random.Rng, count: Size) -> List<Sample> {
+  var game = any_game(edit rng)
+  scale = 1000 + rng.below(2000)
+  game.sizes = game.sizes.map(size => size * scale)
+  for edit link in game.links { link.0.offset *= scale }
+  List.filled_by(count, _ => game.any_run(edit rng))
+}

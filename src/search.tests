@@ -89,6 +89,25 @@ test "billions of chains through the same objects take few steps" {
     == [[0, 0, 0, 0, 0, 0, 0, 0, 0, 0, 0, 0, 4], [0, 0, 0, 0, 0, 0, 0, 0, 0, 0, 0, 8, 4]]
 }
 
+// The object at 0x1400 is first reached by offsets too large to get on the list, and then by 0x0.
+test "an object that was too costly to explore isn't remembered as a dead end" {
+  words: List<(u64, u64)> = [
+    (0x100, 0x1000),
+    (0x108, 0x1300),
+    (0x110, 0x1500),
+    (0x1020, 0x1100),
+    (0x1100, 0x1600),
+    (0x1318, 0x1400),
+    (0x1410, 0x1600),
+    (0x1500, 0x1400),
+    (0x1600, 0x1800),
+  ]
+
+  limits = Limits { ..usual, max_offset: 0x40, max_chains: 1 }
+  expect lines_found([small_game(words).run(0x1800)], limits)
+    == [`"game", 0x10, 0x0, 0x10, 0x0, 0x0`]
+}
+
 // A random game, and limits to search it with.
 type Trial { samples: List<model.Sample>, runs: List<Run>, limits: Limits }
 
@@ -102,6 +121,10 @@ fn Trial.new(seed: Int) -> Trial {
     max_steps: Int.max_value(),
   }
 
+  Trial.of(samples, limits)
+}
+
+fn Trial.of(samples: [model.Sample], limits: Limits) -> Trial {
   Trial { samples, runs: samples.map(sample => sample.sketch.run(sample.marked)), limits }
 }
 
@@ -131,6 +154,49 @@ test "the random games often have several chains that hold in several runs" {
   }
 
   expect rich_games >= 30
+}
+
+test "the best few of many deep chains are the model's" {
+  var crowded_games = 0
+  for seed in 0..300 {
+    var rng = random.new(seed)
+    samples = model.any_layered_samples(edit rng, 1 + rng.below(2))
+    limits = Limits { max_depth: 5, max_offset: 0x38, max_chains: 1 + seed % 3, max_steps: 100_000 }
+    if Trial.of(samples, limits).compare_with_model() > 10 { crowded_games += 1 }
+  }
+
+  expect crowded_games >= 100
+}
+
+test "the search agrees with the model on snapshots of megabytes" {
+  var large_games = 0
+  for seed in 0..12 {
+    var rng = random.new(seed)
+    limits = Limits { max_depth: 3, max_offset: 0x18_0000, max_chains: 50, max_steps: 100_000_000 }
+    trial = Trial.of(model.any_large_samples(edit rng, 1 + seed % 2), limits)
+    if trial.compare_with_model() > 3 and trial.runs[0].snapshot.memory().size > 1 << 20 {
+      large_games += 1
+    }
+  }
+
+  expect large_games >= 3
+}
+
+test "no slot of a large snapshot is overlooked" {
+  pointer_bytes = each(u64(4), 8)
+  slot_count = 100_003
+  start = u64(0x40_0000)
+  sketch = Sketch {
+    areas: [Area { start, size: u64(slot_count) * pointer_bytes, name: "game" }],
+    words: Map.of_pairs(List.filled_by(slot_count, i => (start + u64(i) * pointer_bytes, start))),
+    pointer_bytes,
+  }
+
+  limits = Limits { max_depth: 1, max_offset: 4, max_chains: 1_000_000, max_steps: 1_000_000 }
+  chains = find([sketch.run(start + 4)], limits).chains
+  expect chains.size == 1 + slot_count  // The first needs no pointer.
+  expect chains[1..].map(chain => Int(chain.root))
+    == List.filled_by(slot_count, slot => slot * Int(pointer_bytes))
 }
 
 test "adding a snapshot never brings a chain back" (seed: Int) {
