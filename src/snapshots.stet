@@ -30,13 +30,32 @@ pub type Snapshot {
   header_size: Size,
 } where header_size <= file.size
   claim is_laid_out(@regions, @pointer_size, @file.size - @header_size)
+  claim has_unique_names(@regions)
 
-// The regions are aligned, they ascend without overlapping, and their bytes are all in the memory.
+// The regions are aligned, and ascend without overlapping. Their bytes fill the memory in the same
+// order, so each byte of it belongs to exactly one of them.
 spec fn is_laid_out(regions: [Region], pointer_size: PointerSize, memory_size: Int) -> Bool {
   (every region in regions { fits(region, pointer_size, memory_size) })
+    and (every i in 0..regions.size { regions[i].position == end_of_first(regions, i) })
+    and end_of_first(regions, regions.size) == memory_size
     and every j in 0..regions.size {
-      every i in 0..j { regions[i].end <= regions[j].start }
+      every i in 0..j {
+        regions[i].end <= regions[j].start and regions[i].end_position() <= regions[j].position
+      }
     }
+}
+
+// The position where the first `count` regions end.
+spec fn end_of_first(regions: [Region], count: Int) -> Int {
+  if regions.get(count - 1) is some(last) { last.end_position() } else { 0 }
+}
+
+spec fn has_unique_names(regions: [Region]) -> Bool {
+  every j in 0..regions.size {
+    every i in 0..j {
+      regions[i].name is none or regions[i].name != regions[j].name
+    }
+  }
 }
 
 spec fn fits(region: Region, pointer_size: PointerSize, memory_size: Int) -> Bool {
@@ -62,7 +81,14 @@ pub table Problem  | message: Str {
 
 pub data Damaged { line: Int, problem: Problem }
 
+// Whether its memory is all that comes after the file's first empty line.
+pub spec fn Snapshot.is_read_from(self, file: [u8]) -> Bool {
+  @file == file and file.cut_bytes("\n\n").1 is some(memory) and @memory() == memory
+}
+
 pub fn parse(take file: List<u8>) -> Snapshot fails Damaged {
+  claim if succeeds { result.is_read_from(old file) }
+
   if not file.starts_with("snapshot 1\n") { fail Damaged { line: 1, problem: :not_a_snapshot } }
   (header, after_header) = file.cut_bytes("\n\n")
   lines = header.split('\n').list()
@@ -73,7 +99,12 @@ pub fn parse(take file: List<u8>) -> Snapshot fails Damaged {
   var regions = List<Region>(), names = Set<Text>()
   var position: Size = 0
   for index in 2..lines.size {
-    invariant position % pointer_size.bytes == 0
+    invariant position % pointer_size.bytes == 0 and position <= memory.size
+    invariant is_laid_out(regions, pointer_size, position)
+    invariant has_unique_names(regions)
+    invariant every region in regions {
+      if region.name is some(name) { names.has(name) }
+    }
 
     line = index + 1
     region = parse_region(lines[index], pointer_size, position, memory.size) catch problem {
@@ -173,6 +204,11 @@ pub fn Snapshot.is_captured(self, address: u64) -> Bool {
 
 // Returns the region of fixed globals that has this name.
 pub fn Snapshot.globals(self, name: Str) -> read Region? {
+  claim if result is some(region) { region.name == name and @regions.has(region) }
+  claim every region in @regions {
+    if region.name == name { result == region }
+  }
+
   @regions.first_where(region => region.name is some(own) and own == name)
 }
 
