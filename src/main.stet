@@ -67,7 +67,22 @@ MaxOffset is FromText {
 // The message says which input was wrong, and why.
 type Refusal { message: Text }
 
+// Whether the run has the snapshot that was read from this file, and this address in it.
+spec fn was_loaded(run: Run, file: cli.File, marked: Address) -> Bool {
+  run.marked == marked.value and any io.read(path, _) returned contents {
+    path == file.path() and run.snapshot.is_read_from(contents)
+  }
+}
+
+// Whether there's a run for each snapshot that the user supplied, and no other.
+spec fn were_all_loaded(runs: [Run], marks: [(cli.File, Address)]) -> Bool {
+  runs.size == marks.size
+    and every i in 0..marks.size { was_loaded(runs[i], marks[i].0, marks[i].1) }
+}
+
 fn load_run(file: cli.File, marked: Address) -> Run {
+  claim if succeeds { was_loaded(result, file, marked) }
+
   bytes = io.read(file.path()) catch e { fail Refusal { message: "{e.unquoted()}" } }
   snapshot = snapshots.parse(bytes) catch damaged {
     fail Refusal { message: "{file.text()}: line {damaged.line}: {damaged.problem.message}" }
@@ -85,8 +100,12 @@ fn load_run(file: cli.File, marked: Address) -> Run {
 }
 
 fn load_runs(marks: Marks) -> List<Run> {
+  claim if succeeds { were_all_loaded(result, marks) }
+
   var runs = List<Run>()
-  for (file, marked) in marks {
+  for done, (file, marked) in marks {
+    invariant were_all_loaded(runs, marks[..done])
+
     run = load_run(file, marked)
     if runs.first() is some(first) and first.snapshot.pointer_size != run.snapshot.pointer_size {
       fail Refusal { message: "{file.text()}: its pointer size isn't that of the first snapshot" }
@@ -99,6 +118,25 @@ fn load_runs(marks: Marks) -> List<Run> {
 }
 
 fn find_chains(options: Find) -> u8 {
+  // The search gets every snapshot, and the user's own limits.
+  claim before search.find(runs, limits) {
+    were_all_loaded(runs, options.marks)
+      and limits.max_depth == options.max_depth
+      and limits.max_offset == options.max_offset.bytes
+      and limits.max_chains == options.max_chains
+      and limits.max_steps == options.max_steps
+  }
+
+  // It prints just the chains that were found, and owns up if the search was cut short.
+  claim if succeeds {
+    any search.find(_, _) returned findings {
+      io.printed() == reports.listing_of(findings.chains)
+        and (result == 3) == (findings.ending is :cut_short(_))
+        and (result == 1) == (findings.ending == :complete and findings.chains.size == 0)
+        and (findings.ending == :complete or Log.line called)
+    }
+  }
+
   limits = search.Limits {
     max_depth: options.max_depth,
     max_offset: options.max_offset.bytes,

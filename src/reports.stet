@@ -1,4 +1,5 @@
 // What the user is told about a search.
+import ./chains { Chain }
 import ./hex
 import ./search { Findings, Limits }
 
@@ -8,8 +9,12 @@ pub data Report { listing: Text, notice: Text?, exit_code: u8 }
 const none_exist_code: u8 = 1
 const cut_short_code: u8 = 3
 
+pub spec fn listing_of(chains: [Chain]) -> [u8] {
+  chains.flat_map(chain => "{chain.line()}\n".bytes)
+}
+
 pub fn describe(findings: Findings, limits: Limits) -> Report {
-  claim result.listing.bytes == findings.chains.flat_map(chain => "{chain.line()}\n".bytes)
+  claim result.listing.bytes == listing_of(findings.chains)
 
   // Silence means that the listing is all there is.
   claim (result.notice is none) == (findings.ending == :complete and findings.chains.size > 0)
