@@ -1,9 +1,14 @@
 import ./sketches { Area, Sketch, small_game }
 
-fn ReverseIndex.slots(self, low: Int, high: Int) -> List<Int> {
-  var slots = List<Int>()
-  @each_pointing_into(low, high, slot => slots.push(slot))
-  slots
+// Returns the slots that point into the range, in the order that the index has them.
+fn ReverseIndex.slots(self, low: Size, high: Size) -> List<Int> {
+  var found = SlotSet(1 << 20), slots = List<Int>()
+  @add_pointing_into(low, high, edit found)
+  found.each(slot => slots.push(slot))
+  entries = @buckets.join([])
+  slots.sorted_by(slot => {
+    entries.find_where(entry => entry & slot_mask == u64(slot)) else panic("it isn't in the index")
+  })
 }
 
 test "only words that point into captured memory are indexed" {

@@ -202,6 +202,11 @@ pub fn Snapshot.is_captured(self, address: u64) -> Bool {
   @position_of(address) is not none
 }
 
+// The position that a slot points to, or none if it doesn't hold a pointer.
+pub spec fn Snapshot.target_of(self, slot: Int) -> Int? {
+  if 0 <= slot < @slot_count() and @word(slot) != 0 { @position_of(@word(slot)) } else { none }
+}
+
 // Returns the region of fixed globals that has this name.
 pub fn Snapshot.globals(self, name: Str) -> read Region? {
   claim if result is some(region) { region.name == name and @regions.has(region) }

@@ -23,7 +23,7 @@ pub fn Trail.level(self, depth: Int) -> read SlotSet {
 pub fn Trail.deepen(edit self, run: Run) {
   snapshot = run.snapshot
   var level = SlotSet(snapshot.slot_count())
-  @each_range(run, (low, high) => @index.each_pointing_into(low, high, slot => level.add(slot)))
+  @each_range(run, (low, high) => @index.add_pointing_into(low, high, edit level))
   @levels.push(level)
 }
 
