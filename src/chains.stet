@@ -3,6 +3,8 @@
 import ./hex
 import ./snapshots { Snapshot }
 
+part proofs/chains
+
 must not panic
 
 pub type Offset = Int where 0 <= it <= 0xffff_ffff
@@ -36,6 +38,10 @@ pub spec fn Chain.reaches(self, snapshot: Snapshot, end: u64) -> Bool {
       and @root < region.size()
       and leads(snapshot, region.start + u64(@root), @offsets, end)
   }
+}
+
+pub spec fn Chain.has_offsets_up_to(self, max_offset: Int) -> Bool {
+  every offset in @offsets { offset <= max_offset }
 }
 
 // Returns the address where the chain ends, or none if it breaks on the way.

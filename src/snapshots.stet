@@ -13,6 +13,8 @@
 // words in the same way.
 import ./hex
 
+part proofs/snapshots
+
 must not panic
 
 pub table PointerSize | bytes: Int | shift: Int {

@@ -1,0 +1,64 @@
+// Where a chain is after each of its pointers. The proof of the search follows it in these terms.
+part of chains
+
+// What's added to the base after `count` pointers. Before any, that's the root.
+pub spec fn Chain.step(self, count: Int) -> Int {
+  if 1 <= count <= @offsets.size { @offsets[count - 1] } else { @root }
+}
+
+// The last pointer that was read, or before any, the start of the globals.
+pub spec fn Chain.base_after(self, snapshot: Snapshot, count: Int) -> u64 {
+  decreases max(count, 0)
+
+  if count <= 0 { return snapshot.globals(@base)?.start else 0 }
+  snapshot.word_at(@base_after(snapshot, count - 1) + @step(count - 1))
+}
+
+pub spec fn Chain.address_after(self, snapshot: Snapshot, count: Int) -> Int {
+  @base_after(snapshot, count) + @step(count)
+}
+
+// Whether there's a pointer for it to read after `count` others.
+pub spec fn Chain.goes_on(self, snapshot: Snapshot, count: Int) -> Bool {
+  snapshot.is_slot(@address_after(snapshot, count))
+    and @base_after(snapshot, count + 1) != 0
+    and snapshot.captures(@base_after(snapshot, count + 1))
+}
+
+// This is `reaches`, a pointer at a time.
+pub spec fn Chain.walks_to(self, snapshot: Snapshot, end: u64) -> Bool {
+  snapshot.globals(@base) is some(region)
+    and @root < region.size()
+    and (every count in 0..@offsets.size { @goes_on(snapshot, count) })
+    and @address_after(snapshot, @offsets.size) == end
+}
+
+pub proof fn reaching_is_walking(chain: Chain, snapshot: Snapshot, end: u64) {
+  require chain.reaches(snapshot, end)
+  claim chain.walks_to(snapshot, end)
+
+  if snapshot.globals(chain.base) is some(region) {
+    walk_first(chain, snapshot, region.start + u64(chain.root), chain.offsets.size, end)
+  }
+}
+
+proof fn walk_first(chain: Chain, snapshot: Snapshot, start: u64, count: Int, end: u64) {
+  require 0 <= count <= chain.offsets.size and start == chain.address_after(snapshot, 0)
+  require leads(snapshot, start, chain.offsets[..count], end)
+  claim chain.address_after(snapshot, count) == end
+  claim every done in 0..count { chain.goes_on(snapshot, done) }
+  decreases count
+
+  if count > 0 {
+    prove every address: u64 {
+      if leads(snapshot, start, chain.offsets[..count - 1], address)
+          and snapshot.holds_pointer(address, end - chain.step(count)) {
+        chain.address_after(snapshot, count) == end
+          and every done in 0..count { chain.goes_on(snapshot, done) }
+      }
+    } by {
+      walk_first(chain, snapshot, start, count - 1, address)
+      snapshots.pointer_is_word(snapshot, address, end - chain.step(count))
+    }
+  }
+}
