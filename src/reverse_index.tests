@@ -1,12 +1,11 @@
-import ./sketches { Area, Sketch, small_game }
+import ./sketches { Area, Sketch, slots_in, small_game }
 
 // Returns the slots that point into the range, in the order that the index has them.
 fn ReverseIndex.slots(self, low: Size, high: Size) -> List<Int> {
-  var found = SlotSet(1 << 20), slots = List<Int>()
+  var found = SlotSet(1 << 20)
   @add_pointing_into(low, high, edit found)
-  found.each(slot => slots.push(slot))
   entries = @buckets.join([])
-  slots.sorted_by(slot => {
+  slots_in(found).sorted_by(slot => {
     entries.find_where(entry => entry & slot_mask == u64(slot)) else panic("it isn't in the index")
   })
 }

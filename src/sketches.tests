@@ -1,5 +1,6 @@
 // Tests describe memory by a sketch, and turn that into a snapshot by way of its file.
 import ./chains { Run }
+import ./slot_sets { SlotSet }
 import ./snapshots { Snapshot }
 
 pub data Area { start: u64, size: u64, name: Text = "" }
@@ -38,4 +39,11 @@ pub fn small_game(words: [(u64, u64)]) -> Sketch {
     areas: [Area { start: 0x100, size: 0x100, name: "game" }, Area { start: 0x1000, size: 0x1000 }],
     words: Map.of_pairs(words),
   }
+}
+
+// Lists a set's slots in ascending order.
+pub fn slots_in(set: SlotSet) -> List<Int> {
+  var slots = List<Int>()
+  while set.first_from((slots.last() else -1) + 1) is some(slot) { slots.push(slot) }
+  slots
 }

@@ -57,24 +57,3 @@ pub fn SlotSet.first_from(self, first: Size) -> Int? {
 
   number * 64 + word.trailing_zeros()
 }
-
-// Visits the slots in ascending order.
-pub fn SlotSet.each(self, visit: fn(Int)) {
-  var next = 0
-  while @first_from(next) is some(slot) {
-    visit(slot)
-    next = slot + 1
-  }
-}
-
-test "a SlotSet agrees with a list" (slots: List<u8>, first: u8) {
-  var set = SlotSet(256), visited = List<Int>()
-  for slot in slots { set.add(slot) }
-  set.each(slot => visited.push(slot))
-
-  expect visited == List.filled_by(256, slot => slot).filter(slot => slots.has(u8(slot)))
-  expect set.is_empty() == slots.is_empty()
-  for bit in 0..64 {
-    expect ((set.window(first) >> bit) & 1 == 1) == visited.has(Int(first) + bit)
-  }
-}

@@ -1,4 +1,4 @@
-import ./sketches { small_game }
+import ./sketches { slots_in, small_game }
 
 // Returns the addresses in each of the first three levels, for a snapshot from `small_game`.
 fn levels_of(words: [(u64, u64)], marked: u64, max_offset: Offset) -> List<List<Int>> {
@@ -6,10 +6,8 @@ fn levels_of(words: [(u64, u64)], marked: u64, max_offset: Offset) -> List<List<
   var trail = Trail(run, max_offset), levels = List<List<Int>>()
   for depth in 1..=3 {
     trail.deepen(run)
-    var addresses = List<Int>()
-    trail.level(depth)
-      .each(slot => addresses.push(slot * 8 + if slot < 32 { 0x100 } else { 0xf00 }))
-    levels.push(addresses)
+    slots = slots_in(trail.level(depth))
+    levels.push(slots.map(slot => slot * 8 + if slot < 32 { 0x100 } else { 0xf00 }))
   }
 
   levels
