@@ -9,6 +9,8 @@ import ./shortlists { Shortlist, beyond_any_sum }
 import ./sweeps
 import ./trails { Trail }
 
+part walk
+
 pub type Depth = Int where 0 <= it <= 255
 pub type Count = Int where it >= 1
 
@@ -106,140 +108,6 @@ fn offset_to_value(runs: [Run], bases: [u64]) -> u64? {
   offset = try runs[0].marked.checked_sub(bases[0])
   for i in 1..runs.size {
     if runs[i].marked.checked_sub(bases[i]) != offset { return none }
-  }
-
-  offset
-}
-
-// Where a walk is, after it has followed some of a chain's pointers. The lists have an item for
-// each run.
-type Frame {
-  bases: List<u64>,        // the addresses that the next offset is added to
-  first_slots: List<Int>,  // where the block that's being swept starts
-  offset: Int = 0,         // the offset that's being tried
-}
-
-// A depth-first walk over the chains of one depth. It meets them in the order that breaks ties.
-type Walk {
-  runs: [Run],
-  trails: [Trail],
-  depth: Depth,
-  max_offset: Offset,
-  shortlist: Shortlist,
-  memo: Memo,
-  steps_left: Int,
-  base: Text = "",
-  frames: List<Frame>,  // indexed by the number of pointers that are left to follow
-}
-
-// A larger memo misses the cache more often than it saves a sweep.
-const max_memo_entries = 1 << 18
-
-fn Walk.new(
-  runs: [Run],
-  trails: [Trail],
-  depth: Depth,
-  max_offset: Offset,
-  room: Count,
-  steps_left: Int,
-) -> Walk {
-  frame = Frame { bases: List.filled(runs.size, u64(0)), first_slots: List.filled(runs.size, 0) }
-  Walk {
-    runs,
-    trails,
-    depth,
-    max_offset,
-    shortlist: Shortlist(room),
-    memo: Memo(runs.size, min(runs[0].snapshot.slot_count(), max_memo_entries)),
-    steps_left,
-    frames: List.filled(depth + 1, frame),
-  }
-}
-
-type OutOfSteps {}
-
-fn Walk.take_step(edit self) {
-  if @steps_left == 0 { fail OutOfSteps {} }
-  @steps_left -= 1
-}
-
-// Returns false if the steps ran out first.
-fn Walk.try_all(edit self, globals: [Globals]) -> Bool {
-  for each in globals {
-    @start_from(each) catch _ { return false }
-  }
-
-  true
-}
-
-fn Walk.start_from(edit self, globals: Globals) {
-  @base = globals.name
-  @frames[@depth].bases = globals.starts
-  _ = @sweep(@depth, 0, globals.size - 1)
-}
-
-// Tries each offset up to `last_offset` that leads to a pointer on all the trails. `sum` is that of
-// the offsets so far, and `left` counts the pointers that are still to be followed.
-//
-// This and the methods below return a floor for the memo: the rest of any chain from here has
-// offsets that add up to at least that much. It's `beyond_any_sum` at a dead end.
-fn Walk.sweep(edit self, left: Depth, sum: Int, last_offset: u64) -> Int {
-  shift = @runs[0].snapshot.pointer_size.shift
-  var floor = beyond_any_sum
-  var block_offset = sweeps.first_aligned_offset(@runs, @frames[left].bases) else return floor
-  while block_offset <= last_offset {
-    @take_step()
-    edit frame = @frames[left]
-    block = sweeps.block_at(@runs, @trails, left, frame.bases, block_offset, edit frame.first_slots)
-      else break
-
-    var bits = block.bits
-    while bits != 0 {
-      bit = bits.trailing_zeros()
-      bits &= bits - 1
-      offset = Int(block_offset) + (bit << shift)
-      if offset > Int(last_offset) { return floor }
-
-      // A root's offset is only where a global happens to be, so it doesn't count against a chain.
-      cost = if left == @depth { 0 } else { offset }
-      if sum + cost >= @shortlist.cutoff() { return min(floor, cost) }
-      @frames[left].offset = offset
-      floor = min(floor, cost + @follow(left, bit, sum + cost))
-    }
-
-    block_offset += block.size
-  }
-
-  floor
-}
-
-// Follows the pointer that's at `bit` of the block, in every run.
-fn Walk.follow(edit self, left: Depth, bit: Int, sum: Int) -> Int {
-  @take_step()
-  next = left - 1
-  for i, run in @runs {
-    @frames[next].bases[i] = run.snapshot.word(@frames[left].first_slots[i] + bit)
-  }
-
-  if next == 0 { return @finish(sum) }
-
-  // The trails' first level is so sparse that it's quicker to sweep than to ask the memo.
-  if next == 1 { return @sweep(next, sum, u64(@max_offset)) }
-
-  known = @memo.floor(u8(next), @frames[next].bases)
-  if sum + known >= @shortlist.cutoff() { return known }
-  floor = @sweep(next, sum, u64(@max_offset))
-  @memo.record(u8(next), @frames[next].bases, floor)
-  floor
-}
-
-// The last pointer was on the trails' first level, so its offset is known to be within the limit.
-fn Walk.finish(edit self, sum: Int) -> Int {
-  offset = Int(offset_to_value(@runs, @frames[0].bases) else return beyond_any_sum)
-  if sum + offset < @shortlist.cutoff() {
-    @frames[0].offset = offset
-    offsets = List.filled_by(@depth, i => Offset(@frames[@depth - 1 - i].offset))
-    @shortlist.add(Chain { base: @base, root: @frames[@depth].offset, offsets })
   }
 
   offset
