@@ -44,6 +44,32 @@ pub spec fn Chain.has_offsets_up_to(self, max_offset: Int) -> Bool {
   every offset in @offsets { offset <= max_offset }
 }
 
+// Shorter chains come first.
+pub spec fn Chain.comes_before(self, other: Chain) -> Bool {
+  @offsets.size < other.offsets.size
+    or (@offsets.size == other.offsets.size and @ranks_above(other))
+}
+
+// Among chains of one length, those with smaller offsets come first.
+pub spec fn Chain.ranks_above(self, other: Chain) -> Bool {
+  @offsets.sum() < other.offsets.sum()
+    or (@offsets.sum() == other.offsets.sum() and @wins_tie(other))
+}
+
+// A tie goes by the region's name, and then by the first number that differs.
+pub spec fn Chain.wins_tie(self, other: Chain) -> Bool {
+  if @base != other.base { return @base < other.base }
+  any count in 0..@offsets.size + 1 {
+    @step(count) < other.step(count)
+      and every earlier in 0..count { @step(earlier) == other.step(earlier) }
+  }
+}
+
+// What's added to the address after `count` pointers. Before any, that's the root.
+pub spec fn Chain.step(self, count: Int) -> Int {
+  if count == 0 { @root } else { @offsets.get(count - 1) else 0 }
+}
+
 // Returns the address where the chain ends, or none if it breaks on the way.
 pub fn Chain.follow(self, snapshot: Snapshot) -> u64? {
   claim if result is some(end) { @reaches(snapshot, end) }

@@ -9,7 +9,7 @@ import ./shortlists { Shortlist, beyond_any_sum }
 import ./sweeps
 import ./trails { Trail }
 
-part walk
+part walk, proofs/walk
 
 pub type Depth = Int where 0 <= it <= 255
 pub type Count = Int where it >= 1
@@ -24,12 +24,21 @@ pub type Ending =
 
 pub data Findings { chains: List<Chain>, ending: Ending }
 
-// The chains are in order of depth, the sum of their offsets, and then their text's parts.
+// Each chain comes before all those after it, so none is repeated.
+pub spec fn is_best_first(chains: [Chain]) -> Bool {
+  every j in 0..chains.size {
+    every i in 0..j { chains[i].comes_before(chains[j]) }
+  }
+}
+
 pub fn find(runs: [Run], limits: Limits) -> Findings {
   require can_be_compared(runs)
   claim every chain in result.chains {
     every run in runs { chain.reaches(run.snapshot, run.marked) }
   }
+
+  claim is_best_first(result.chains) and result.chains.size <= limits.max_chains
+  claim every chain in result.chains { chain.offsets.size <= limits.max_depth }
 
   findings = propose(runs, limits)
   if not findings.chains.all(chain => chain.is_stable(runs)) {
@@ -55,10 +64,16 @@ fn can_be_compared(runs: [Run]) -> Bool {
 
 // This is the fast search, which is only tested. `find` checks each chain that it comes up with.
 fn propose(runs: [Run], limits: Limits) -> Findings {
+  claim is_best_first(result.chains) and result.chains.size <= limits.max_chains
+  claim every chain in result.chains { chain.offsets.size <= limits.max_depth }
+
   globals = shared_globals(runs)
   var trails = runs.map(run => Trail(run, limits.max_offset))
-  var chains = chains_without_pointers(runs, globals), steps_left = Int(limits.max_steps)
-  for depth in 1..=limits.max_depth {
+  var chains = chains_without_pointers(runs), steps_left = Int(limits.max_steps)
+  for depth in 1..limits.max_depth + 1 {
+    invariant is_best_first(chains) and chains.size <= limits.max_chains
+    invariant every chain in chains { chain.offsets.size < depth }
+
     if chains.size >= limits.max_chains { break }
     trails.parallel_each((i, edit trail) => trail.deepen(runs[i]))
     if trails.any(trail => trail.level(depth).is_empty()) { break }
@@ -82,25 +97,49 @@ type Globals { name: Text, starts: List<u64>, size: u64 }
 
 // They're sorted by name, so that the order of the snapshots can't affect the answer.
 fn shared_globals(runs: [Run]) -> List<Globals> {
+  claim are_in_order(result)
+
   names = runs[0].snapshot.regions.filter_map(region => region.name).sorted()
-  names.filter_map(name => {
-    var starts = List<u64>(), size = u64.max_value()
-    for run in runs {
-      region = try run.snapshot.globals(name)
-      starts.push(region.start)
-      size = min(size, region.end - region.start)
+  prove every j in 0..names.size {
+    every i in 0..j { names[i] < names[j] }
+  }
+
+  var shared = List<Globals>()
+  for done, name in names {
+    invariant are_in_order(shared)
+    invariant every globals in shared {
+      any i in 0..done { globals.name == names[i] }
     }
 
-    Globals { name, starts, size }
-  })
+    if globals_named(runs, name) is some(globals) { shared.push(globals) }
+  }
+
+  shared
+}
+
+// Returns none if some snapshot has no region with this name.
+fn globals_named(runs: [Run], name: Text) -> Globals? {
+  claim if result is some(globals) { globals.name == name }
+
+  var starts = List<u64>(), size = u64.max_value()
+  for run in runs {
+    region = try run.snapshot.globals(name)
+    starts.push(region.start)
+    size = min(size, region.end - region.start)
+  }
+
+  Globals { name, starts, size }
 }
 
 // If the value is itself a global, that's the one chain of depth 0.
-fn chains_without_pointers(runs: [Run], globals: [Globals]) -> List<Chain> {
-  globals.filter_map(each => {
-    root = try offset_to_value(runs, each.starts)
-    if root < each.size { Chain { base: each.name, root: Int(root), offsets: [] } } else { none }
-  })
+fn chains_without_pointers(runs: [Run]) -> List<Chain> {
+  claim result.size <= 1 and every chain in result { chain.offsets.size == 0 }
+
+  first = runs[0]
+  region = first.snapshot.regions[first.snapshot.region_from(first.marked)]
+  base = region.name else return []
+  chain = Chain { base, root: Int(first.marked - region.start), offsets: [] }
+  if chain.is_stable(runs) { [chain] } else { [] }
 }
 
 // Returns the offset from `bases` to the marked address, if it's the same in every run.

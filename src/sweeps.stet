@@ -26,6 +26,12 @@ pub fn block_at(
   offset: u64,
   edit first_slots: [Int],
 ) -> Block? {
+  claim if result is some(block) {
+    every bit in 0..64 {
+      if has_bit(block.bits, bit) { bit * runs[0].snapshot.pointer_size.bytes < block.size }
+    }
+  }
+
   shift = runs[0].snapshot.pointer_size.shift
   var bits = u64.max_value(), size = u64(64) << shift
   for i, run in runs {

@@ -55,7 +55,21 @@ fn Walk.take_step(edit self) {
 
 // Returns false if the steps ran out first.
 fn Walk.try_all(edit self, globals: [Globals]) -> Bool {
-  for each in globals {
+  proved require are_in_order(globals) and @path.is_empty() and @depth >= 1
+  proved require every listed: Chain { not @shortlist.has(listed) }
+  claim @shortlist.room == old @shortlist.room
+  claim every listed: Chain {
+    if @shortlist.has(listed) { listed.offsets.size == old @depth }
+  }
+
+  for done, each in globals {
+    invariant @path.is_empty() and @shortlist.room == old @shortlist.room
+    invariant every listed: Chain {
+      if @shortlist.has(listed) {
+        listed.offsets.size == @depth and any i in 0..done { listed.base == globals[i].name }
+      }
+    }
+
     @start_from(each) catch _ { return false }
   }
 
@@ -63,6 +77,11 @@ fn Walk.try_all(edit self, globals: [Globals]) -> Bool {
 }
 
 fn Walk.start_from(edit self, globals: Globals) {
+  proved require @depth >= 1 and @path.is_empty()
+  proved require every listed: Chain {
+    if @shortlist.has(listed) { listed.offsets.size == @depth and listed.base < globals.name }
+  }
+
   @base = globals.name
   @frames[@depth].bases = globals.starts
   _ = @sweep(@depth, 0, globals.size - 1)
@@ -74,17 +93,36 @@ fn Walk.start_from(edit self, globals: Globals) {
 // This and the methods below return a floor for the memo: the rest of any chain from here has
 // offsets that add up to at least that much. It's `beyond_any_sum` at a dead end.
 fn Walk.sweep(edit self, left: Depth, sum: Int, last_offset: u64) -> Int {
+  proved require left >= 1 and @is_ready(@depth - left)
+  claim @has_only_added_below(old self)
+  claim if succeeds { @path == old @path }
+
   shift = @runs[0].snapshot.pointer_size.shift
   var floor = beyond_any_sum
   var block_offset = sweeps.first_aligned_offset(@runs, @frames[left].bases) else return floor
   while block_offset <= last_offset {
+    invariant @path == old @path
+      and @has_only_added_below(old self)
+      and @has_only_passed(block_offset)
+
     @take_step()
     edit frame = @frames[left]
     block = sweeps.block_at(@runs, @trails, left, frame.bases, block_offset, edit frame.first_slots)
       else break
 
     var bits = block.bits
+    spec var next_offset = Int(block_offset)
     while bits != 0 {
+      invariant @path == old @path
+        and @has_only_added_below(old self)
+        and @has_only_passed(next_offset)
+      invariant next_offset <= block_offset + block.size
+      invariant every bit in 0..64 {
+        if has_bit(bits, bit) {
+          has_bit(block.bits, bit) and next_offset <= block_offset + (bit << shift)
+        }
+      }
+
       bit = bits.trailing_zeros()
       bits &= bits - 1
       offset = Int(block_offset) + (bit << shift)
@@ -96,6 +134,7 @@ fn Walk.sweep(edit self, left: Depth, sum: Int, last_offset: u64) -> Int {
       @path.push(offset)
       floor = min(floor, cost + @follow(left, bit, sum + cost))
       _ = @path.pop()
+      spec next_offset = offset + 1
     }
 
     block_offset += block.size
@@ -106,6 +145,10 @@ fn Walk.sweep(edit self, left: Depth, sum: Int, last_offset: u64) -> Int {
 
 // Follows the pointer that's at `bit` of the block, in every run.
 fn Walk.follow(edit self, left: Depth, bit: Int, sum: Int) -> Int {
+  proved require 1 <= left <= @depth and @is_ready(@depth - left + 1)
+  claim @has_only_added_below(old self)
+  claim if succeeds { @path == old @path }
+
   @take_step()
   next = left - 1
   for i, run in @runs {
@@ -126,6 +169,9 @@ fn Walk.follow(edit self, left: Depth, bit: Int, sum: Int) -> Int {
 
 // The last pointer was on the trails' first level, so its offset is known to be within the limit.
 fn Walk.finish(edit self, sum: Int) -> Int {
+  proved require @depth >= 1 and @is_ready(@depth)
+  claim @has_only_added_below(old self) and @path == old @path
+
   offset = Int(offset_to_value(@runs, @frames[0].bases) else return beyond_any_sum)
   if sum + offset < @shortlist.cutoff() {
     offsets = List.filled_by(@depth, i => Offset(@path.get(i + 1) else offset))

@@ -1,11 +1,6 @@
 // Where a chain is after each of its pointers. The proof of the search follows it in these terms.
 part of chains
 
-// What's added to the base after `count` pointers. Before any, that's the root.
-pub spec fn Chain.step(self, count: Int) -> Int {
-  if 1 <= count <= @offsets.size { @offsets[count - 1] } else { @root }
-}
-
 // The last pointer that was read, or before any, the start of the globals.
 pub spec fn Chain.base_after(self, snapshot: Snapshot, count: Int) -> u64 {
   decreases max(count, 0)
@@ -61,4 +56,9 @@ proof fn walk_first(chain: Chain, snapshot: Snapshot, start: u64, count: Int, en
       snapshots.pointer_is_word(snapshot, address, end - chain.step(count))
     }
   }
+}
+
+pub proof fn ranks_are_ordered(a: Chain, b: Chain, c: Chain) {
+  require a.ranks_above(b) and b.ranks_above(c)
+  claim a.ranks_above(c)
 }
