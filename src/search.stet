@@ -17,6 +17,10 @@ pub type Count = Int where it >= 1
 // A step is to test one block of slots, or to follow one pointer, in all the runs.
 pub data Limits { max_depth: Depth, max_offset: Offset, max_chains: Count, max_steps: Count }
 
+pub spec fn Limits.allow(self, chain: Chain) -> Bool {
+  chain.offsets.size <= @max_depth and chain.has_offsets_up_to(@max_offset)
+}
+
 pub type Ending =
   | complete          // There are no other chains within the limits on depth and offset.
   | enough_found      // These are the best chains, and there may be others.
@@ -38,7 +42,7 @@ pub fn find(runs: [Run], limits: Limits) -> Findings {
   }
 
   claim is_best_first(result.chains) and result.chains.size <= limits.max_chains
-  claim every chain in result.chains { chain.offsets.size <= limits.max_depth }
+  claim every chain in result.chains { limits.allow(chain) }
 
   findings = propose(runs, limits)
   if not findings.chains.all(chain => chain.is_stable(runs)) {
@@ -65,14 +69,14 @@ fn can_be_compared(runs: [Run]) -> Bool {
 // This is the fast search, which is only tested. `find` checks each chain that it comes up with.
 fn propose(runs: [Run], limits: Limits) -> Findings {
   claim is_best_first(result.chains) and result.chains.size <= limits.max_chains
-  claim every chain in result.chains { chain.offsets.size <= limits.max_depth }
+  claim every chain in result.chains { limits.allow(chain) }
 
   globals = shared_globals(runs)
   var trails = runs.map(run => Trail(run, limits.max_offset))
   var chains = chains_without_pointers(runs), steps_left = Int(limits.max_steps)
   for depth in 1..limits.max_depth + 1 {
     invariant is_best_first(chains) and chains.size <= limits.max_chains
-    invariant every chain in chains { chain.offsets.size < depth }
+    invariant every chain in chains { chain.offsets.size < depth and limits.allow(chain) }
 
     if chains.size >= limits.max_chains { break }
     trails.parallel_each((i, edit trail) => trail.deepen(runs[i]))

@@ -59,14 +59,14 @@ fn Walk.try_all(edit self, globals: [Globals]) -> Bool {
   proved require every listed: Chain { not @shortlist.has(listed) }
   claim @shortlist.room == old @shortlist.room
   claim every listed: Chain {
-    if @shortlist.has(listed) { listed.offsets.size == old @depth }
+    if @shortlist.has(listed) { (old self).fits(listed) }
   }
 
   for done, each in globals {
     invariant @path.is_empty() and @shortlist.room == old @shortlist.room
     invariant every listed: Chain {
       if @shortlist.has(listed) {
-        listed.offsets.size == @depth and any i in 0..done { listed.base == globals[i].name }
+        @fits(listed) and any i in 0..done { listed.base == globals[i].name }
       }
     }
 
@@ -79,7 +79,7 @@ fn Walk.try_all(edit self, globals: [Globals]) -> Bool {
 fn Walk.start_from(edit self, globals: Globals) {
   proved require @depth >= 1 and @path.is_empty()
   proved require every listed: Chain {
-    if @shortlist.has(listed) { listed.offsets.size == @depth and listed.base < globals.name }
+    if @shortlist.has(listed) { @fits(listed) and listed.base < globals.name }
   }
 
   @base = globals.name
@@ -94,6 +94,7 @@ fn Walk.start_from(edit self, globals: Globals) {
 // offsets that add up to at least that much. It's `beyond_any_sum` at a dead end.
 fn Walk.sweep(edit self, left: Depth, sum: Int, last_offset: u64) -> Int {
   proved require left >= 1 and @is_ready(@depth - left)
+  proved require left == @depth or last_offset == @max_offset
   claim @has_only_added_below(old self)
   claim if succeeds { @path == old @path }
 
@@ -167,12 +168,13 @@ fn Walk.follow(edit self, left: Depth, bit: Int, sum: Int) -> Int {
   floor
 }
 
-// The last pointer was on the trails' first level, so its offset is known to be within the limit.
+// Lists the chain if the last pointer is the same offset below the value in every run.
 fn Walk.finish(edit self, sum: Int) -> Int {
   proved require @depth >= 1 and @is_ready(@depth)
   claim @has_only_added_below(old self) and @path == old @path
 
   offset = Int(offset_to_value(@runs, @frames[0].bases) else return beyond_any_sum)
+  if offset > @max_offset { return beyond_any_sum }
   if sum + offset < @shortlist.cutoff() {
     offsets = List.filled_by(@depth, i => Offset(@path.get(i + 1) else offset))
     @shortlist.add(Chain { base: @base, root: @path[0], offsets })

@@ -21,13 +21,17 @@ spec fn is_behind(chain: Chain, base: Text, path: [Int]) -> Bool {
   }
 }
 
+spec fn Walk.fits(self, chain: Chain) -> Bool {
+  chain.offsets.size == @depth and chain.has_offsets_up_to(@max_offset)
+}
+
 // Whether the walk has taken `count` steps, and has yet to list a chain that's below them.
 spec fn Walk.is_ready(self, count: Int) -> Bool {
-  @path.size == count and every listed: Chain {
-    if @shortlist.has(listed) {
-      listed.offsets.size == @depth and is_behind(listed, @base, @path)
+  @path.size == count
+    and (every i in 1..count { @path[i] <= @max_offset })
+    and every listed: Chain {
+      if @shortlist.has(listed) { @fits(listed) and is_behind(listed, @base, @path) }
     }
-  }
 }
 
 // The same, but it may have listed some whose next step is less than `offset`.
@@ -44,7 +48,7 @@ spec fn Walk.has_only_passed(self, offset: Int) -> Bool {
 spec fn Walk.has_only_added_below(self, before: Walk) -> Bool {
   @shortlist.room == before.shortlist.room and every listed: Chain {
     if @shortlist.has(listed) and not before.shortlist.has(listed) {
-      listed.offsets.size == before.depth and is_below(listed, before.base, before.path)
+      before.fits(listed) and is_below(listed, before.base, before.path)
     }
   }
 }
