@@ -7,9 +7,32 @@
 
 // An entry is one word for the floor and the pointers left, and then the addresses.
 pub type Memo { words: List<u64>, entry_size: Size, entry_count: Size }
+  claim @entry_size > 0 and @entry_count > 0 and @words.size == @entry_size * @entry_count
+
+pub spec fn Memo.run_count(self) -> Int { @entry_size - 1 }
+
+// Whether some entry has this floor for this place. A floor of 0 says nothing.
+pub spec fn Memo.has(self, left: u8, bases: [u64], floor: Int) -> Bool {
+  floor > 0 and any entry in 0..@entry_count { @entry_is(entry, left, bases, floor) }
+}
+
+spec fn Memo.entry_is(self, entry: Int, left: u8, bases: [u64], floor: Int) -> Bool {
+  at = entry * @entry_size
+  0 <= at
+    and at + @entry_size <= @words.size
+    and @words[at] == floor * 256 + left
+    and bases.size == @run_count()
+    and every i in 0..bases.size { @words[at + 1 + i] == bases[i] }
+}
 
 pub fn Memo.new(run_count: Size, entry_count: Size) -> Memo {
   require entry_count > 0
+  claim result.run_count() == run_count
+  claim every left: u8 {
+    every bases: List<u64> {
+      every floor: Int { not result.has(left, bases, floor) }
+    }
+  }
 
   entry_size = run_count + 1
   Memo { words: List.filled(entry_size * entry_count, u64(0)), entry_size, entry_count }
@@ -17,7 +40,9 @@ pub fn Memo.new(run_count: Size, entry_count: Size) -> Memo {
 
 // Returns 0 for a place that it doesn't know.
 pub fn Memo.floor(self, left: u8, bases: [u64]) -> Int {
-  at = @entry_for(left, bases)
+  claim if bases.size == @run_count() { result == 0 or @has(left, bases, result) }
+
+  at = @entry_for(left, bases) * @entry_size
   if u8.wrap(@words[at]) != left { return 0 }
   for i, base in bases {
     if @words[at + 1 + i] != base { return 0 }
@@ -27,18 +52,36 @@ pub fn Memo.floor(self, left: u8, bases: [u64]) -> Int {
 }
 
 pub fn Memo.record(edit self, left: u8, bases: [u64], floor: Int) {
-  at = @entry_for(left, bases)
+  claim @run_count() == (old self).run_count()
+
+  // It learns nothing about any other place.
+  claim if bases.size == @run_count() {
+    every other_left: u8 {
+      every other_bases: List<u64> {
+        every other_floor: Int {
+          if @has(other_left, other_bases, other_floor)
+              and not (old self).has(other_left, other_bases, other_floor) {
+            other_left == left and other_bases == bases and other_floor == floor
+          }
+        }
+      }
+    }
+  }
+
+  at = @entry_for(left, bases) * @entry_size
   @words[at] = (u64(floor) << 8) | left
   for i, base in bases { @words[at + 1 + i] = base }
 }
 
 fn Memo.entry_for(self, left: u8, bases: [u64]) -> Int {
+  claim 0 <= result < @entry_count
+
   var hash = u64(left)
   for base in bases {
     hash = (hash.rotate_left(29) ^ base) *% 0x9e37_79b9_7f4a_7c15
   }
 
-  Int(hash.mul_high(u64(@entry_count))) * @entry_size
+  Int(hash.mul_high(u64(@entry_count)))
 }
 
 test "a place that shares an entry isn't mistaken for another" {
