@@ -68,6 +68,7 @@ fn can_be_compared(runs: [Run]) -> Bool {
 
 // This is the fast search, which is only tested. `find` checks each chain that it comes up with.
 fn propose(runs: [Run], limits: Limits) -> Findings {
+  proved require can_be_compared(runs)
   claim is_best_first(result.chains) and result.chains.size <= limits.max_chains
   claim every chain in result.chains { limits.allow(chain) }
 
@@ -101,7 +102,7 @@ type Globals { name: Text, starts: List<u64>, size: u64 }
 
 // They're sorted by name, so that the order of the snapshots can't affect the answer.
 fn shared_globals(runs: [Run]) -> List<Globals> {
-  claim are_in_order(result)
+  claim are_in_order(result) and every globals in result { globals.starts.size == runs.size }
 
   names = runs[0].snapshot.regions.filter_map(region => region.name).sorted()
   prove every j in 0..names.size {
@@ -110,7 +111,7 @@ fn shared_globals(runs: [Run]) -> List<Globals> {
 
   var shared = List<Globals>()
   for done, name in names {
-    invariant are_in_order(shared)
+    invariant are_in_order(shared) and every globals in shared { globals.starts.size == runs.size }
     invariant every globals in shared {
       any i in 0..done { globals.name == names[i] }
     }
@@ -123,7 +124,7 @@ fn shared_globals(runs: [Run]) -> List<Globals> {
 
 // Returns none if some snapshot has no region with this name.
 fn globals_named(runs: [Run], name: Text) -> Globals? {
-  claim if result is some(globals) { globals.name == name }
+  claim if result is some(globals) { globals.name == name and globals.starts.size == runs.size }
 
   var starts = List<u64>(), size = u64.max_value()
   for run in runs {

@@ -8,11 +8,55 @@ import ./trails { Trail }
 // regions, it's that of the whole gap.
 pub data Block { bits: u64, size: u64 }
 
+pub spec fn have_one_pointer_size(runs: [Run]) -> Bool {
+  runs.size > 0 and every run in runs { run.snapshot.pointer_size == runs[0].snapshot.pointer_size }
+}
+
+// Whether a pointer could be stored `offset` bytes after each of `bases`.
+pub spec fn are_aligned(runs: [Run], bases: [u64], offset: Int) -> Bool {
+  runs.size > 0
+    and every base in bases { (base + offset) % runs[0].snapshot.pointer_size.bytes == 0 }
+}
+
+// Whether every trail's level for `depth` has the slot that's `offset` bytes after its base.
+pub spec fn is_on_all_trails(
+  runs: [Run],
+  trails: [Trail],
+  depth: Int,
+  bases: [u64],
+  offset: Int,
+) -> Bool {
+  trails.size == runs.size and bases.size == runs.size and every i in 0..runs.size {
+    runs[i].snapshot.is_slot(bases[i] + offset)
+      and trails[i].has(depth, runs[i].snapshot.slot_at(bases[i] + offset))
+  }
+}
+
+// Whether `bit` of a block stands for the slots that are `offset` bytes after `bases`.
+pub spec fn is_bit_for(
+  runs: [Run],
+  bases: [u64],
+  offset: Int,
+  first_slots: [Int],
+  bit: Int,
+) -> Bool {
+  first_slots.size == runs.size and bases.size == runs.size and every i in 0..runs.size {
+    first_slots[i] + bit == runs[i].snapshot.slot_at(bases[i] + offset)
+  }
+}
+
 // Returns the first offset from `bases` at which a pointer could be stored in every snapshot.
 pub fn first_aligned_offset(runs: [Run], bases: [u64]) -> u64? {
-  mask = u64(runs[0].snapshot.pointer_size.bytes - 1)
-  if bases.any(base => (base ^ bases[0]) & mask != 0) { return none }
-  (u64(0) -% bases[0]) & mask
+  claim if result is some(first) { are_aligned(runs, bases, first) }
+  claim every offset: Size {
+    if are_aligned(runs, bases, offset) { result is some(first) and first <= offset }
+  }
+
+  alignment = u64(runs[0].snapshot.pointer_size.bytes)
+  mask = alignment - 1
+  prove every base in bases { base & mask == base % alignment }
+  if bases.any(base => base & mask != bases[0] & mask) { return none }
+  (alignment - (bases[0] & mask)) & mask
 }
 
 // Returns the block that starts `offset` bytes after `bases`, in the trails' level for `depth`, or
@@ -26,15 +70,41 @@ pub fn block_at(
   offset: u64,
   edit first_slots: [Int],
 ) -> Block? {
+  proved require have_one_pointer_size(runs) and are_aligned(runs, bases, offset)
+  proved require first_slots.size == runs.size
+  spec pointer_size = runs[0].snapshot.pointer_size
   claim if result is some(block) {
-    every bit in 0..64 {
-      if has_bit(block.bits, bit) { bit * runs[0].snapshot.pointer_size.bytes < block.size }
+    block.size % u64(pointer_size.bytes) == 0 and every bit in 0..64 {
+      if has_bit(block.bits, bit) { bit << pointer_size.shift < block.size }
+    }
+  }
+
+  // An offset that's on all the trails is in this block, or beyond it.
+  claim every later: Size {
+    if later >= offset and is_on_all_trails(runs, trails, depth, bases, later) {
+      result is some(block)
+        and if later < offset + block.size {
+          has_bit(block.bits, (later - offset) >> pointer_size.shift)
+            and is_bit_for(runs, bases, later, first_slots, (later - offset) >> pointer_size.shift)
+        } else {
+          true
+        }
     }
   }
 
   shift = runs[0].snapshot.pointer_size.shift
   var bits = u64.max_value(), size = u64(64) << shift
   for i, run in runs {
+    invariant 0 < size <= 64 << shift and size % u64(pointer_size.bytes) == 0
+    invariant every later: Size {
+      if offset <= later < offset + size and is_on_all_trails(runs, trails, depth, bases, later) {
+        has_bit(bits, (later - offset) >> shift) and every done in 0..i {
+          first_slots[done] + ((later - offset) >> shift)
+            == runs[done].snapshot.slot_at(bases[done] + later)
+        }
+      }
+    }
+
     address = try bases[i].checked_add(offset)
     region = try run.snapshot.regions.get(run.snapshot.region_from(address))
     if address < region.start { return Block { bits: 0, size: region.start - address } }

@@ -29,6 +29,10 @@ pub spec fn is_whole_level(level: SlotSet, run: Run, max_offset: Int, left: Int)
   }
 }
 
+pub spec fn Trail.has(self, depth: Int, slot: Int) -> Bool {
+  1 <= depth <= @levels.size and @levels[depth - 1].has(slot)
+}
+
 pub fn Trail.new(run: Run, max_offset: Offset) -> Trail {
   claim result.covers(run, max_offset, 0)
 

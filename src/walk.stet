@@ -21,6 +21,10 @@ type Walk {
   path: List<Int> = [],  // the root and the offsets that have been taken so far
   frames: List<Frame>,   // indexed by the number of pointers that are left to follow
 }
+  claim sweeps.have_one_pointer_size(@runs) and @frames.size == @depth + 1
+  claim every frame in @frames {
+    frame.bases.size == @runs.size and frame.first_slots.size == @runs.size
+  }
 
 // A larger memo misses the cache more often than it saves a sweep.
 const max_memo_entries = 1 << 18
@@ -33,6 +37,8 @@ fn Walk.new(
   room: Count,
   steps_left: Int,
 ) -> Walk {
+  proved require sweeps.have_one_pointer_size(runs)
+
   frame = Frame { bases: List.filled(runs.size, u64(0)), first_slots: List.filled(runs.size, 0) }
   Walk {
     runs,
@@ -56,6 +62,7 @@ fn Walk.take_step(edit self) {
 // Returns false if the steps ran out first.
 fn Walk.try_all(edit self, globals: [Globals]) -> Bool {
   proved require are_in_order(globals) and @path.is_empty() and @depth >= 1
+  proved require every each in globals { each.starts.size == @runs.size }
   proved require every listed: Chain { not @shortlist.has(listed) }
   claim @shortlist.room == old @shortlist.room
   claim every listed: Chain {
@@ -77,7 +84,7 @@ fn Walk.try_all(edit self, globals: [Globals]) -> Bool {
 }
 
 fn Walk.start_from(edit self, globals: Globals) {
-  proved require @depth >= 1 and @path.is_empty()
+  proved require @depth >= 1 and @path.is_empty() and globals.starts.size == @runs.size
   proved require every listed: Chain {
     if @shortlist.has(listed) { @fits(listed) and listed.base < globals.name }
   }
@@ -96,15 +103,18 @@ fn Walk.sweep(edit self, left: Depth, sum: Int, last_offset: u64) -> Int {
   proved require left >= 1 and @is_ready(@depth - left)
   proved require left == @depth or last_offset == @max_offset
   claim @has_only_added_below(old self)
-  claim if succeeds { @path == old @path }
+  claim if succeeds {
+    @has_returned_to(old self, left + 1) and @frames[left].bases == old @frames[left].bases
+  }
 
+  spec bases = @frames[left].bases
   shift = @runs[0].snapshot.pointer_size.shift
   var floor = beyond_any_sum
   var block_offset = sweeps.first_aligned_offset(@runs, @frames[left].bases) else return floor
   while block_offset <= last_offset {
-    invariant @path == old @path
-      and @has_only_added_below(old self)
-      and @has_only_passed(block_offset)
+    invariant @has_returned_to(old self, left + 1) and @frames[left].bases == bases
+    invariant @has_only_added_below(old self) and @has_only_passed(block_offset)
+    invariant sweeps.are_aligned(@runs, bases, block_offset)
 
     @take_step()
     edit frame = @frames[left]
@@ -114,9 +124,8 @@ fn Walk.sweep(edit self, left: Depth, sum: Int, last_offset: u64) -> Int {
     var bits = block.bits
     spec var next_offset = Int(block_offset)
     while bits != 0 {
-      invariant @path == old @path
-        and @has_only_added_below(old self)
-        and @has_only_passed(next_offset)
+      invariant @has_returned_to(old self, left + 1) and @frames[left].bases == bases
+      invariant @has_only_added_below(old self) and @has_only_passed(next_offset)
       invariant next_offset <= block_offset + block.size
       invariant every bit in 0..64 {
         if has_bit(bits, bit) {
@@ -148,7 +157,7 @@ fn Walk.sweep(edit self, left: Depth, sum: Int, last_offset: u64) -> Int {
 fn Walk.follow(edit self, left: Depth, bit: Int, sum: Int) -> Int {
   proved require 1 <= left <= @depth and @is_ready(@depth - left + 1)
   claim @has_only_added_below(old self)
-  claim if succeeds { @path == old @path }
+  claim if succeeds { @has_returned_to(old self, left) }
 
   @take_step()
   next = left - 1

@@ -52,3 +52,8 @@ spec fn Walk.has_only_added_below(self, before: Walk) -> Bool {
     }
   }
 }
+
+// Whether the path is as it was before, and so are the frames from `left` up.
+spec fn Walk.has_returned_to(self, before: Walk, left: Size) -> Bool {
+  @path == before.path and every i in left..@frames.size { before.frames.get(i) == @frames[i] }
+}
