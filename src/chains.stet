@@ -73,6 +73,9 @@ pub spec fn Chain.step(self, count: Int) -> Int {
 // Returns the address where the chain ends, or none if it breaks on the way.
 pub fn Chain.follow(self, snapshot: Snapshot) -> u64? {
   claim if result is some(end) { @reaches(snapshot, end) }
+  claim every end: u64 {
+    if @walks_to(snapshot, end) { result == end }
+  }
 
   globals = try snapshot.globals(@base)
   if @root >= globals.size() { return none }
@@ -81,6 +84,7 @@ pub fn Chain.follow(self, snapshot: Snapshot) -> u64? {
   for done, offset in @offsets {
     // The offsets so far have led here by captured pointers alone.
     invariant leads(snapshot, globals.start + u64(@root), @offsets[..done], address)
+    invariant address == @address_after(snapshot, done)
 
     pointer = try snapshot.pointer_at(address)
     address = try pointer.checked_add(u64(offset))
@@ -94,6 +98,8 @@ pub fn Chain.is_stable(self, runs: [Run]) -> Bool {
   claim if result {
     every run in runs { @reaches(run.snapshot, run.marked) }
   }
+
+  claim if @walks_in_all(runs) { result }
 
   runs.all(run => @follow(run.snapshot) == run.marked)
 }

@@ -28,6 +28,20 @@ pub type Ending =
 
 pub data Findings { chains: List<Chain>, ending: Ending }
 
+// Whether this is one of the chains that the user is asking for.
+pub spec fn is_answer(chain: Chain, runs: [Run], limits: Limits) -> Bool {
+  limits.allow(chain) and every run in runs { chain.reaches(run.snapshot, run.marked) }
+}
+
+// Whether the chain is listed, or else the ending gives the reason that it isn't.
+pub spec fn Findings.account_for(self, chain: Chain) -> Bool {
+  @chains.has(chain) or match @ending {
+    :complete => false
+    :enough_found => every listed in @chains { listed.comes_before(chain) }
+    :cut_short(depth) => chain.offsets.size >= depth
+  }
+}
+
 // Each chain comes before all those after it, so none is repeated.
 pub spec fn is_best_first(chains: [Chain]) -> Bool {
   every j in 0..chains.size {
@@ -43,8 +57,21 @@ pub fn find(runs: [Run], limits: Limits) -> Findings {
 
   claim is_best_first(result.chains) and result.chains.size <= limits.max_chains
   claim every chain in result.chains { limits.allow(chain) }
+  claim every chain: Chain {
+    if is_answer(chain, runs, limits) { result.account_for(chain) }
+  }
+
+  claim if result.ending is :enough_found { result.chains.size == limits.max_chains }
 
   findings = propose(runs, limits)
+  prove every chain: Chain {
+    if is_answer(chain, runs, limits) { chain.walks_in_all(runs) }
+  } by {
+    prove every run in runs { chain.walks_to(run.snapshot, run.marked) } by {
+      chains.reaching_is_walking(chain, run.snapshot, run.marked)
+    }
+  }
+
   if not findings.chains.all(chain => chain.is_stable(runs)) {
     panic("the search found a chain that doesn't work")
   }
@@ -71,6 +98,11 @@ fn propose(runs: [Run], limits: Limits) -> Findings {
   proved require can_be_compared(runs)
   claim is_best_first(result.chains) and result.chains.size <= limits.max_chains
   claim every chain in result.chains { limits.allow(chain) }
+  claim every chain: Chain {
+    if limits.allow(chain) and chain.walks_in_all(runs) { result.account_for(chain) }
+  }
+
+  claim if result.ending is :enough_found { result.chains.size == limits.max_chains }
 
   globals = shared_globals(runs)
   var trails = runs.map(run => Trail(run, limits.max_offset))
@@ -79,9 +111,15 @@ fn propose(runs: [Run], limits: Limits) -> Findings {
     invariant is_best_first(chains) and chains.size <= limits.max_chains
     invariant every chain in chains { chain.offsets.size < depth and limits.allow(chain) }
 
+    invariant are_whole(trails, runs, limits.max_offset, depth - 1)
+    invariant has_all_below(chains, depth, runs, limits)
+
     if chains.size >= limits.max_chains { break }
     trails.parallel_each((i, edit trail) => trail.deepen(runs[i]))
-    if trails.any(trail => trail.level(depth).is_empty()) { break }
+    if trails.any(trail => trail.level(depth).is_empty()) {
+      proof none_is_this_deep(trails, runs, limits.max_offset, depth)
+      break
+    }
 
     room = limits.max_chains - chains.size
     var walk = Walk(runs, trails, depth, limits.max_offset, room, steps_left)
@@ -102,6 +140,12 @@ type Globals { name: Text, starts: List<u64>, size: u64 }
 
 // They're sorted by name, so that the order of the snapshots can't affect the answer.
 fn shared_globals(runs: [Run]) -> List<Globals> {
+  claim every chain: Chain {
+    if chain.walks_in_all(runs) {
+      any globals in result { starts_in(chain, globals, runs) }
+    }
+  }
+
   claim are_in_order(result) and every globals in result { globals.starts.size == runs.size }
 
   names = runs[0].snapshot.regions.filter_map(region => region.name).sorted()
@@ -116,6 +160,12 @@ fn shared_globals(runs: [Run]) -> List<Globals> {
       any i in 0..done { globals.name == names[i] }
     }
 
+    invariant every chain: Chain {
+      if chain.walks_in_all(runs) and names[..done].has(chain.base) {
+        any globals in shared { starts_in(chain, globals, runs) }
+      }
+    }
+
     if globals_named(runs, name) is some(globals) { shared.push(globals) }
   }
 
@@ -125,9 +175,20 @@ fn shared_globals(runs: [Run]) -> List<Globals> {
 // Returns none if some snapshot has no region with this name.
 fn globals_named(runs: [Run], name: Text) -> Globals? {
   claim if result is some(globals) { globals.name == name and globals.starts.size == runs.size }
+  claim every chain: Chain {
+    if chain.walks_in_all(runs) and chain.base == name {
+      result is some(globals) and starts_in(chain, globals, runs)
+    }
+  }
 
   var starts = List<u64>(), size = u64.max_value()
-  for run in runs {
+  for done, run in runs {
+    invariant starts.size == done and every chain: Chain {
+      if chain.walks_in_all(runs) and chain.base == name {
+        chain.root < size and is_at(chain, runs[..done], 0, starts)
+      }
+    }
+
     region = try run.snapshot.globals(name)
     starts.push(region.start)
     size = min(size, region.end - region.start)
@@ -139,6 +200,9 @@ fn globals_named(runs: [Run], name: Text) -> Globals? {
 // If the value is itself a global, that's the one chain of depth 0.
 fn chains_without_pointers(runs: [Run]) -> List<Chain> {
   claim result.size <= 1 and every chain in result { chain.offsets.size == 0 }
+  claim every chain: Chain {
+    if chain.offsets.size == 0 and chain.walks_in_all(runs) { result.has(chain) }
+  }
 
   first = runs[0]
   region = first.snapshot.regions[first.snapshot.region_from(first.marked)]

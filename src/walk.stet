@@ -25,6 +25,8 @@ type Walk {
   claim every frame in @frames {
     frame.bases.size == @runs.size and frame.first_slots.size == @runs.size
   }
+  claim are_whole(@trails, @runs, @max_offset, @depth) and @memo.run_count() == @runs.size
+  claim has_true_floors(@memo, @runs, @depth, @max_offset)
 
 // A larger memo misses the cache more often than it saves a sweep.
 const max_memo_entries = 1 << 18
@@ -37,7 +39,7 @@ fn Walk.new(
   room: Count,
   steps_left: Int,
 ) -> Walk {
-  proved require sweeps.have_one_pointer_size(runs)
+  proved require sweeps.have_one_pointer_size(runs) and are_whole(trails, runs, max_offset, depth)
 
   frame = Frame { bases: List.filled(runs.size, u64(0)), first_slots: List.filled(runs.size, 0) }
   Walk {
@@ -69,8 +71,11 @@ fn Walk.try_all(edit self, globals: [Globals]) -> Bool {
     if @shortlist.has(listed) { (old self).fits(listed) }
   }
 
+  claim if result { @has_searched(globals) }
+
   for done, each in globals {
     invariant @path.is_empty() and @shortlist.room == old @shortlist.room
+    invariant @has_searched(globals[..done])
     invariant every listed: Chain {
       if @shortlist.has(listed) {
         @fits(listed) and any i in 0..done { listed.base == globals[i].name }
@@ -107,7 +112,13 @@ fn Walk.sweep(edit self, left: Depth, sum: Int, last_offset: u64) -> Int {
     @has_returned_to(old self, left + 1) and @frames[left].bases == old @frames[left].bases
   }
 
+  claim if succeeds {
+    @has_lost_nothing(old self) and @has_swept_to(last_offset + 1, left, sum, result)
+  }
+
   spec bases = @frames[left].bases
+  spec count = @depth - left
+  proof chains_keep_to_trails(self, left, bases)
   shift = @runs[0].snapshot.pointer_size.shift
   var floor = beyond_any_sum
   var block_offset = sweeps.first_aligned_offset(@runs, @frames[left].bases) else return floor
@@ -115,6 +126,7 @@ fn Walk.sweep(edit self, left: Depth, sum: Int, last_offset: u64) -> Int {
     invariant @has_returned_to(old self, left + 1) and @frames[left].bases == bases
     invariant @has_only_added_below(old self) and @has_only_passed(block_offset)
     invariant sweeps.are_aligned(@runs, bases, block_offset)
+    invariant @has_lost_nothing(old self) and @has_swept_to(block_offset, left, sum, floor)
 
     @take_step()
     edit frame = @frames[left]
@@ -122,28 +134,52 @@ fn Walk.sweep(edit self, left: Depth, sum: Int, last_offset: u64) -> Int {
       else break
 
     var bits = block.bits
+    spec first_slots = @frames[left].first_slots
     spec var next_offset = Int(block_offset)
     while bits != 0 {
       invariant @has_returned_to(old self, left + 1) and @frames[left].bases == bases
+      invariant @frames[left].first_slots == first_slots
       invariant @has_only_added_below(old self) and @has_only_passed(next_offset)
-      invariant next_offset <= block_offset + block.size
+      invariant block_offset <= next_offset <= block_offset + block.size
       invariant every bit in 0..64 {
-        if has_bit(bits, bit) {
-          has_bit(block.bits, bit) and next_offset <= block_offset + (bit << shift)
+        has_bit(bits, bit)
+          == (has_bit(block.bits, bit) and next_offset <= block_offset + (bit << shift))
+      }
+
+      invariant @has_lost_nothing(old self) and @has_swept_to(next_offset, left, sum, floor)
+
+      bit = bits.trailing_zeros()
+      prove every chain: Chain {
+        if @meets(chain, left, bases)
+            and next_offset <= chain.step(count) <= block_offset + (bit << shift) {
+          chain.step(count) == block_offset + (bit << shift) and @meets_at_bit(chain, left, bit)
         }
       }
 
-      bit = bits.trailing_zeros()
       bits &= bits - 1
       offset = Int(block_offset) + (bit << shift)
+      prove @has_swept_to(offset, left, sum, floor)
       if offset > Int(last_offset) { return floor }
 
       // A root's offset is only where a global happens to be, so it doesn't count against a chain.
       cost = if left == @depth { 0 } else { offset }
+      proof sums_split(self, left)
+      proof pruning_is_safe(self, offset, @shortlist.cutoff())
       if sum + cost >= @shortlist.cutoff() { return min(floor, cost) }
+      spec before = self
       @path.push(offset)
-      floor = min(floor, cost + @follow(left, bit, sum + cost))
+      rest = @follow(left, bit, sum + cost)
       _ = @path.pop()
+      prove every chain: Chain {
+        if @meets(chain, left, bases) and chain.step(count) == offset {
+          @has_settled(chain, left, sum, cost + rest)
+        }
+      } by {
+        prove before.meets_at_bit(chain, left, bit)
+        prove if is_below(chain, @base, @path) { is_below(chain, @base, @path + [offset]) }
+      }
+
+      floor = min(floor, cost + rest)
       spec next_offset = offset + 1
     }
 
@@ -157,12 +193,30 @@ fn Walk.sweep(edit self, left: Depth, sum: Int, last_offset: u64) -> Int {
 fn Walk.follow(edit self, left: Depth, bit: Int, sum: Int) -> Int {
   proved require 1 <= left <= @depth and @is_ready(@depth - left + 1)
   claim @has_only_added_below(old self)
-  claim if succeeds { @has_returned_to(old self, left) }
+  claim if succeeds {
+    @has_returned_to(old self, left) and @has_lost_nothing(old self)
+  }
+
+  claim every chain: Chain {
+    if succeeds and (old self).meets_at_bit(chain, left, bit) {
+      @has_settled(chain, left - 1, sum, result)
+    }
+  }
 
   @take_step()
   next = left - 1
   for i, run in @runs {
+    invariant every done in 0..i {
+      slot = old @frames[left].first_slots[done] + bit
+      0 <= slot < @runs[done].snapshot.slot_count()
+        and @frames[next].bases[done] == @runs[done].snapshot.word(slot)
+    }
+
     @frames[next].bases[i] = run.snapshot.word(@frames[left].first_slots[i] + bit)
+  }
+
+  prove every chain: Chain {
+    if (old self).meets_at_bit(chain, left, bit) { @meets(chain, next, @frames[next].bases) }
   }
 
   if next == 0 { return @finish(sum) }
@@ -171,8 +225,11 @@ fn Walk.follow(edit self, left: Depth, bit: Int, sum: Int) -> Int {
   if next == 1 { return @sweep(next, sum, u64(@max_offset)) }
 
   known = @memo.floor(u8(next), @frames[next].bases)
+  prove is_floor(known, @runs, @depth, @max_offset, next, @frames[next].bases)
+  proof pruning_is_safe(self, 0, @shortlist.cutoff())
   if sum + known >= @shortlist.cutoff() { return known }
   floor = @sweep(next, sum, u64(@max_offset))
+  prove is_floor(floor, @runs, @depth, @max_offset, next, @frames[next].bases)
   @memo.record(u8(next), @frames[next].bases, floor)
   floor
 }
@@ -180,13 +237,35 @@ fn Walk.follow(edit self, left: Depth, bit: Int, sum: Int) -> Int {
 // Lists the chain if the last pointer is the same offset below the value in every run.
 fn Walk.finish(edit self, sum: Int) -> Int {
   proved require @depth >= 1 and @is_ready(@depth)
-  claim @has_only_added_below(old self) and @path == old @path
+  claim @has_only_added_below(old self)
+    and @has_returned_to(old self, 0)
+    and @has_lost_nothing(old self)
+  claim every chain: Chain {
+    if @meets(chain, 0, @frames[0].bases) { @has_settled(chain, 0, sum, result) }
+  }
+
+  prove every chain: Chain {
+    if @meets(chain, 0, @frames[0].bases) {
+      chain.sum_after(@depth) == chain.step(@depth)
+        and every i in 0..@runs.size { @frames[0].bases[i] + chain.step(@depth) == @runs[i].marked }
+    }
+  }
 
   offset = Int(offset_to_value(@runs, @frames[0].bases) else return beyond_any_sum)
   if offset > @max_offset { return beyond_any_sum }
+  proof pruning_is_safe(self, 0, @shortlist.cutoff())
   if sum + offset < @shortlist.cutoff() {
     offsets = List.filled_by(@depth, i => Offset(@path.get(i + 1) else offset))
-    @shortlist.add(Chain { base: @base, root: @path[0], offsets })
+    found = Chain { base: @base, root: @path[0], offsets }
+    prove every chain: Chain {
+      if @meets(chain, 0, @frames[0].bases) and is_below(chain, @base, @path) { chain == found }
+    } by {
+      prove every i in 0..@depth { chain.offsets[i] == found.offsets[i] } by {
+        prove chain.step(i + 1) == found.offsets[i]
+      }
+    }
+
+    @shortlist.add(found)
   }
 
   offset

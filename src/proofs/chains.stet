@@ -62,3 +62,14 @@ pub proof fn ranks_are_ordered(a: Chain, b: Chain, c: Chain) {
   require a.ranks_above(b) and b.ranks_above(c)
   claim a.ranks_above(c)
 }
+
+// The sum of the offsets that it has yet to add, after `count` pointers.
+pub spec fn Chain.sum_after(self, count: Int) -> Int {
+  claim 0 <= result <= 0xffff_ffff * @offsets.size
+
+  @offsets[(count - 1).clamp(0, @offsets.size)..].sum()
+}
+
+pub spec fn Chain.walks_in_all(self, runs: [Run]) -> Bool {
+  every run in runs { @walks_to(run.snapshot, run.marked) }
+}

@@ -57,3 +57,186 @@ spec fn Walk.has_only_added_below(self, before: Walk) -> Bool {
 spec fn Walk.has_returned_to(self, before: Walk, left: Size) -> Bool {
   @path == before.path and every i in left..@frames.size { before.frames.get(i) == @frames[i] }
 }
+
+// Whether this is a chain that the walk mustn't miss.
+spec fn Walk.wants(self, chain: Chain) -> Bool { @fits(chain) and chain.walks_in_all(@runs) }
+
+// Whether such a chain is at `bases` when it has `left` pointers to go.
+spec fn Walk.meets(self, chain: Chain, left: Int, bases: [u64]) -> Bool {
+  @wants(chain) and is_at(chain, @runs, @depth - left, bases)
+}
+
+// Whether such a chain reads its next pointer from the slots that `bit` of the block stands for.
+spec fn Walk.meets_at_bit(self, chain: Chain, left: Depth, bit: Int) -> Bool {
+  @wants(chain) and left <= @depth and every i in 0..@runs.size {
+    snapshot = @runs[i].snapshot
+    @frames[left].first_slots[i] + bit
+      == snapshot.slot_at(chain.address_after(snapshot, @depth - left))
+  }
+}
+
+// Whether the walk has dealt with a chain that it met, where it had `left` pointers to go and its
+// offsets so far added up to `sum`. The floor has to hold however the chain got there.
+spec fn Walk.has_settled(self, chain: Chain, left: Int, sum: Int, floor: Int) -> Bool {
+  rest = chain.sum_after(@depth - left)
+  floor <= rest
+    and if is_below(chain, @base, @path) and chain.offsets.sum() == sum + rest {
+      @shortlist.accounts_for(chain)
+    } else {
+      true
+    }
+}
+
+// The same, for all the chains that meet it in this frame and whose next step is less than
+// `offset`.
+spec fn Walk.has_swept_to(self, offset: Int, left: Depth, sum: Int, floor: Int) -> Bool {
+  left <= @depth and every chain: Chain {
+    if @meets(chain, left, @frames[left].bases) and chain.step(@depth - left) < offset {
+      @has_settled(chain, left, sum, floor)
+    }
+  }
+}
+
+spec fn Walk.has_lost_nothing(self, before: Walk) -> Bool {
+  every chain: Chain {
+    if before.shortlist.accounts_for(chain) { @shortlist.accounts_for(chain) }
+  }
+}
+
+// Whether a chain that works in every run can start in these globals.
+spec fn starts_in(chain: Chain, globals: Globals, runs: [Run]) -> Bool {
+  chain.base == globals.name
+    and chain.root < globals.size
+    and globals.starts.size == runs.size
+    and every i in 0..runs.size { chain.base_after(runs[i].snapshot, 0) == globals.starts[i] }
+}
+
+// A chain that the walk wants takes an offset that's on all the trails.
+proof fn chains_keep_to_trails(walk: Walk, left: Depth, bases: [u64]) {
+  require 1 <= left <= walk.depth
+  claim every chain: Chain {
+    if walk.meets(chain, left, bases) {
+      step = chain.step(walk.depth - left)
+      0 <= step <= 1 << 56
+        and sweeps.are_aligned(walk.runs, bases, step)
+        and sweeps.is_on_all_trails(walk.runs, walk.trails, left, bases, step)
+    }
+  } by {
+    prove every i in 0..walk.runs.size {
+      walk.runs[i].snapshot.is_slot(bases[i] + chain.step(walk.depth - left))
+        and walk.trails[i].has(
+          left,
+          walk.runs[i].snapshot.slot_at(bases[i] + chain.step(walk.depth - left)),
+        )
+    } by {
+      prove chain.walks_to(walk.runs[i].snapshot, walk.runs[i].marked)
+      prove chain.goes_on(walk.runs[i].snapshot, walk.depth - left)
+    }
+  }
+}
+
+// A chain whose sum isn't below the cutoff needn't be tried, if it would lose every tie.
+proof fn pruning_is_safe(walk: Walk, offset: Int, cutoff: Int) {
+  require walk.has_only_passed(offset) and cutoff == walk.shortlist.cutoff()
+  require walk.path.size <= walk.depth and every listed: Chain {
+    if walk.shortlist.has(listed) { walk.fits(listed) }
+  }
+
+  claim every chain: Chain {
+    if walk.fits(chain)
+        and is_below(chain, walk.base, walk.path)
+        and chain.step(walk.path.size) >= offset
+        and chain.offsets.sum() >= cutoff {
+      walk.shortlist.accounts_for(chain)
+    }
+  } by {
+    prove chain.sum_after(0) < beyond_any_sum
+    prove every listed: Chain {
+      if walk.shortlist.has(listed) { listed.wins_tie(chain) }
+    }
+  }
+}
+
+spec fn are_whole(trails: [Trail], runs: [Run], max_offset: Int, depth: Int) -> Bool {
+  trails.size == runs.size
+    and every i in 0..runs.size { trails[i].covers(runs[i], max_offset, depth) }
+}
+
+spec fn has_true_floors(memo: Memo, runs: [Run], depth: Int, max_offset: Int) -> Bool {
+  every left: u8 {
+    every bases: List<u64> {
+      every floor: Int {
+        if memo.has(left, bases, floor) { is_floor(floor, runs, depth, max_offset, left, bases) }
+      }
+    }
+  }
+}
+
+spec fn is_floor(
+  floor: Int,
+  runs: [Run],
+  depth: Int,
+  max_offset: Int,
+  left: Int,
+  bases: [u64],
+) -> Bool {
+  every chain: Chain {
+    if chain.offsets.size == depth
+        and chain.has_offsets_up_to(max_offset)
+        and chain.walks_in_all(runs)
+        and is_at(chain, runs, depth - left, bases) {
+      floor <= chain.sum_after(depth - left)
+    }
+  }
+}
+
+spec fn is_at(chain: Chain, runs: [Run], count: Int, bases: [u64]) -> Bool {
+  bases.size == runs.size
+    and every i in 0..runs.size { chain.base_after(runs[i].snapshot, count) == bases[i] }
+}
+
+spec fn Walk.has_searched(self, globals: [Globals]) -> Bool {
+  every chain: Chain {
+    if @wants(chain) and any each in globals { starts_in(chain, each, @runs) } {
+      @shortlist.accounts_for(chain)
+    }
+  }
+}
+
+// What's left of a chain's sum is its next offset and then the rest. A root doesn't count.
+proof fn sums_split(walk: Walk, left: Depth) {
+  require left <= walk.depth
+
+  spec count = walk.depth - left
+  claim every chain: Chain {
+    if walk.fits(chain) {
+      chain.sum_after(count)
+        == (if count == 0 { 0 } else { chain.step(count) }) + chain.sum_after(count + 1)
+    }
+  }
+}
+
+// Whether each answer of fewer than `depth` pointers is listed, or the list is full of better ones.
+spec fn has_all_below(chains: [Chain], depth: Int, runs: [Run], limits: Limits) -> Bool {
+  every chain: Chain {
+    if limits.allow(chain) and chain.walks_in_all(runs) and chain.offsets.size < depth {
+      chains.has(chain)
+        or (chains.size == limits.max_chains
+          and every listed in chains { listed.comes_before(chain) })
+    }
+  }
+}
+
+// Once a trail has an empty level, there's no chain of that depth or more.
+proof fn none_is_this_deep(trails: [Trail], runs: [Run], max_offset: Int, depth: Int) {
+  require depth >= 1 and are_whole(trails, runs, max_offset, depth)
+  require any trail in trails {
+    every slot: Int { not trail.has(depth, slot) }
+  }
+
+  claim every chain: Chain {
+    if chain.has_offsets_up_to(max_offset) and chain.walks_in_all(runs) {
+      chain.offsets.size < depth
+    }
+  }
+}
