@@ -86,6 +86,18 @@ pub proof fn rejected_chains_stay_rejected(chain: Chain, run: Run, runs: [Run], 
   claim if find(runs, limits) returns findings { not findings.chains.has(chain) }
 }
 
+// What a complete search didn't find is never found with more snapshots, in whatever order.
+pub proof fn more_snapshots_add_no_chain(some_runs: [Run], more_runs: [Run], limits: Limits) {
+  require can_be_compared(some_runs), can_be_compared(more_runs)
+  require every run in some_runs {
+    any each in more_runs { identical(each, run) }
+  }
+
+  claim if find(some_runs, limits) returns before and find(more_runs, limits) returns after {
+    before.ending != :complete or every chain in after.chains { before.chains.has(chain) }
+  }
+}
+
 fn can_be_compared(runs: [Run]) -> Bool {
   runs.size > 0 and runs.all(run => {
     run.snapshot.pointer_size == runs[0].snapshot.pointer_size
