@@ -1,6 +1,6 @@
 // Tests describe memory by a sketch, and turn that into a snapshot by way of its file.
 import ./chains { Run }
-import ./slot_sets { SlotSet }
+import ./slot_sets { Cursor, SlotSet }
 import ./snapshots { Snapshot }
 
 pub data Area { start: u64, size: u64, name: Text = "" }
@@ -43,7 +43,7 @@ pub fn small_game(words: [(u64, u64)]) -> Sketch {
 
 // Lists a set's slots in ascending order.
 pub fn slots_in(set: SlotSet) -> List<Int> {
-  var slots = List<Int>()
-  while set.first_from((slots.last() else -1) + 1) is some(slot) { slots.push(slot) }
+  var slots = List<Int>(), cursor = Cursor {}
+  while set.next(edit cursor) is some(slot) { slots.push(slot) }
   slots
 }

@@ -35,25 +35,34 @@ pub fn SlotSet.window(self, first: Size) -> u64 {
   (@words[first >> 6] >> shift) | (@words[(first >> 6) + 1] <<% 1 <<% (63 - shift))
 }
 
-// Returns the lowest slot of the set that isn't below `first`.
-pub fn SlotSet.first_from(self, first: Size) -> Int? {
-  claim if result is some(slot) { first <= slot and @has(slot) }
+// A place in a pass over a set: how many words it has read, and the bits left of the last of them.
+pub data Cursor { words_read: Size = 0, rest: u64 = 0 }
+
+// Whether the pass has yet to come to this slot.
+pub spec fn SlotSet.is_ahead(self, cursor: Cursor, slot: Int) -> Bool {
+  if slot >= cursor.words_read * 64 { return @has(slot) }
+  has_bit(cursor.rest, slot - (cursor.words_read - 1) * 64)
+}
+
+// Returns the lowest slot that's ahead of the cursor, and moves past it.
+pub inline fn SlotSet.next(self, edit cursor: Cursor) -> Int? {
+  claim if result is some(found) { @is_ahead(old cursor, found) }
   claim every slot: Int {
-    if first <= slot and @has(slot) { result is some(found) and found <= slot }
+    if @is_ahead(old cursor, slot) { result is some(found) and found <= slot }
   }
 
-  var number = first >> 6
-  var word = (try @words.get(number)) & (u64.max_value() <<% (first & 63))
-  while word == 0 {
-    invariant first / 64 <= number < @words.size
-    invariant every slot in first..number * 64 { not @has(slot) }
-    invariant every bit in 0..64 {
-      has_bit(word, bit) == (number * 64 + bit >= first and has_bit(@words[number], bit))
-    }
-
-    number += 1
-    word = try @words.get(number)
+  claim every slot: Int {
+    @is_ahead(cursor, slot) == (@is_ahead(old cursor, slot) and result != slot)
   }
 
-  number * 64 + word.trailing_zeros()
+  while cursor.rest == 0 {
+    invariant every slot: Int { @is_ahead(cursor, slot) == @is_ahead(old cursor, slot) }
+
+    cursor.rest = try @words.get(cursor.words_read)
+    cursor.words_read += 1
+  }
+
+  bit = cursor.rest.trailing_zeros()
+  cursor.rest &= cursor.rest - 1
+  (cursor.words_read - 1) * 64 + bit
 }

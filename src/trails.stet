@@ -3,7 +3,7 @@
 // index at most, however many chains go through those slots.
 import ./chains { Chain, Offset, Run }
 import ./reverse_index { ReverseIndex }
-import ./slot_sets { SlotSet }
+import ./slot_sets { Cursor, SlotSet }
 import ./snapshots { Snapshot }
 
 part proofs/trails
@@ -91,8 +91,13 @@ fn Trail.pointers_to_level(self, snapshot: Snapshot, targets: SlotSet) -> SlotSe
   }
 
   var level = SlotSet(snapshot.slot_count())
-  var low = 0, high = -1, region_number = 0, next = 0
-  while targets.first_from(next) is some(slot) {
+  var low = 0, high = -1, region_number = 0, cursor = Cursor {}
+  spec var next = 0
+  while targets.next(edit cursor) is some(slot) {
+    invariant every each: Int {
+      targets.is_ahead(cursor, each) == (targets.has(each) and each >= next)
+    }
+
     invariant 0 <= low
       and 0 <= next
       and 0 <= region_number
@@ -150,7 +155,7 @@ fn Trail.pointers_to_level(self, snapshot: Snapshot, targets: SlotSet) -> SlotSe
     }
 
     high = position
-    next = slot + 1
+    spec next = slot + 1
   }
 
   if low <= high { @index.add_pointing_into(low, high, edit level) }
