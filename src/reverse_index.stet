@@ -137,10 +137,6 @@ pub fn ReverseIndex.add_pointing_into(self, low: Size, high: Size, edit slots: S
   last_bucket = high >> bucket_bits
   for number in first_bucket..last_bucket + 1 {
     invariant every slot: Int {
-      if (old slots).has(slot) { slots.has(slot) }
-    }
-
-    invariant every slot: Int {
       every position in low..min(high + 1, number * bucket_size) {
         if @has(slot, position) { slots.has(slot) }
       }
@@ -164,14 +160,6 @@ inline fn add_between(bucket: [u64], least: u64, greatest: u64, edit slots: Slot
   }
 
   for at in bucket.partition_point(entry => entry < least)..bucket.size {
-    invariant every slot: Int {
-      if (old slots).has(slot) { slots.has(slot) }
-    }
-
-    invariant every i in 0..at {
-      if least <= bucket[i] { slots.has(bucket[i] % (1 << slot_bits)) }
-    }
-
     if bucket[at] > greatest { break }
     slots.add(Int(bucket[at] & slot_mask))
   }

@@ -194,13 +194,7 @@ fn globals_named(runs: [Run], name: Text) -> Globals? {
   }
 
   var starts = List<u64>(), size = u64.max_value()
-  for done, run in runs {
-    invariant starts.size == done and every chain: Chain {
-      if chain.walks_in_all(runs) and chain.base == name {
-        chain.root < size and is_at(chain, runs[..done], 0, starts)
-      }
-    }
-
+  for run in runs {
     region = try run.snapshot.globals(name)
     starts.push(region.start)
     size = min(size, region.end - region.start)

@@ -53,7 +53,6 @@ pub fn Shortlist.cutoff(self) -> Int {
       if @has(listed) { listed.offsets.sum() <= result }
     })
 
-  proof heap_root_is_minimum(@worst_first.items(), is_worse)
   if @worst_first.size == @room and @worst_first.peek() is some(worst) {
     worst.sum
   } else {
@@ -77,11 +76,9 @@ pub fn Shortlist.add(edit self, take chain: Chain) {
   }
 
   spec before = @worst_first.items()
-  spec added = chain
   prove every entry in before { entry.chain.wins_tie(chain) }
   @worst_first.push(Entry { sum: chain.offsets.sum(), arrival: @arrivals, chain }, is_worse)
   @arrivals += 1
-  prove is_ranked(@worst_first.items(), @arrivals)
   if @worst_first.size > @room {
     dropped = pop_worst(edit @worst_first, proof_only(@arrivals))
     prove every other: Chain {

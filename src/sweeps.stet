@@ -54,7 +54,6 @@ pub fn first_aligned_offset(runs: [Run], bases: [u64]) -> u64? {
 
   alignment = u64(runs[0].snapshot.pointer_size.bytes)
   mask = alignment - 1
-  prove every base in bases { base & mask == base % alignment }
   if bases.any(base => base & mask != bases[0] & mask) { return none }
   (alignment - (bases[0] & mask)) & mask
 }

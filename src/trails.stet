@@ -122,13 +122,7 @@ fn Trail.pointers_to_level(self, snapshot: Snapshot, targets: SlotSet) -> SlotSe
     }
 
     position = slot << snapshot.pointer_size.shift
-    while position >= snapshot.regions[region_number].end_position() {
-      invariant region_number == 0
-        or (region_number <= snapshot.regions.size
-          and snapshot.regions[region_number - 1].end_position() <= position)
-
-      region_number += 1
-    }
+    while position >= snapshot.regions[region_number].end_position() { region_number += 1 }
 
     region = snapshot.regions[region_number]
     into_region = position - region.position
@@ -144,8 +138,6 @@ fn Trail.pointers_to_level(self, snapshot: Snapshot, targets: SlotSet) -> SlotSe
       if snapshot.is_slot(address) and snapshot.slot_at(address) == slot {
         address == region.start + into_region and snapshot.bytes_below(address) == position
       }
-    } by {
-      snapshots.slot_is_whole(snapshot, address)
     }
 
     proof reach_ascends(snapshot, region.start + into_region, @max_offset)

@@ -74,13 +74,7 @@ fn Walk.try_all(edit self, globals: [Globals]) -> Bool {
   claim if result { @has_searched(globals) }
 
   for done, each in globals {
-    invariant @path.is_empty() and @shortlist.room == old @shortlist.room
     invariant @has_searched(globals[..done])
-    invariant every listed: Chain {
-      if @shortlist.has(listed) {
-        @fits(listed) and any i in 0..done { listed.base == globals[i].name }
-      }
-    }
 
     @start_from(each) catch _ { return false }
   }
@@ -124,8 +118,10 @@ fn Walk.sweep(edit self, left: Depth, sum: Int, last_offset: u64) -> Int {
   var block_offset = sweeps.first_aligned_offset(@runs, @frames[left].bases) else return floor
   while block_offset <= last_offset {
     invariant @has_returned_to(old self, left + 1) and @frames[left].bases == bases
-    invariant @has_only_added_below(old self) and @has_only_passed(block_offset)
     invariant sweeps.are_aligned(@runs, bases, block_offset)
+
+    // Each chain that it has listed has a smaller offset here, and it has dealt with all of those.
+    invariant @has_only_added_below(old self) and @has_only_passed(block_offset)
     invariant @has_lost_nothing(old self) and @has_swept_to(block_offset, left, sum, floor)
 
     @take_step()
@@ -166,20 +162,9 @@ fn Walk.sweep(edit self, left: Depth, sum: Int, last_offset: u64) -> Int {
       proof sums_split(self, left)
       proof pruning_is_safe(self, offset, @shortlist.cutoff())
       if sum + cost >= @shortlist.cutoff() { return min(floor, cost) }
-      spec before = self
       @path.push(offset)
-      rest = @follow(left, bit, sum + cost)
+      floor = min(floor, cost + @follow(left, bit, sum + cost))
       _ = @path.pop()
-      prove every chain: Chain {
-        if @meets(chain, left, bases) and chain.step(count) == offset {
-          @has_settled(chain, left, sum, cost + rest)
-        }
-      } by {
-        prove before.meets_at_bit(chain, left, bit)
-        prove if is_below(chain, @base, @path) { is_below(chain, @base, @path + [offset]) }
-      }
-
-      floor = min(floor, cost + rest)
       spec next_offset = offset + 1
     }
 
@@ -229,7 +214,6 @@ fn Walk.follow(edit self, left: Depth, bit: Int, sum: Int) -> Int {
   proof pruning_is_safe(self, 0, @shortlist.cutoff())
   if sum + known >= @shortlist.cutoff() { return known }
   floor = @sweep(next, sum, u64(@max_offset))
-  prove is_floor(floor, @runs, @depth, @max_offset, next, @frames[next].bases)
   @memo.record(u8(next), @frames[next].bases, floor)
   floor
 }
@@ -259,10 +243,6 @@ fn Walk.finish(edit self, sum: Int) -> Int {
     found = Chain { base: @base, root: @path[0], offsets }
     prove every chain: Chain {
       if @meets(chain, 0, @frames[0].bases) and is_below(chain, @base, @path) { chain == found }
-    } by {
-      prove every i in 0..@depth { chain.offsets[i] == found.offsets[i] } by {
-        prove chain.step(i + 1) == found.offsets[i]
-      }
     }
 
     @shortlist.add(found)

@@ -41,18 +41,6 @@ proof fn next_level_is_whole(trail: Trail, run: Run, level: SlotSet) {
     }
   } by {
     spec count = chain.offsets.size - trail.levels.size
-    if trail.levels.size > 0 {
-      prove chain.goes_on(snapshot, count)
-      prove is_whole_level(
-        trail.levels[trail.levels.size - 1],
-        run,
-        trail.max_offset,
-        trail.levels.size,
-      )
-      prove trail.levels[trail.levels.size - 1].has(
-        snapshot.slot_at(u64(chain.address_after(snapshot, count)))
-      )
-    }
 
     pointer_is_in_level(trail, snapshot, level, chain, count - 1)
   }
@@ -75,13 +63,10 @@ proof fn pointer_is_in_level(
   address = chain.address_after(snapshot, count)
   pointer = chain.base_after(snapshot, count + 1)
   target = chain.address_after(snapshot, count + 1)
-  snapshots.slot_is_whole(snapshot, address)
   snapshots.positions_ascend(snapshot, target - trail.max_offset, pointer)
   snapshots.positions_ascend(snapshot, pointer, target)
   prove snapshot.target_of(snapshot.slot_at(address)) is some(position)
     and position == snapshot.bytes_below(pointer)
-  prove trail.index.has(snapshot.slot_at(address), snapshot.bytes_below(pointer))
-  prove trail.has_pointers_at(level, snapshot.bytes_below(pointer))
 }
 
 // A later target's range of positions never starts below this one's.
@@ -89,12 +74,6 @@ proof fn reach_ascends(snapshot: Snapshot, target: Int, max_offset: Int) {
   claim every address: u64 {
     if snapshot.bytes_below(target) < snapshot.bytes_below(address) {
       snapshot.bytes_below(target - max_offset) <= snapshot.bytes_below(address - max_offset)
-    }
-  } by {
-    if address <= target {
-      snapshots.positions_ascend(snapshot, address, target)
-    } else {
-      snapshots.positions_ascend(snapshot, target - max_offset, address - max_offset)
     }
   }
 }

@@ -128,9 +128,6 @@ proof fn chains_keep_to_trails(walk: Walk, left: Depth, bases: [u64]) {
           left,
           walk.runs[i].snapshot.slot_at(bases[i] + chain.step(walk.depth - left)),
         )
-    } by {
-      prove chain.walks_to(walk.runs[i].snapshot, walk.runs[i].marked)
-      prove chain.goes_on(walk.runs[i].snapshot, walk.depth - left)
     }
   }
 }
@@ -150,7 +147,6 @@ proof fn pruning_is_safe(walk: Walk, offset: Int, cutoff: Int) {
       walk.shortlist.accounts_for(chain)
     }
   } by {
-    prove chain.sum_after(0) < beyond_any_sum
     prove every listed: Chain {
       if walk.shortlist.has(listed) { listed.wins_tie(chain) }
     }
