@@ -9,7 +9,7 @@ import ./shortlists { Shortlist, beyond_any_sum }
 import ./sweeps
 import ./trails { Trail }
 
-part walk, proofs/walk
+part walk, proofs/search, proofs/walk
 
 pub type Depth = Int where 0 <= it <= 255
 pub type Count = Int where it >= 1
@@ -57,6 +57,8 @@ pub fn find(runs: [Run], limits: Limits) -> Findings {
 
   claim is_best_first(result.chains) and result.chains.size <= limits.max_chains
   claim every chain in result.chains { limits.allow(chain) }
+
+  // No chain is missed unless the ending says why.
   claim every chain: Chain {
     if is_answer(chain, runs, limits) { result.account_for(chain) }
   }
@@ -105,7 +107,8 @@ fn can_be_compared(runs: [Run]) -> Bool {
   })
 }
 
-// This is the fast search, which is only tested. `find` checks each chain that it comes up with.
+// This is the fast search. It's proved to miss nothing, but not that what it finds works, so `find`
+// checks each chain that it comes up with.
 fn propose(runs: [Run], limits: Limits) -> Findings {
   proved require can_be_compared(runs)
   claim is_best_first(result.chains) and result.chains.size <= limits.max_chains
@@ -122,7 +125,6 @@ fn propose(runs: [Run], limits: Limits) -> Findings {
   for depth in 1..limits.max_depth + 1 {
     invariant is_best_first(chains) and chains.size <= limits.max_chains
     invariant every chain in chains { chain.offsets.size < depth and limits.allow(chain) }
-
     invariant are_whole(trails, runs, limits.max_offset, depth - 1)
     invariant has_all_below(chains, depth, runs, limits)
 

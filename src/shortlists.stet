@@ -125,6 +125,7 @@ pub fn Shortlist.best_first(take self) -> List<Chain> {
   chains
 }
 
+// Removes the chain that all the others rank above.
 fn pop_worst(edit entries: Heap<Entry>, arrivals: ProofOnly<Int>) -> Chain {
   proved require is_ranked(entries.items(), arrivals)
   claim is_ranked(entries.items(), arrivals) and entries.size == old entries.size - 1

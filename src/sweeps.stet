@@ -81,13 +81,10 @@ pub fn block_at(
   // An offset that's on all the trails is in this block, or beyond it.
   claim every later: Size {
     if later >= offset and is_on_all_trails(runs, trails, depth, bases, later) {
+      bit = (later - offset) >> pointer_size.shift
       result is some(block)
-        and if later < offset + block.size {
-          has_bit(block.bits, (later - offset) >> pointer_size.shift)
-            and is_bit_for(runs, bases, later, first_slots, (later - offset) >> pointer_size.shift)
-        } else {
-          true
-        }
+        and (later >= offset + block.size
+          or (has_bit(block.bits, bit) and is_bit_for(runs, bases, later, first_slots, bit)))
     }
   }
 

@@ -71,13 +71,10 @@ pub fn Trail.deepen(edit self, run: Run) {
 fn Trail.pointers_to_value(self, run: Run) -> SlotSet {
   claim @has_pointers_to(result, run.snapshot, run.marked)
 
-  var level = SlotSet(run.snapshot.slot_count())
-  marked = run.snapshot.position_of(run.marked) else panic("the marked address wasn't captured")
-  @index.add_pointing_into(
-    lowest_in_reach(run.snapshot, run.marked, @max_offset),
-    marked,
-    edit level,
-  )
+  snapshot = run.snapshot
+  var level = SlotSet(snapshot.slot_count())
+  marked = snapshot.position_of(run.marked) else panic("the marked address wasn't captured")
+  @index.add_pointing_into(lowest_in_reach(snapshot, run.marked, @max_offset), marked, edit level)
   level
 }
 
@@ -117,6 +114,7 @@ fn Trail.pointers_to_level(self, snapshot: Snapshot, targets: SlotSet) -> SlotSe
       }
     }
 
+    // No later target needs a position below that range.
     invariant every address: u64 {
       if snapshot.bytes_below(address) > high { low <= snapshot.bytes_below(address - @max_offset) }
     }

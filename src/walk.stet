@@ -25,6 +25,8 @@ type Walk {
   claim every frame in @frames {
     frame.bases.size == @runs.size and frame.first_slots.size == @runs.size
   }
+
+  // The trails lack no valid chain, and the memo never overstates what one would cost.
   claim are_whole(@trails, @runs, @max_offset, @depth) and @memo.run_count() == @runs.size
   claim has_true_floors(@memo, @runs, @depth, @max_offset)
 

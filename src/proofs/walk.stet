@@ -1,11 +1,12 @@
 // What the walk knows as it goes. A path is a root and some offsets, and the chains *below* it are
-// those that start with them.
+// those that start with them. The proof has two halves:
+// - The walk meets chains in the order that breaks ties, so a new one loses to any with its sum.
+// - It deals with every valid chain below its path. Either it offers the chain to the shortlist, or
+//   a floor shows that the list is full of better ones.
 part of search
 
-spec fn are_in_order(globals: [Globals]) -> Bool {
-  every j in 0..globals.size {
-    every i in 0..j { globals[i].name < globals[j].name }
-  }
+spec fn Walk.fits(self, chain: Chain) -> Bool {
+  chain.offsets.size == @depth and chain.has_offsets_up_to(@max_offset)
 }
 
 spec fn is_below(chain: Chain, base: Text, path: [Int]) -> Bool {
@@ -19,10 +20,6 @@ spec fn is_behind(chain: Chain, base: Text, path: [Int]) -> Bool {
     chain.step(count) < path[count]
       and every earlier in 0..count { chain.step(earlier) == path[earlier] }
   }
-}
-
-spec fn Walk.fits(self, chain: Chain) -> Bool {
-  chain.offsets.size == @depth and chain.has_offsets_up_to(@max_offset)
 }
 
 // Whether the walk has taken `count` steps, and has yet to list a chain that's below them.
@@ -58,6 +55,12 @@ spec fn Walk.has_returned_to(self, before: Walk, left: Size) -> Bool {
   @path == before.path and every i in left..@frames.size { before.frames.get(i) == @frames[i] }
 }
 
+// Whether the chain's next offset is added to `bases`, after `count` pointers.
+spec fn is_at(chain: Chain, runs: [Run], count: Int, bases: [u64]) -> Bool {
+  bases.size == runs.size
+    and every i in 0..runs.size { chain.base_after(runs[i].snapshot, count) == bases[i] }
+}
+
 // Whether this is a chain that the walk mustn't miss.
 spec fn Walk.wants(self, chain: Chain) -> Bool { @fits(chain) and chain.walks_in_all(@runs) }
 
@@ -75,16 +78,41 @@ spec fn Walk.meets_at_bit(self, chain: Chain, left: Depth, bit: Int) -> Bool {
   }
 }
 
+// Whether every valid chain that comes to this place has at least `floor` still to add.
+spec fn is_floor(
+  floor: Int,
+  runs: [Run],
+  depth: Int,
+  max_offset: Int,
+  left: Int,
+  bases: [u64],
+) -> Bool {
+  every chain: Chain {
+    if chain.offsets.size == depth
+        and chain.has_offsets_up_to(max_offset)
+        and chain.walks_in_all(runs)
+        and is_at(chain, runs, depth - left, bases) {
+      floor <= chain.sum_after(depth - left)
+    }
+  }
+}
+
+spec fn has_true_floors(memo: Memo, runs: [Run], depth: Int, max_offset: Int) -> Bool {
+  every left: u8 {
+    every bases: List<u64> {
+      every floor: Int {
+        if memo.has(left, bases, floor) { is_floor(floor, runs, depth, max_offset, left, bases) }
+      }
+    }
+  }
+}
+
 // Whether the walk has dealt with a chain that it met, where it had `left` pointers to go and its
 // offsets so far added up to `sum`. The floor has to hold however the chain got there.
 spec fn Walk.has_settled(self, chain: Chain, left: Int, sum: Int, floor: Int) -> Bool {
   rest = chain.sum_after(@depth - left)
-  floor <= rest
-    and if is_below(chain, @base, @path) and chain.offsets.sum() == sum + rest {
-      @shortlist.accounts_for(chain)
-    } else {
-      true
-    }
+  is_here = is_below(chain, @base, @path) and chain.offsets.sum() == sum + rest
+  floor <= rest and (not is_here or @shortlist.accounts_for(chain))
 }
 
 // The same, for all the chains that meet it in this frame and whose next step is less than
@@ -97,18 +125,20 @@ spec fn Walk.has_swept_to(self, offset: Int, left: Depth, sum: Int, floor: Int) 
   }
 }
 
+// Whether the shortlist accounts for every chain that starts in one of these regions.
+spec fn Walk.has_searched(self, globals: [Globals]) -> Bool {
+  every chain: Chain {
+    if @wants(chain) and any each in globals { starts_in(chain, each, @runs) } {
+      @shortlist.accounts_for(chain)
+    }
+  }
+}
+
+// Whether each chain that the shortlist accounted for before is still accounted for.
 spec fn Walk.has_lost_nothing(self, before: Walk) -> Bool {
   every chain: Chain {
     if before.shortlist.accounts_for(chain) { @shortlist.accounts_for(chain) }
   }
-}
-
-// Whether a chain that works in every run can start in these globals.
-spec fn starts_in(chain: Chain, globals: Globals, runs: [Run]) -> Bool {
-  chain.base == globals.name
-    and chain.root < globals.size
-    and globals.starts.size == runs.size
-    and every i in 0..runs.size { chain.base_after(runs[i].snapshot, 0) == globals.starts[i] }
 }
 
 // A chain that the walk wants takes an offset that's on all the trails.
@@ -153,52 +183,6 @@ proof fn pruning_is_safe(walk: Walk, offset: Int, cutoff: Int) {
   }
 }
 
-spec fn are_whole(trails: [Trail], runs: [Run], max_offset: Int, depth: Int) -> Bool {
-  trails.size == runs.size
-    and every i in 0..runs.size { trails[i].covers(runs[i], max_offset, depth) }
-}
-
-spec fn has_true_floors(memo: Memo, runs: [Run], depth: Int, max_offset: Int) -> Bool {
-  every left: u8 {
-    every bases: List<u64> {
-      every floor: Int {
-        if memo.has(left, bases, floor) { is_floor(floor, runs, depth, max_offset, left, bases) }
-      }
-    }
-  }
-}
-
-spec fn is_floor(
-  floor: Int,
-  runs: [Run],
-  depth: Int,
-  max_offset: Int,
-  left: Int,
-  bases: [u64],
-) -> Bool {
-  every chain: Chain {
-    if chain.offsets.size == depth
-        and chain.has_offsets_up_to(max_offset)
-        and chain.walks_in_all(runs)
-        and is_at(chain, runs, depth - left, bases) {
-      floor <= chain.sum_after(depth - left)
-    }
-  }
-}
-
-spec fn is_at(chain: Chain, runs: [Run], count: Int, bases: [u64]) -> Bool {
-  bases.size == runs.size
-    and every i in 0..runs.size { chain.base_after(runs[i].snapshot, count) == bases[i] }
-}
-
-spec fn Walk.has_searched(self, globals: [Globals]) -> Bool {
-  every chain: Chain {
-    if @wants(chain) and any each in globals { starts_in(chain, each, @runs) } {
-      @shortlist.accounts_for(chain)
-    }
-  }
-}
-
 // What's left of a chain's sum is its next offset and then the rest. A root doesn't count.
 proof fn sums_split(walk: Walk, left: Depth) {
   require left <= walk.depth
@@ -208,31 +192,6 @@ proof fn sums_split(walk: Walk, left: Depth) {
     if walk.fits(chain) {
       chain.sum_after(count)
         == (if count == 0 { 0 } else { chain.step(count) }) + chain.sum_after(count + 1)
-    }
-  }
-}
-
-// Whether each answer of fewer than `depth` pointers is listed, or the list is full of better ones.
-spec fn has_all_below(chains: [Chain], depth: Int, runs: [Run], limits: Limits) -> Bool {
-  every chain: Chain {
-    if limits.allow(chain) and chain.walks_in_all(runs) and chain.offsets.size < depth {
-      chains.has(chain)
-        or (chains.size == limits.max_chains
-          and every listed in chains { listed.comes_before(chain) })
-    }
-  }
-}
-
-// Once a trail has an empty level, there's no chain of that depth or more.
-proof fn none_is_this_deep(trails: [Trail], runs: [Run], max_offset: Int, depth: Int) {
-  require depth >= 1 and are_whole(trails, runs, max_offset, depth)
-  require any trail in trails {
-    every slot: Int { not trail.has(depth, slot) }
-  }
-
-  claim every chain: Chain {
-    if chain.has_offsets_up_to(max_offset) and chain.walks_in_all(runs) {
-      chain.offsets.size < depth
     }
   }
 }
