@@ -168,6 +168,16 @@ fn print(output: [u8]) {
 fn say(message: Str) { Log.line("stable-paths: {system.unquoted_line(message)}") }
 
 fn main() -> u8 {
+  // The search gets the options as they were read, and its exit code is the program's.
+  claim before find_chains(options) {
+    any cli.read<Command>(_, _, _, _, _) returned command {
+      command is :find(given) and identical(given, options)
+    }
+  }
+
+  claim every find_chains(_) returned code { result == code }
+  claim if find_chains failed _ { result == 2 }
+
   cores.use_huge_pages()  // The search reads gigabytes in no particular order.
   command = cli.read<Command>("stable-paths") catch e { return cli.report(e) }
   {

@@ -58,6 +58,14 @@ pub fn find(runs: [Run], limits: Limits) -> Findings {
   claim is_best_first(result.chains) and result.chains.size <= limits.max_chains
   claim every chain in result.chains { limits.allow(chain) }
 
+  // No chain is listed twice, or after a longer one.
+  claim every j in 0..result.chains.size {
+    every i in 0..j {
+      result.chains[i] != result.chains[j]
+        and result.chains[i].offsets.size <= result.chains[j].offsets.size
+    }
+  }
+
   // No chain is missed unless the ending says why.
   claim every chain: Chain {
     if is_answer(chain, runs, limits) { result.account_for(chain) }

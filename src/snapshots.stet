@@ -159,7 +159,11 @@ fn is_valid_name(name: Str) -> Bool {
   not name.is_empty() and name.chars.all(c => c is not '"' | '\\' and not c.is_unsafe_to_print())
 }
 
-pub fn Region.size(self) -> Size { Int(@end - @start) }
+pub fn Region.size(self) -> Size {
+  claim result == @end - @start
+
+  Int(@end - @start)
+}
 
 pub fn Region.end_position(self) -> Int { @position + @size() }
 
