@@ -100,11 +100,14 @@ fn load_run(file: cli.File, marked: Address) -> Run {
 }
 
 fn load_runs(marks: Marks) -> List<Run> {
-  claim if succeeds { were_all_loaded(result, marks) }
+  claim if succeeds {
+    were_all_loaded(result, marks) and search.can_be_compared(result)
+  }
 
   var runs = List<Run>()
   for done, (file, marked) in marks {
     invariant were_all_loaded(runs, marks[..done])
+    invariant runs.is_empty() or search.can_be_compared(runs)
 
     run = load_run(file, marked)
     if runs.first() is some(first) and first.snapshot.pointer_size != run.snapshot.pointer_size {

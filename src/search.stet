@@ -51,6 +51,7 @@ pub spec fn is_best_first(chains: [Chain]) -> Bool {
 
 pub fn find(runs: [Run], limits: Limits) -> Findings {
   require can_be_compared(runs)
+  proved require can_be_compared(runs)
   claim every chain in result.chains {
     every run in runs { chain.reaches(run.snapshot, run.marked) }
   }
@@ -108,7 +109,7 @@ pub proof fn more_snapshots_add_no_chain(some_runs: [Run], more_runs: [Run], lim
   }
 }
 
-fn can_be_compared(runs: [Run]) -> Bool {
+pub fn can_be_compared(runs: [Run]) -> Bool {
   runs.size > 0 and runs.all(run => {
     run.snapshot.pointer_size == runs[0].snapshot.pointer_size
       and run.snapshot.is_captured(run.marked)
