@@ -4,6 +4,8 @@ fn from_game(root: Size, offsets: [Offset]) -> Chain { Chain { base: "game", roo
 
 test "a chain is printed as an auto splitter declares it" {
   expect from_game(0x1a8, [0, 0x24]).line() == `"game", 0x1a8, 0x0, 0x24`
+  expect Chain { base: "My Game.exe", root: 0xfe_dcba_9876_5432, offsets: [0xffff_ffff] }.line()
+    == `"My Game.exe", 0xfedcba98765432, 0xffffffff`
 }
 
 test "a chain reads a pointer, and then adds an offset" {

@@ -84,6 +84,22 @@ test "it says when no chain exists" with scenarios {
   })
 }
 
+test "the limits are those in README.md, unless others are given" with scenarios {
+  with_snapshots(() => {
+    none_exist = "stable-paths: no chain works in every snapshot, up to depth"
+    expect run_command("find -s a 0x1000 -s a 0x1001").stderr
+      == "{none_exist} 5 and offset 0x1000\n"
+    expect run_command("find -s a 0x1000 -s a 0x1001 -d 255 -o 0xffffffff").stderr
+      == "{none_exist} 255 and offset 0xffffffff\n"
+
+    write_file(
+      "many",
+      small_game(List.filled_by(32, i => (u64(0x100 + i * 8), u64(0x1000)))).file(),
+    )
+    expect run_command("find -s many 0x1000").stdout.lines().size == 20
+  })
+}
+
 test "it says when it stopped at the best few" with scenarios {
   with_snapshots(() => {
     expect run_command("find -s a 0x1804 -n 1") == CommandResult {
@@ -120,6 +136,25 @@ test "a snapshot that can't be used is refused by name" with scenarios {
       == refusal("narrow: its pointer size isn't that of the first snapshot")
     expect run_command("find -s unnamed 0x0")
       == refusal("unnamed: no region has a name, so a chain has nowhere to start")
+  })
+}
+
+// A damaged header may still describe some memory, and then the search has to cope with that.
+test "a snapshot with a damaged header is searched, or refused with a reason" with scenarios {
+  with_snapshots(() => {
+    file = small_game([(0x100, 0x1000), (0x1010, 0x1800)]).file()
+    header_size = file.size - 0x1100
+    byte = each(u8('0'), '4', 'f', ' ', '\n', 0xff)
+    for at in 0..header_size {
+      write_file("damaged", concat([file[..at], [byte], file[at + 1..]]))
+      outcome = run_command("find -s a 0x1804 -s damaged 0x1804 -o 0x10")
+      if outcome.exit_code == 2 {
+        expect outcome.stdout == "" and outcome.stderr.starts_with("stable-paths: damaged: ")
+      } else {
+        expect (outcome.exit_code, outcome.stdout) == (0, stable_line)
+          or (outcome.exit_code, outcome.stdout) == (1, "")
+      }
+    }
   })
 }
 

@@ -51,6 +51,12 @@ test "a search that's cut short keeps what it found" {
   expect findings.chains.map(chain => chain.line()) == [`"game", 0x8, 0x14`]
 }
 
+// It takes two steps at depth 1, and four at depth 2.
+test "the depths share one allowance of steps, and its last step may be used" {
+  expect find([lucky_run()], Limits { ..usual, max_steps: 5 }).ending == :cut_short(2)
+  expect find([lucky_run()], Limits { ..usual, max_steps: 6 }).ending == :complete
+}
+
 test "an offset can cross a wide gap, and stops at the top of the address space" {
   top: u64 = 0xffff_ffff_ffff_ff00
   below = top - 0xffff_ffff

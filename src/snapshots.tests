@@ -1,3 +1,5 @@
+import ./sketches { Area, Sketch }
+
 fn file_of(header: Str, memory_size: Size) -> List<u8> {
   concat([header, List.filled_by(memory_size, i => u8.wrap(i))])
 }
@@ -18,6 +20,26 @@ test "a snapshot's regions and memory are read" {
     Region { name: none, start: 0xffff800000000000, end: 0xffff800000000008, position: 16 },
   ]
   expect snapshot.memory() == List.filled_by(24, i => u8(i))
+}
+
+test "each of a thousand regions gets its own name, addresses and bytes" {
+  pointer_bytes = each(u64(4), 8)
+  areas = List.filled_by(1000, i => Area {
+    start: u64(0x100 + i * 0x20),
+    size: u64(8 + i % 4 * 8),
+    name: if i % 3 == 0 { "library {i}" } else { "" },
+  })
+
+  // The last word of each region points to its start.
+  words = Map.of(areas, area => (area.start + area.size - pointer_bytes, area.start))
+  snapshot = Sketch { areas, words, pointer_bytes }.snapshot()
+  expect snapshot.regions.map(region => {
+    Area { start: region.start, size: region.end - region.start, name: region.name else "" }
+  }) == areas
+
+  for address in 0..0x8000 {
+    expect snapshot.pointer_at(u64(address)) == words.get(u64(address))
+  }
 }
 
 test "empty lines in the memory aren't part of the header" {
