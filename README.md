@@ -52,27 +52,43 @@ one that holds fixed globals, and the same name in every snapshot, since chains 
 It builds a sorted reverse index of each snapshot's possible pointers (src/reverse_index.stet), and
 searches backward from the value, keeping a bit for each word that it reaches at each depth
 (src/trails.stet). From the globals that every snapshot reached, it then walks down all those trails
-in step, and compares them 64 words at a time (src/search.stet).
+in step, and compares them 64 words at a time (src/search.stet and src/walk.stet).
 
 On four cores, three 1 GB snapshots of the simulated game take about 2 seconds and 4 GB of memory
 with the default limits. The snapshots are held in memory, with 8 more bytes for each pointer, and a
 bit for each word at each depth.
 
 ## What's proved, and what isn't
-**Checked on every run.** Each chain that the search finds is followed again in every snapshot, and
-the program stops rather than print one that fails. The fast search itself isn't proved.
+**Checked on every run.** That a printed chain works. Each one that the search finds is followed
+again in every snapshot, and the program stops rather than print one that fails. It's proved that a
+chain passes that check just when it reaches the marked address in every snapshot, and each pointer
+on its way is stored in captured memory and points into it.
 
-**Proved:**
-- A chain that passes that check reaches the marked address in every snapshot, and each pointer on
-  its way is stored in captured memory and points into it.
-- So a chain that fails in one snapshot is never among the results, whichever others you add.
+**Proved,** for a `find` that runs to its end. The main claims are on `find` in src/search.stet and
+`find_chains` in src/main.stet, and src/proofs/ has the reasoning.
+- The search gets every snapshot that you named, each with its own address, and your limits.
+  Standard output has a line for each chain that it found, and nothing else.
+- No chain is over your limits on depth and offset, and there are at most `--max-chains` of them.
+- Shorter chains come first, then those whose offsets add up to less, and ties go by the region's
+  name and then the numbers. None is repeated.
+- A search that ends as complete has missed no chain within your limits, so exit code 1 means that
+  none exists. One that stops at `--max-chains` has left out only chains that come after all of those
+  that it lists. One that's cut short at some depth has missed none of a lower depth.
+- The exit code is 3 just when the search was cut short. Unless the search was complete, there's a
+  notice on standard error.
+- A chain that fails in one snapshot is never among the results, whichever others you add. So adding
+  snapshots to a complete search, with the same limits, never adds a chain.
 - No file can crash the snapshot reader, short of running out of memory. The regions of one that it
-  accepts don't overlap, and their bytes are all in the file.
-- The report lists just the chains that were found. If the search says that it was cut short, the
-  report has a notice and exit code 3. It has no notice only if the search says that it's complete.
+  accepts don't overlap or share a name. Their bytes are all that follows the file's first empty line,
+  in order, and no two regions share any.
+- The search is never given snapshots with different pointer sizes, or an address that wasn't captured.
 
 **Only tested:**
-- That the search misses no chain, puts them in the right order, and knows when it was cut short.
-  It's compared with a slow model on random games.
-- That the reader accepts good snapshots, and gives each region the right bytes.
-- How a chain is spelled, the command line and its printing of the report, and the simulated game.
+- That the search runs to its end: it doesn't crash, hang or come up with a chain that fails the
+  check, and it's only cut short when `--max-steps` has run out. It's compared with a slow model on
+  random games, among them deep ones and ones of several megabytes.
+- That the reader accepts good snapshots and refuses damaged ones with the right reason, and that
+  each region has the start, size and name that its line gives.
+- How the options are read and what their defaults are, how a chain is spelled, and the wording of
+  the notices, including the depth that one names.
+- The simulated game.
