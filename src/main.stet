@@ -180,6 +180,7 @@ fn main() -> u8 {
 
   claim every find_chains(_) returned code { result == code }
   claim if find_chains failed _ { result == 2 }
+  claim never uses Stdout except [find_chains, simulate_game, cli.read, cli.report]
 
   cores.use_huge_pages()  // The search reads gigabytes in no particular order.
   command = cli.read<Command>("stable-paths") catch e { return cli.report(e) }
