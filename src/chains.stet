@@ -86,6 +86,13 @@ pub fn Chain.follow(self, snapshot: Snapshot) -> u64? {
     invariant leads(snapshot, globals.start + u64(@root), @offsets[..done], address)
     invariant address == @address_after(snapshot, done)
 
+    // A valid chain doesn't break here.
+    prove if @goes_on(snapshot, done) {
+      snapshot.holds_pointer(address, @base_after(snapshot, done + 1))
+    } by {
+      snapshots.word_is_pointer(snapshot, address)
+    }
+
     pointer = try snapshot.pointer_at(address)
     address = try pointer.checked_add(u64(offset))
   }

@@ -99,6 +99,8 @@ fn Trail.pointers_to_level(self, snapshot: Snapshot, targets: SlotSet) -> SlotSe
       and 0 <= next
       and 0 <= region_number
       and -1 <= high < next << snapshot.pointer_size.shift
+
+    // The region never gets ahead of the slots.
     invariant region_number == 0
       or (snapshot.regions.get(region_number) is some(region) and region.position <= high)
 
@@ -124,13 +126,13 @@ fn Trail.pointers_to_level(self, snapshot: Snapshot, targets: SlotSet) -> SlotSe
 
     region = snapshot.regions[region_number]
     into_region = position - region.position
-    prove 0 <= into_region < region.size()
     lowest = if into_region >= @max_offset {
       position - @max_offset
     } else {
       lowest_in_reach(snapshot, region.start + u64(into_region), @max_offset)
     }
 
+    // Both ways give the position of the first captured byte that's in reach.
     prove lowest == snapshot.bytes_below(region.start + into_region - @max_offset)
     prove every address: u64 {
       if snapshot.is_slot(address) and snapshot.slot_at(address) == slot {

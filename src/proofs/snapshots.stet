@@ -43,14 +43,14 @@ pub proof fn positions_ascend(snapshot: Snapshot, low: Int, high: Int) {
   }
 }
 
-pub proof fn slot_is_whole(snapshot: Snapshot, address: Int) {
-  require snapshot.is_slot(address)
-  claim 0 <= snapshot.slot_at(address) < snapshot.slot_count()
-  claim snapshot.slot_at(address) << snapshot.pointer_size.shift == snapshot.bytes_below(address)
-}
-
 pub proof fn pointer_is_word(snapshot: Snapshot, address: u64, value: Int) {
   require snapshot.holds_pointer(address, value)
   claim snapshot.is_slot(address) and snapshot.word_at(address) == value
   claim value != 0 and snapshot.captures(value)
+}
+
+pub proof fn word_is_pointer(snapshot: Snapshot, address: u64) {
+  require snapshot.is_slot(address)
+  require snapshot.word_at(address) != 0 and snapshot.captures(snapshot.word_at(address))
+  claim snapshot.holds_pointer(address, snapshot.word_at(address))
 }

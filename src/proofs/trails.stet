@@ -63,6 +63,8 @@ proof fn pointer_is_in_level(
   address = chain.address_after(snapshot, count)
   pointer = chain.base_after(snapshot, count + 1)
   target = chain.address_after(snapshot, count + 1)
+
+  // The pointer is within an offset below the target, by position as well as by address.
   snapshots.positions_ascend(snapshot, target - trail.max_offset, pointer)
   snapshots.positions_ascend(snapshot, pointer, target)
   prove snapshot.target_of(snapshot.slot_at(address)) is some(position)

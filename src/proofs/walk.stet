@@ -177,6 +177,7 @@ proof fn pruning_is_safe(walk: Walk, offset: Int, cutoff: Int) {
       walk.shortlist.accounts_for(chain)
     }
   } by {
+    // The walk met all the listed chains earlier.
     prove every listed: Chain {
       if walk.shortlist.has(listed) { listed.wins_tie(chain) }
     }
