@@ -1,6 +1,6 @@
 // These tests run the real main on a simulated machine.
 import random
-import server/scenarios { CommandResult, run_command, write_file }
+import server/scenarios { CommandResult, run_command, start_command, write_file }
 import ./model
 import ./sketches { Area, Sketch, small_game }
 
@@ -117,6 +117,19 @@ test "it says when it was cut short, even if it had found nothing" with scenario
       stdout,
       stderr: "stable-paths: the search was cut short at depth {depth}, so chains that long or longer may be missing. Raise --max-steps, lower --max-offset or add a snapshot\n",
     }
+  })
+}
+
+// `find … | head` closes the pipe, and the user has still seen the first chains.
+test "it says that it was cut short, even if the chains couldn't all be written" with scenarios {
+  with_snapshots(() => {
+    process = start_command("find -s a 0x1804 -o 0x100 --max-steps 3")
+    process.close_output()
+    expect process.wait_for_exit(1s) == 2
+    expect process.stderr().lines() == [
+      "stable-paths: the search was cut short at depth 2, so chains that long or longer may be missing. Raise --max-steps, lower --max-offset or add a snapshot",
+      "stable-paths: output was lost: standard output: it's closed",
+    ]
   })
 }
 
