@@ -130,14 +130,22 @@ fn find_chains(options: Find) -> u8 {
       and limits.max_steps == options.max_steps
   }
 
-  // It prints just the chains that were found, and owns up if the search was cut short.
+  // It prints just the chains that were found, and its exit code says how the search ended.
   claim if succeeds {
     any search.find(_, _) returned findings {
       io.printed() == reports.listing_of(findings.chains)
         and (result == 3) == (findings.ending is :cut_short(_))
         and (result == 1) == (findings.ending == :complete and findings.chains.size == 0)
-        and (findings.ending == :complete or Log.line called)
     }
+  }
+
+  // It owns up to a search that wasn't complete, whatever else goes wrong.
+  claim after search.find(_, _) returned findings {
+    findings.ending == :complete or Log.line called
+  }
+
+  claim after reports.describe(_, _) returned report {
+    if report.notice is some(notice) { say(notice) called }
   }
 
   limits = search.Limits {
