@@ -75,7 +75,8 @@ on its way is stored in captured memory and points into it.
   none exists. One that stops at `--max-chains` has left out only chains that come after all of those
   that it lists. One that's cut short at some depth has missed none of a lower depth.
 - The exit code is 3 just when the search was cut short. Unless the search was complete, there's a
-  notice on standard error.
+  notice on standard error. If the chains couldn't all be written, the exit code is 2, and the notice
+  is still given.
 - A chain that fails in one snapshot is never among the results, whichever others you add. So adding
   snapshots to a complete search, with the same limits, never adds a chain.
 - No file can crash the snapshot reader, short of running out of memory. The regions of one that it

@@ -156,9 +156,17 @@ fn find_chains(options: Find) -> u8 {
   }
 
   report = reports.describe(search.find(load_runs(options.marks), limits), limits)
-  print(report.listing.bytes)
-  if report.notice is some(notice) { say(notice) }
+  print(report.listing.bytes) catch refusal {
+    give_notice(report)  // The user may have seen the first chains, as with `| head`.
+    fail refusal
+  }
+
+  give_notice(report)
   report.exit_code
+}
+
+fn give_notice(report: reports.Report) {
+  if report.notice is some(notice) { say(notice) }
 }
 
 fn simulate_game(options: Simulate) -> u8 {
