@@ -1,0 +1,16 @@
+#!/bin/sh
+# Lists 200,000 chains from snapshots that each have 100,000 regions below the game's own. That takes
+# about a second, and minutes if each chain or each name costs a pass over the regions.
+set -eu
+
+awk 'BEGIN {
+  print "snapshot 1\npointer-size 4"
+  for (i = 0; i < 100000; i++) printf "region 0x%x 0x4 library-%d\n", 4096 * i, i
+  print "region 0x41414140 0x4\nregion 0x50000000 0xc3500 game.exe\n"
+}' > run.snap
+head -c 400004 /dev/zero >> run.snap
+head -c 800000 /dev/zero | tr '\000' A >> run.snap  # Each of the game's globals is 0x41414141.
+
+set -- -s run.snap 0x41414143
+timeout 30 "$PROGRAM" find "$@" "$@" "$@" --max-chains 1000000 > out
+awk 'BEGIN { for (i = 0; i < 200000; i++) printf "\"game.exe\", 0x%x, 0x2\n", 4 * i }' | cmp - out
