@@ -28,11 +28,12 @@ pub data Region { name: Text?, start: u64, end: u64, position: Size }
 pub type Snapshot {
   pub readonly pointer_size: PointerSize,
   pub readonly regions: List<Region>,
+  region_by_name: Map<Text, Size>,
   file: List<u8>,
   header_size: Size,
 } where header_size <= file.size
   claim is_laid_out(@regions, @pointer_size, @file.size - @header_size)
-  claim has_unique_names(@regions)
+  claim has_unique_names(@regions) and is_name_index(@region_by_name, @regions)
 
 // The regions are aligned, and ascend without overlapping. Their bytes fill the memory in the same
 // order, so each byte of it belongs to exactly one of them.
@@ -58,6 +59,14 @@ spec fn has_unique_names(regions: [Region]) -> Bool {
       regions[i].name is none or regions[i].name != regions[j].name
     }
   }
+}
+
+// Whether the map has the index of each region that has a name, and nothing else.
+spec fn is_name_index(region_by_name: Map<Text, Size>, regions: [Region]) -> Bool {
+  (every name, i in region_by_name { i < regions.size and regions[i].name == name })
+    and every i in 0..regions.size {
+      if regions[i].name is some(name) { region_by_name.get(name) == i }
+    }
 }
 
 spec fn fits(region: Region, pointer_size: PointerSize, memory_size: Int) -> Bool {
@@ -98,15 +107,12 @@ pub fn parse(take file: List<u8>) -> Snapshot fails Damaged {
     else fail Damaged { line: 2, problem: :bad_pointer_size }
   memory = after_header else fail Damaged { line: lines.size, problem: :bad_region }
 
-  var regions = List<Region>(), names = Set<Text>()
+  var regions = List<Region>(), region_by_name = Map<Text, Size>()
   var position: Size = 0
   for index in 2..lines.size {
     invariant position % pointer_size.bytes == 0 and position <= memory.size
     invariant is_laid_out(regions, pointer_size, position)
-    invariant has_unique_names(regions)
-    invariant every region in regions {
-      if region.name is some(name) { names.has(name) }
-    }
+    invariant has_unique_names(regions) and is_name_index(region_by_name, regions)
 
     line = index + 1
     region = parse_region(lines[index], pointer_size, position, memory.size) catch problem {
@@ -118,8 +124,8 @@ pub fn parse(take file: List<u8>) -> Snapshot fails Damaged {
     }
 
     if region.name is some(name) {
-      if names.has(name) { fail Damaged { line, problem: :repeated_name } }
-      names.add(name)
+      if region_by_name.has(name) { fail Damaged { line, problem: :repeated_name } }
+      region_by_name[name] = regions.size
     }
 
     position += region.size()
@@ -128,7 +134,7 @@ pub fn parse(take file: List<u8>) -> Snapshot fails Damaged {
 
   if position < memory.size { fail Damaged { line: lines.size, problem: :extra_bytes } }
   header_size = file.size - memory.size
-  Snapshot { pointer_size, regions, file, header_size }
+  Snapshot { pointer_size, regions, region_by_name, file, header_size }
 }
 
 fn parse_pointer_size(line: [u8]) -> PointerSize? {
@@ -220,7 +226,7 @@ pub fn Snapshot.globals(self, name: Str) -> read Region? {
     if region.name == name { result == region }
   }
 
-  @regions.first_where(region => region.name is some(own) and own == name)
+  @regions[try @region_by_name.get(name)]
 }
 
 // Whether `value` is a pointer that's stored at `address`. It has to be aligned, it can't be null,
