@@ -61,6 +61,12 @@ test "a bad header is refused at its line" {
   }
 }
 
+test "a header that lacks its empty line is refused where that line belongs" {
+  header = "snapshot 1\npointer-size 8\nregion 0x100 0x10 game\n"
+  memory = each("1234567\n\n0123456", "1\n3\n5\n7\n90123456")
+  expect parse(concat([header, memory])) fails Damaged { line: 4, problem: :bad_region }
+}
+
 fn problem_after_first_region(line: Str) -> Problem? {
   _ = parse(with_regions("region 0x100 0x10 game\n{line}", 24)) catch damaged {
     expect damaged.line == 4
