@@ -1,3 +1,4 @@
+import random
 import ./sketches { Area, Sketch }
 
 fn file_of(header: Str, memory_size: Size) -> List<u8> {
@@ -65,6 +66,29 @@ test "a header that lacks its empty line is refused where that line belongs" {
   header = "snapshot 1\npointer-size 8\nregion 0x100 0x10 game\n"
   memory = each("1234567\n\n0123456", "1\n3\n5\n7\n90123456")
   expect parse(concat([header, memory])) fails Damaged { line: 4, problem: :bad_region }
+}
+
+test "a header's first wrong line is the one that's blamed, whatever the memory holds" (seed: Int) {
+  var rng = random.new(seed)
+  region_count = 1 + rng.below(4)
+  regions = List.filled_by(region_count, i => "region {hex.format(u64(i * 0x100))} 0x8\n")
+  lines: List<Text> = ["snapshot 1\n", "pointer-size 8\n"] + regions + ["\n"]
+
+  // The memory is full of line breaks. One at its very start would pass for the header's own.
+  memory = concat([[0], List.filled_by(region_count * 8 - 1, _ => "\nx".bytes[rng.below(2)])])
+  _ = parse(concat([lines.join(""), memory]))
+
+  // One line is garbled, and the rest may be missing. Or it runs straight into the memory.
+  wrong = rng.below(lines.size)
+  ending = each("?" + lines[wrong..].join(""), "?" + lines[wrong], lines[wrong].replace("\n", ""))
+  problem: Problem = match wrong {
+    0 => :not_a_snapshot
+    1 => :bad_pointer_size
+    else => :bad_region
+  }
+
+  file = concat([lines[..wrong].join(""), ending, memory])
+  expect parse(file) fails Damaged { line: wrong + 1, problem }
 }
 
 fn problem_after_first_region(line: Str) -> Problem? {
