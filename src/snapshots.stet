@@ -105,20 +105,25 @@ pub fn parse(take file: List<u8>) -> Snapshot fails Damaged {
   lines = header.split('\n').list()
   pointer_size = parse_pointer_size(lines.get(1) else "")
     else fail Damaged { line: 2, problem: :bad_pointer_size }
+
+  // If the empty line is missing, these lines run on into the memory. So they're all read before
+  // any is measured against what follows them.
+  region_lines = parse_region_lines(lines, pointer_size)
   memory = after_header else fail Damaged { line: lines.size, problem: :bad_region }
 
   var regions = List<Region>(), region_by_name = Map<Text, Size>()
   var position: Size = 0
-  for index in 2..lines.size {
+  for listed in region_lines {
     invariant position % pointer_size.bytes == 0 and position <= memory.size
     invariant is_laid_out(regions, pointer_size, position)
     invariant has_unique_names(regions) and is_name_index(region_by_name, regions)
 
-    line = index + 1
-    region = parse_region(lines[index], pointer_size, position, memory.size) catch problem {
-      fail Damaged { line, problem }
+    line = listed.number
+    if i128(listed.end - listed.start) > memory.size - position {
+      fail Damaged { line, problem: :missing_bytes }
     }
 
+    region = Region { name: listed.name, start: listed.start, end: listed.end, position }
     if regions.last() is some(previous) and region.start < previous.end {
       fail Damaged { line, problem: :out_of_order }
     }
@@ -141,7 +146,30 @@ fn parse_pointer_size(line: [u8]) -> PointerSize? {
   if line == "pointer-size 4" { :four } else if line == "pointer-size 8" { :eight } else { none }
 }
 
-fn parse_region(line: [u8], pointer_size: PointerSize, position: Size, memory_size: Size) -> Region
+// A region as its line gives it, before it's known to have its bytes.
+type RegionLine { number: Int, name: Text?, start: u64, end: u64 } where start < end
+
+fn parse_region_lines(lines: [[u8]], pointer_size: PointerSize) -> List<RegionLine> fails Damaged {
+  claim if succeeds {
+    every listed in result {
+      listed.start % u64(pointer_size.bytes) == 0 and listed.end % u64(pointer_size.bytes) == 0
+    }
+  }
+
+  var region_lines = List<RegionLine>()
+  for index in 2..lines.size {
+    line = index + 1
+    listed = parse_region_line(lines[index], line, pointer_size) catch problem {
+      fail Damaged { line, problem }
+    }
+
+    region_lines.push(listed)
+  }
+
+  region_lines
+}
+
+fn parse_region_line(line: [u8], number: Int, pointer_size: PointerSize) -> RegionLine
     fails Problem {
   text = line.utf8() else fail :bad_region
   ("region", some(fields)) = text.cut(' ') else fail :bad_region
@@ -156,8 +184,7 @@ fn parse_region(line: [u8], pointer_size: PointerSize, position: Size, memory_si
   end = start.checked_add(size) else fail :out_of_range
   if pointer_size == :four and end > 1 << 32 { fail :out_of_range }
   if name is some(given) and not is_valid_name(given) { fail :bad_name }
-  if i128(size) > memory_size - position { fail :missing_bytes }
-  Region { name, start, end, position }
+  RegionLine { number, name, start, end }
 }
 
 // Names are printed between quotes, and have to be safe to paste into a timer's script.
