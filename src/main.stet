@@ -194,6 +194,7 @@ fn main() -> u8 {
     }
   }
 
+  claim after cli.read<Command>(_, _, _, _, _) returned :find(_) { find_chains called }
   claim every find_chains(_) returned code { result == code }
   claim if find_chains failed _ { result == 2 }
   claim never uses Stdout except [find_chains, simulate_game, cli.read, cli.report]
