@@ -22,13 +22,16 @@ Shorter chains come first, and then those whose offsets add up to less. The firs
 where a global is, so it isn't part of that sum. A chain can work by luck, most often with a large
 offset that runs into a neighboring object, and each snapshot that you add weeds out more of those.
 
+Only pointers that are stored at a multiple of their size are followed, and an offset is never
+negative. So a path through a packed structure, or one that steps backward, isn't found.
+
 | Option of `find` | Default | |
 |-|-|-|
 | `-s`, `--snapshot FILE ADDRESS` | | A snapshot, and the value's address in it. Give one for each run |
 | `-d`, `--max-depth N` | 5 | The most pointers in a chain, up to 255 |
 | `-o`, `--max-offset HEX` | 0x1000 | The most that's added to a pointer, up to 0xffffffff |
 | `-n`, `--max-chains N` | 20 | Stop at this many of the best chains, and say that there may be more |
-| `--max-steps N` | 500000000 | Give up after this much work, which takes 10 to 30 seconds |
+| `--max-steps N` | 500000000 | Give up after this much work on comparing the snapshots, which takes 10 to 40 seconds. The backward search isn't counted |
 
 | Exit code | |
 |-|-|
@@ -36,6 +39,8 @@ offset that runs into a neighboring object, and each snapshot that you add weeds
 | 1 | No chain exists within the limits on depth and offset |
 | 2 | An argument or a snapshot was refused, or the output couldn't be written |
 | 3 | The search was cut short, and standard error says at what depth. What's printed is valid, and no chain below that depth is missing |
+| 101 | It stopped at a bug of its own |
+| 102 | It ran out of memory |
 
 ## Snapshots of your own
 A snapshot is a few lines of text, an empty line, and then the raw bytes of each region in turn. So
@@ -48,6 +53,9 @@ Pointers are little-endian, and have 4 or 8 bytes. Each region has a start and a
 multiples of the pointer size, and the regions are listed in ascending order. Give a name to each
 one that holds fixed globals, and the same name in every snapshot, since chains start only there.
 
+A chain's first number counts from the start of its region, while LiveSplit counts from the start of
+the module. So dump a module from its base address, or else add the difference to that number.
+
 ## How it works
 It builds a sorted reverse index of each snapshot's possible pointers (src/reverse_index.stet), and
 searches backward from the value, keeping a bit for each word that it reaches at each depth
@@ -56,7 +64,8 @@ in step, and compares them 64 words at a time (src/search.stet and src/walk.stet
 
 On four cores, three 1 GB snapshots of the simulated game take about 2 seconds and 4 GB of memory
 with the default limits. The snapshots are held in memory, with 8 more bytes for each pointer, and a
-bit for each word at each depth.
+bit for each word at each depth. So a search that gets to depth 255 can take 5 GB and half a minute
+for each gigabyte.
 
 ## What's proved, and what isn't
 **Checked on every run.** That a printed chain works. Each one that the search finds is followed
@@ -88,8 +97,8 @@ on its way is stored in captured memory and points into it.
 - That the search runs to its end: it doesn't crash, hang or come up with a chain that fails the
   check, and it's only cut short when `--max-steps` has run out. It's compared with a slow model on
   random games, among them deep ones and ones of several megabytes.
-- That the reader accepts good snapshots and refuses damaged ones with the right reason, and that
-  each region has the start, size and name that its line gives.
+- That the reader accepts good snapshots and refuses damaged ones with the right line and reason, and
+  that each region has the start, size and name that its line gives.
 - How the options are read and what their defaults are, how a chain is spelled, and the wording of
   the notices, including the depth that one names.
 - The simulated game.
