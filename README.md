@@ -64,8 +64,8 @@ in step, and compares them 64 words at a time (src/search.stet and src/walk.stet
 
 On four cores, three 1 GB snapshots of the simulated game take about 2 seconds and 4 GB of memory
 with the default limits. The snapshots are held in memory, with 8 more bytes for each pointer, and a
-bit for each word at each depth. So a search that gets to depth 255 can take 5 GB and half a minute
-for each gigabyte.
+bit for each word at each depth. So for each gigabyte, a search that gets to depth 255 can take half
+a minute and 5 GB, or nearly twice that memory with 4-byte pointers.
 
 ## What's proved, and what isn't
 **Checked on every run.** That a printed chain works. Each one that the search finds is followed
