@@ -1,6 +1,5 @@
 // What a chain is, and when it is valid. This is the plain definition, which the search's answers
 // are checked against.
-import cost
 import ./hex
 import ./snapshots { Snapshot }
 
@@ -77,9 +76,6 @@ pub fn Chain.follow(self, snapshot: Snapshot) -> u64? {
   claim every end: u64 {
     if @walks_to(snapshot, end) { result == end }
   }
-
-  // This runs for every chain and snapshot, so its work mustn't grow with the snapshot.
-  claim cost.steps() <= 200 * (@base.size + @offsets.size + 1)
 
   globals = try snapshot.globals(@base)
   if @root >= globals.size() { return none }

@@ -246,7 +246,8 @@ pub spec fn Snapshot.target_of(self, slot: Int) -> Int? {
   if 0 <= slot < @slot_count() and @word(slot) != 0 { @position_of(@word(slot)) } else { none }
 }
 
-// Returns the region of fixed globals that has this name.
+// Returns the region of fixed globals that has this name. It's called for every chain and every
+// name, so it mustn't take a pass over the regions.
 pub fn Snapshot.globals(self, name: Str) -> read Region? {
   claim if result is some(region) { region.name == name and @regions.has(region) }
   claim every region in @regions {
