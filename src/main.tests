@@ -100,6 +100,16 @@ test "the limits are those in README.md, unless others are given" with scenarios
   })
 }
 
+// It would take too long to use them up here. test/steps.sh uses some of them.
+test "a search gets 500,000,000 steps, unless another number is given" with scenarios {
+  with_snapshots(() => {
+    help = run_command("find --help").stdout
+    expect help.lines().any(line => {
+      line.contains("--max-steps ") and line.ends_with(" (500000000 by default)")
+    })
+  })
+}
+
 test "it says when it stopped at the best few" with scenarios {
   with_snapshots(() => {
     expect run_command("find -s a 0x1804 -n 1") == CommandResult {
