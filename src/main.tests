@@ -162,6 +162,38 @@ test "a snapshot that can't be used is refused by name" with scenarios {
   })
 }
 
+// Each name has one global, which points 4 bytes below the value at 0x2004.
+fn write_globals(file: Str, names: [Str]) {
+  globals = List.filled_by(names.size, i => {
+    Area { start: u64(0x100 + i * 0x10), size: 4, name: names[i] }
+  })
+
+  sketch = Sketch {
+    areas: globals + [Area { start: 0x2000, size: 8 }],
+    words: Map.of(globals, area => (area.start, u64(0x2000))),
+    pointer_bytes: 4,
+  }
+
+  write_file(file, sketch.file())
+}
+
+test "a name with a control character never gets to the terminal" with scenarios {
+  with_snapshots(() => {
+    write_globals("a.snap", ["ga\u{9b}me"])
+    expect run_command("find -s a.snap 0x2004") == refusal(
+      "a.snap: line 3: a name can't be empty, or have a quote, a backslash or a control character"
+    )
+  })
+}
+
+test "a name needn't be ASCII" with scenarios {
+  with_snapshots(() => {
+    write_globals("a.snap", ["ゲーム.exe"])
+    expect run_command("find -s a.snap 0x2004")
+      == CommandResult { stdout: "\"ゲーム.exe\", 0x0, 0x4\n" }
+  })
+}
+
 // A damaged header may still describe some memory, and then the search has to cope with that.
 test "a snapshot with a damaged header is searched, or refused with a reason" with scenarios {
   with_snapshots(() => {

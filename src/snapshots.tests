@@ -114,6 +114,19 @@ test "each mistake in a region is named" {
   expect problem_after_first_region("region 0x110 0x7000000000000000") == :missing_bytes
 }
 
+test "a name may have any character but a quote, a backslash or a control character" {
+  for code in 0..0x3100 {
+    c = Char.of(u32(code)) else panic("it isn't a character")
+    is_control = code < 0x20 or 0x7f <= code <= 0x9f
+    breaks_line = code is 0x2028 | 0x2029
+    turns_text = code is 0x61c | 0x200e | 0x200f | 0x202a..=0x202e | 0x2066..=0x2069
+    expect (code, is_valid_name("ga{c}me"))
+      == (code, not (c is '"' | '\\' or is_control or breaks_line or turns_text))
+  }
+
+  expect is_valid_name("🎮.exe")
+}
+
 test "a file that's too short or too long is refused" {
   file = two_regions()
   for size in 0..file.size { expect parse(file[..size]) fails Damaged { .. } }
