@@ -52,6 +52,7 @@ if you've dumped two regions to data.bin and heap.bin, this makes one:
 Pointers are little-endian, and have 4 or 8 bytes. Each region has a start and a size, which are
 multiples of the pointer size, and the regions are listed in ascending order. Give a name to each
 one that holds fixed globals, and the same name in every snapshot, since chains start only there.
+Snapshots with no name in common are refused, and capitals matter.
 
 A chain's first number counts from the start of its region, while LiveSplit counts from the start of
 the module. So dump a module from its base address, or else add the difference to that number.

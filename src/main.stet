@@ -101,7 +101,9 @@ fn load_run(file: cli.File, marked: Address) -> Run {
 
 fn load_runs(marks: Marks) -> List<Run> {
   claim if succeeds {
-    were_all_loaded(result, marks) and search.can_be_compared(result)
+    were_all_loaded(result, marks)
+      and search.can_be_compared(result)
+      and search.share_a_name(result, result.size)
   }
 
   var runs = List<Run>()
@@ -117,6 +119,13 @@ fn load_runs(marks: Marks) -> List<Run> {
     runs.push(run)
   }
 
+  // This waits until every file has been read, since any other refusal comes first.
+  if search.first_without_shared_name(runs) is some(index) {
+    fail Refusal {
+      message: "{marks[index].0.text()}: it leaves the snapshots with no name in common, so a chain has nowhere to start. Check the spelling, since capitals matter",
+    }
+  }
+
   runs
 }
 
@@ -124,6 +133,7 @@ fn find_chains(options: Find) -> u8 {
   // The search gets every snapshot, and the user's own limits.
   claim before search.find(runs, limits) {
     were_all_loaded(runs, options.marks)
+      and search.share_a_name(runs, runs.size)
       and limits.max_depth == options.max_depth
       and limits.max_offset == options.max_offset.bytes
       and limits.max_chains == options.max_chains

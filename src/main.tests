@@ -194,6 +194,46 @@ test "a name needn't be ASCII" with scenarios {
   })
 }
 
+fn no_name_in_common(file: Str) -> CommandResult {
+  refusal(
+    "{file}: it leaves the snapshots with no name in common, so a chain has nowhere to start. Check the spelling, since capitals matter"
+  )
+}
+
+test "the first file that leaves no name in common is refused" with scenarios {
+  with_snapshots(() => {
+    write_globals("a.snap", ["game.exe", "engine.dll"])
+    write_globals("b.snap", ["game.exe"])
+    write_globals("c.snap", ["Game.exe", "engine.dll"])
+    (a, b, c) = ("-s a.snap 0x2004", "-s b.snap 0x2004", "-s c.snap 0x2004")
+
+    expect run_command("find {a} {b} {c}") == no_name_in_common("c.snap")
+    expect run_command("find {a} {c} {b} {a}") == no_name_in_common("b.snap")
+    expect run_command("find {b} {c} {a}") == no_name_in_common("c.snap")
+
+    // One shared name is enough.
+    expect run_command("find {a} {c}") == CommandResult { stdout: "\"engine.dll\", 0x0, 0x4\n" }
+  })
+}
+
+test "any other refusal comes before that of having no name in common" with scenarios {
+  with_snapshots(() => {
+    write_globals("misspelled", ["Game"])
+    write_globals("right", ["game"])
+    write_globals("unnamed", [])
+    find = "find -s right 0x2004 -s misspelled 0x2004"
+
+    expect run_command(find) == no_name_in_common("misspelled")
+    expect run_command("{find} -s x 0x0") == refusal("x: no such file or folder")
+    expect run_command("{find} -s right 0x0")
+      == refusal("right: 0x0 is outside the captured memory")
+    expect run_command("{find} -s a 0x1804")
+      == refusal("a: its pointer size isn't that of the first snapshot")
+    expect run_command("{find} -s unnamed 0x2004")
+      == refusal("unnamed: no region has a name, so a chain has nowhere to start")
+  })
+}
+
 // A damaged header may still describe some memory, and then the search has to cope with that.
 test "a snapshot with a damaged header is searched, or refused with a reason" with scenarios {
   with_snapshots(() => {

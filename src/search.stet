@@ -116,6 +116,35 @@ pub fn can_be_compared(runs: [Run]) -> Bool {
   })
 }
 
+// Whether the first `count` snapshots all have a region with one and the same name.
+pub spec fn share_a_name(runs: [Run], count: Int) -> Bool {
+  count <= runs.size and any name: Text {
+    every i in 0..count {
+      any region in runs[i].snapshot.regions { region.name == name }
+    }
+  }
+}
+
+// Returns the index of the first run that leaves no name in common, or none if they all share one.
+pub fn first_without_shared_name(runs: [Run]) -> Size? {
+  require runs.size > 0
+  claim (result is none) == share_a_name(runs, runs.size)
+  claim if result is some(index) {
+    index < runs.size
+      and not share_a_name(runs, index + 1)
+      and (index == 0 or share_a_name(runs, index))
+  }
+
+  var furthest: Size = 0
+  for region in runs[0].snapshot.regions {
+    name = region.name else continue
+    lacking = try runs.find_where(run => run.snapshot.globals(name) is none)
+    furthest = max(furthest, lacking)
+  }
+
+  furthest
+}
+
 // This is the fast search. It's proved to miss nothing, but not that what it finds works, so `find`
 // checks each chain that it comes up with.
 fn propose(runs: [Run], limits: Limits) -> Findings {
