@@ -2,6 +2,7 @@
 // are checked against.
 import ./hex
 import ./snapshots { Snapshot }
+import ./spans
 
 part proofs/chains
 
@@ -9,8 +10,8 @@ must not panic
 
 pub type Offset = Int where 0 <= it <= 0xffff_ffff
 
-// A chain starts `root` bytes into the region of globals called `base`. For each offset, it reads
-// the pointer that's there, and adds the offset to it.
+// A chain starts `root` bytes above the base of the module that `base` names, inside a region with
+// that name. For each offset, it reads the pointer that's there, and adds the offset to it.
 pub data Chain { base: Text, root: Size, offsets: List<Offset> }
 
 // One run of the game, and where the value was in it.
@@ -33,11 +34,9 @@ spec fn leads(snapshot: Snapshot, start: u64, offsets: [Offset], end: u64) -> Bo
 }
 
 pub spec fn Chain.reaches(self, snapshot: Snapshot, end: u64) -> Bool {
-  any region in snapshot.regions {
-    region.name == @base
-      and @root < region.size()
-      and leads(snapshot, region.start + u64(@root), @offsets, end)
-  }
+  snapshot.globals(@base) is some(module)
+    and snapshots.is_in_named(snapshot.regions, @base, module.base + @root)
+    and leads(snapshot, module.base + u64(@root), @offsets, end)
 }
 
 pub spec fn Chain.has_offsets_up_to(self, max_offset: Int) -> Bool {
@@ -78,12 +77,12 @@ pub fn Chain.follow(self, snapshot: Snapshot) -> u64? {
   }
 
   globals = try snapshot.globals(@base)
-  if @root >= globals.size() { return none }
+  if not spans.contain(globals.spans, @root) { return none }
 
-  var address = globals.start + u64(@root)
+  var address = globals.base + u64(@root)
   for done, offset in @offsets {
     // The offsets so far have led here by captured pointers alone.
-    invariant leads(snapshot, globals.start + u64(@root), @offsets[..done], address)
+    invariant leads(snapshot, globals.base + u64(@root), @offsets[..done], address)
     invariant address == @address_after(snapshot, done)
 
     // A valid chain doesn't break here.

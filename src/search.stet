@@ -6,6 +6,7 @@
 import ./chains { Chain, Offset, Run }
 import ./memos { Memo }
 import ./shortlists { Shortlist, beyond_any_sum }
+import ./spans { Span }
 import ./sweeps
 import ./trails { Trail }
 
@@ -187,8 +188,9 @@ fn propose(runs: [Run], limits: Limits) -> Findings {
   }
 }
 
-// A region of globals that every snapshot has: where it starts in each, and the least of its sizes.
-type Globals { name: Text, starts: List<u64>, size: u64 }
+// A module that every snapshot has: its base in each, and the parts of it that they all captured.
+type Globals { name: Text, bases: List<u64>, spans: List<Span> }
+  claim spans.are_ascending(@spans)
 
 // They're sorted by name, so that the order of the snapshots can't affect the answer.
 fn shared_globals(runs: [Run]) -> List<Globals> {
@@ -198,7 +200,7 @@ fn shared_globals(runs: [Run]) -> List<Globals> {
     }
   }
 
-  claim are_in_order(result) and every globals in result { globals.starts.size == runs.size }
+  claim are_in_order(result) and every globals in result { globals.bases.size == runs.size }
 
   names = runs[0].snapshot.regions.filter_map(region => region.name).sorted()
   prove every j in 0..names.size {
@@ -207,7 +209,7 @@ fn shared_globals(runs: [Run]) -> List<Globals> {
 
   var shared = List<Globals>()
   for done, name in names {
-    invariant are_in_order(shared) and every globals in shared { globals.starts.size == runs.size }
+    invariant are_in_order(shared) and every globals in shared { globals.bases.size == runs.size }
     invariant every globals in shared {
       any i in 0..done { globals.name == names[i] }
     }
@@ -226,21 +228,22 @@ fn shared_globals(runs: [Run]) -> List<Globals> {
 
 // Returns none if some snapshot has no region with this name.
 fn globals_named(runs: [Run], name: Text) -> Globals? {
-  claim if result is some(globals) { globals.name == name and globals.starts.size == runs.size }
+  claim if result is some(globals) { globals.name == name and globals.bases.size == runs.size }
   claim every chain: Chain {
     if chain.walks_in_all(runs) and chain.base == name {
       result is some(globals) and starts_in(chain, globals, runs)
     }
   }
 
-  var starts = List<u64>(), size = u64.max_value()
-  for run in runs {
-    region = try run.snapshot.globals(name)
-    starts.push(region.start)
-    size = min(size, region.end - region.start)
+  first = try runs[0].snapshot.globals(name)
+  var bases: List<u64> = [first.base], shared = first.spans
+  for run in runs[1..] {
+    module = try run.snapshot.globals(name)
+    bases.push(module.base)
+    shared = spans.overlap(shared, module.spans)
   }
 
-  Globals { name, starts, size }
+  Globals { name, bases, spans: shared }
 }
 
 // If the value is itself a global, that's the one chain of depth 0.
@@ -253,7 +256,8 @@ fn chains_without_pointers(runs: [Run]) -> List<Chain> {
   first = runs[0]
   region = first.snapshot.regions[first.snapshot.region_from(first.marked)]
   base = region.name else return []
-  chain = Chain { base, root: Int(first.marked - region.start), offsets: [] }
+  module = first.snapshot.globals(base) else panic("a named region has no module")
+  chain = Chain { base, root: Int(first.marked - module.base), offsets: [] }
   if chain.is_stable(runs) { [chain] } else { [] }
 }
 

@@ -12,6 +12,7 @@
 // bytes of captured memory, so it skips the gaps between regions. A *slot* counts pointer-sized
 // words in the same way.
 import ./hex
+import ./spans { Span }
 
 part proofs/snapshots
 
@@ -25,15 +26,19 @@ pub table PointerSize | bytes: Int | shift: Int {
 pub data Region { name: Text?, start: u64, end: u64, position: Size }
   where start < end, end - start <= 1 << 56
 
+// The regions that have one name. Each is a span of offsets from the base.
+pub type Module { pub readonly base: u64, pub readonly spans: List<Span> }
+  claim spans.are_ascending(@spans)
+
 pub type Snapshot {
   pub readonly pointer_size: PointerSize,
   pub readonly regions: List<Region>,
-  region_by_name: Map<Text, Size>,
+  modules: Map<Text, Module>,
   file: List<u8>,
   header_size: Size,
 } where header_size <= file.size
   claim is_laid_out(@regions, @pointer_size, @file.size - @header_size)
-  claim has_unique_names(@regions) and is_name_index(@region_by_name, @regions)
+  claim has_unique_names(@regions) and is_name_index(@modules, @regions)
 
 // The regions are aligned, and ascend without overlapping. Their bytes fill the memory in the same
 // order, so each byte of it belongs to exactly one of them.
@@ -61,11 +66,22 @@ spec fn has_unique_names(regions: [Region]) -> Bool {
   }
 }
 
-// Whether the map has the index of each region that has a name, and nothing else.
-spec fn is_name_index(region_by_name: Map<Text, Size>, regions: [Region]) -> Bool {
-  (every name, i in region_by_name { i < regions.size and regions[i].name == name })
-    and every i in 0..regions.size {
-      if regions[i].name is some(name) { region_by_name.get(name) == i }
+// Whether the address is inside a region that has this name.
+pub spec fn is_in_named(regions: [Region], name: Str, address: Int) -> Bool {
+  any region in regions { region.name == name and region.start <= address < region.end }
+}
+
+// Whether the map has a module for each name and no other, whose spans are that name's regions.
+spec fn is_name_index(modules: Map<Text, Module>, regions: [Region]) -> Bool {
+  (every name, module in modules {
+    module.spans.size > 0 and every offset: Int {
+      spans.cover(module.spans, offset) == is_in_named(regions, name, module.base + offset)
+    }
+  })
+    and every region in regions {
+      if region.name is some(name) {
+        modules.get(name) is some(module) and region.start == module.base
+      }
     }
 }
 
@@ -111,12 +127,12 @@ pub fn parse(take file: List<u8>) -> Snapshot fails Damaged {
   region_lines = parse_region_lines(lines, pointer_size)
   memory = after_header else fail Damaged { line: lines.size, problem: :bad_region }
 
-  var regions = List<Region>(), region_by_name = Map<Text, Size>()
+  var regions = List<Region>(), modules = Map<Text, Module>()
   var position: Size = 0
   for listed in region_lines {
     invariant position % pointer_size.bytes == 0 and position <= memory.size
     invariant is_laid_out(regions, pointer_size, position)
-    invariant has_unique_names(regions) and is_name_index(region_by_name, regions)
+    invariant has_unique_names(regions) and is_name_index(modules, regions)
 
     line = listed.number
     if i128(listed.end - listed.start) > memory.size - position {
@@ -129,8 +145,8 @@ pub fn parse(take file: List<u8>) -> Snapshot fails Damaged {
     }
 
     if region.name is some(name) {
-      if region_by_name.has(name) { fail Damaged { line, problem: :repeated_name } }
-      region_by_name[name] = regions.size
+      if modules.has(name) { fail Damaged { line, problem: :repeated_name } }
+      modules[name] = Module { base: region.start, spans: [Span { start: 0, end: region.size() }] }
     }
 
     position += region.size()
@@ -139,7 +155,7 @@ pub fn parse(take file: List<u8>) -> Snapshot fails Damaged {
 
   if position < memory.size { fail Damaged { line: lines.size, problem: :extra_bytes } }
   header_size = file.size - memory.size
-  Snapshot { pointer_size, regions, region_by_name, file, header_size }
+  Snapshot { pointer_size, regions, modules, file, header_size }
 }
 
 fn parse_pointer_size(line: [u8]) -> PointerSize? {
@@ -246,15 +262,17 @@ pub spec fn Snapshot.target_of(self, slot: Int) -> Int? {
   if 0 <= slot < @slot_count() and @word(slot) != 0 { @position_of(@word(slot)) } else { none }
 }
 
-// Returns the region of fixed globals that has this name. It's called for every chain and every
+// Returns the module of fixed globals that has this name. It's called for every chain and every
 // name, so it mustn't take a pass over the regions.
-pub fn Snapshot.globals(self, name: Str) -> read Region? {
-  claim if result is some(region) { region.name == name and @regions.has(region) }
-  claim every region in @regions {
-    if region.name == name { result == region }
+pub fn Snapshot.globals(self, name: Str) -> read Module? {
+  claim (result is not none) == any region in @regions { region.name == name }
+  claim if result is some(module) {
+    every offset: Int {
+      spans.cover(module.spans, offset) == is_in_named(@regions, name, module.base + offset)
+    }
   }
 
-  @regions[try @region_by_name.get(name)]
+  @modules.get(name)
 }
 
 // Whether `value` is a pointer that's stored at `address`. It has to be aligned, it can't be null,

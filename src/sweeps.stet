@@ -45,17 +45,20 @@ pub spec fn is_bit_for(
   }
 }
 
-// Returns the first offset from `bases` at which a pointer could be stored in every snapshot.
-pub fn first_aligned_offset(runs: [Run], bases: [u64]) -> u64? {
-  claim if result is some(first) { are_aligned(runs, bases, first) }
+// Returns the first offset from `bases`, of at least `least`, at which a pointer could be stored in
+// every snapshot.
+pub fn first_aligned_offset(runs: [Run], bases: [u64], least: u64) -> u64? {
+  claim if result is some(first) { first >= least and are_aligned(runs, bases, first) }
   claim every offset: Size {
-    if are_aligned(runs, bases, offset) { result is some(first) and first <= offset }
+    if offset >= least and are_aligned(runs, bases, offset) {
+      result is some(first) and first <= offset
+    }
   }
 
   alignment = u64(runs[0].snapshot.pointer_size.bytes)
   mask = alignment - 1
   if bases.any(base => base & mask != bases[0] & mask) { return none }
-  (alignment - (bases[0] & mask)) & mask
+  least + ((alignment - (((bases[0] & mask) + least) & mask)) & mask)
 }
 
 // Returns the block that starts `offset` bytes after `bases`, in the trails' level for `depth`, or

@@ -66,7 +66,7 @@ fn Walk.take_step(edit self) {
 // Returns false if the steps ran out first.
 fn Walk.try_all(edit self, globals: [Globals]) -> Bool {
   proved require are_in_order(globals) and @path.is_empty() and @depth >= 1
-  proved require every each in globals { each.starts.size == @runs.size }
+  proved require every each in globals { each.bases.size == @runs.size }
   proved require every listed: Chain { not @shortlist.has(listed) }
   claim @shortlist.room == old @shortlist.room
   claim every listed: Chain {
@@ -85,31 +85,35 @@ fn Walk.try_all(edit self, globals: [Globals]) -> Bool {
 }
 
 fn Walk.start_from(edit self, globals: Globals) {
-  proved require @depth >= 1 and @path.is_empty() and globals.starts.size == @runs.size
+  proved require @depth >= 1 and @path.is_empty() and globals.bases.size == @runs.size
   proved require every listed: Chain {
     if @shortlist.has(listed) { @fits(listed) and listed.base < globals.name }
   }
 
   @base = globals.name
-  @frames[@depth].bases = globals.starts
-  _ = @sweep(@depth, 0, globals.size - 1)
+  @frames[@depth].bases = globals.bases
+  for span in globals.spans { _ = @sweep(@depth, 0, u64(span.start), u64(span.end - 1)) }
 }
 
-// Tries each offset up to `last_offset` that leads to a pointer on all the trails. `sum` is that of
-// the offsets so far, and `left` counts the pointers that are still to be followed.
+// Tries each offset from `first_offset` to `last_offset` that leads to a pointer on all the trails.
+// `sum` is that of the offsets so far, and `left` counts the pointers that are still to be
+// followed.
 //
 // This and the methods below return a floor for the memo: the rest of any chain from here has
 // offsets that add up to at least that much. It's `beyond_any_sum` at a dead end.
-fn Walk.sweep(edit self, left: Depth, sum: Int, last_offset: u64) -> Int {
-  proved require left >= 1 and @is_ready(@depth - left)
-  proved require left == @depth or last_offset == @max_offset
+fn Walk.sweep(edit self, left: Depth, sum: Int, first_offset: u64, last_offset: u64) -> Int {
+  proved require left >= 1 and @has_taken(@depth - left) and @has_only_passed(first_offset)
+  proved require first_offset <= last_offset < 1 << 56
+  proved require left == @depth or (first_offset == 0 and last_offset == @max_offset)
   claim @has_only_added_below(old self)
   claim if succeeds {
     @has_returned_to(old self, left + 1) and @frames[left].bases == old @frames[left].bases
   }
 
   claim if succeeds {
-    @has_lost_nothing(old self) and @has_swept_to(last_offset + 1, left, sum, result)
+    @has_lost_nothing(old self)
+      and @has_only_passed(last_offset + 1)
+      and @has_swept(first_offset, last_offset + 1, left, sum, result)
   }
 
   spec bases = @frames[left].bases
@@ -117,14 +121,16 @@ fn Walk.sweep(edit self, left: Depth, sum: Int, last_offset: u64) -> Int {
   proof chains_keep_to_trails(self, left, bases)
   shift = @runs[0].snapshot.pointer_size.shift
   var floor = beyond_any_sum
-  var block_offset = sweeps.first_aligned_offset(@runs, @frames[left].bases) else return floor
+  var block_offset =
+    sweeps.first_aligned_offset(@runs, @frames[left].bases, first_offset) else return floor
   while block_offset <= last_offset {
     invariant @has_returned_to(old self, left + 1) and @frames[left].bases == bases
     invariant sweeps.are_aligned(@runs, bases, block_offset)
 
     // Each chain that it has listed has a smaller offset here, and it has dealt with all of those.
     invariant @has_only_added_below(old self) and @has_only_passed(block_offset)
-    invariant @has_lost_nothing(old self) and @has_swept_to(block_offset, left, sum, floor)
+    invariant @has_lost_nothing(old self)
+      and @has_swept(first_offset, block_offset, left, sum, floor)
 
     @take_step()
     edit frame = @frames[left]
@@ -144,7 +150,8 @@ fn Walk.sweep(edit self, left: Depth, sum: Int, last_offset: u64) -> Int {
           == (has_bit(block.bits, bit) and next_offset <= block_offset + (bit << shift))
       }
 
-      invariant @has_lost_nothing(old self) and @has_swept_to(next_offset, left, sum, floor)
+      invariant @has_lost_nothing(old self)
+        and @has_swept(first_offset, next_offset, left, sum, floor)
 
       bit = bits.trailing_zeros()
       prove every chain: Chain {
@@ -156,7 +163,7 @@ fn Walk.sweep(edit self, left: Depth, sum: Int, last_offset: u64) -> Int {
 
       bits &= bits - 1
       offset = Int(block_offset) + (bit << shift)
-      prove @has_swept_to(offset, left, sum, floor)
+      prove @has_swept(first_offset, offset, left, sum, floor)
       if offset > Int(last_offset) { return floor }
 
       // A root's offset is only where a global happens to be, so it doesn't count against a chain.
@@ -209,13 +216,13 @@ fn Walk.follow(edit self, left: Depth, bit: Int, sum: Int) -> Int {
   if next == 0 { return @finish(sum) }
 
   // The trails' first level is so sparse that it's quicker to sweep than to ask the memo.
-  if next == 1 { return @sweep(next, sum, u64(@max_offset)) }
+  if next == 1 { return @sweep(next, sum, 0, u64(@max_offset)) }
 
   known = @memo.floor(u8(next), @frames[next].bases)
   prove is_floor(known, @runs, @depth, @max_offset, next, @frames[next].bases)
   proof pruning_is_safe(self, 0, @shortlist.cutoff())
   if sum + known >= @shortlist.cutoff() { return known }
-  floor = @sweep(next, sum, u64(@max_offset))
+  floor = @sweep(next, sum, 0, u64(@max_offset))
   @memo.record(u8(next), @frames[next].bases, floor)
   floor
 }

@@ -22,16 +22,23 @@ spec fn is_behind(chain: Chain, base: Text, path: [Int]) -> Bool {
   }
 }
 
-// Whether the walk has taken `count` steps, and has yet to list a chain that's below them.
-spec fn Walk.is_ready(self, count: Int) -> Bool {
+// Whether the walk has taken `count` steps, and has kept to its limits.
+spec fn Walk.has_taken(self, count: Int) -> Bool {
   @path.size == count
     and (every i in 1..count { @path[i] <= @max_offset })
     and every listed: Chain {
-      if @shortlist.has(listed) { @fits(listed) and is_behind(listed, @base, @path) }
+      if @shortlist.has(listed) { @fits(listed) }
     }
 }
 
-// The same, but it may have listed some whose next step is less than `offset`.
+// The same, and it has yet to list a chain that's below them.
+spec fn Walk.is_ready(self, count: Int) -> Bool {
+  @has_taken(count) and every listed: Chain {
+    if @shortlist.has(listed) { is_behind(listed, @base, @path) }
+  }
+}
+
+// Whether the only chains that it has listed below its path have a next step of less than `offset`.
 spec fn Walk.has_only_passed(self, offset: Int) -> Bool {
   every listed: Chain {
     if @shortlist.has(listed) {
@@ -115,17 +122,17 @@ spec fn Walk.has_settled(self, chain: Chain, left: Int, sum: Int, floor: Int) ->
   floor <= rest and (not is_here or @shortlist.accounts_for(chain))
 }
 
-// The same, for all the chains that meet it in this frame and whose next step is less than
-// `offset`.
-spec fn Walk.has_swept_to(self, offset: Int, left: Depth, sum: Int, floor: Int) -> Bool {
+// The same, for all the chains that meet it in this frame and whose next step is in
+// `start..end`.
+spec fn Walk.has_swept(self, start: Int, end: Int, left: Depth, sum: Int, floor: Int) -> Bool {
   left <= @depth and every chain: Chain {
-    if @meets(chain, left, @frames[left].bases) and chain.step(@depth - left) < offset {
+    if @meets(chain, left, @frames[left].bases) and start <= chain.step(@depth - left) < end {
       @has_settled(chain, left, sum, floor)
     }
   }
 }
 
-// Whether the shortlist accounts for every chain that starts in one of these regions.
+// Whether the shortlist accounts for every chain that starts in one of these modules.
 spec fn Walk.has_searched(self, globals: [Globals]) -> Bool {
   every chain: Chain {
     if @wants(chain) and any each in globals { starts_in(chain, each, @runs) } {
