@@ -54,8 +54,20 @@ multiples of the pointer size, and the regions are listed in ascending order. Gi
 one that holds fixed globals, and the same name in every snapshot, since chains start only there.
 Snapshots with no name in common are refused, and capitals matter.
 
-A chain's first number counts from the start of its region, while LiveSplit counts from the start of
-the module. So dump a module from its base address, or else add the difference to that number.
+LiveSplit counts a chain's first number from the module's base. If your dump doesn't start there, or
+the module's globals are in several regions, give its base in a `module` line before the first region:
+
+    snapshot 1
+    pointer-size 8
+    module 0x400000 game.exe
+    region 0x404000 0x2000 game.exe
+    region 0x409000 0x1000 game.exe
+    region 0x7f0000 0x10000
+
+A global at 0x4041e0 is then `"game.exe", 0x41e0`. The base is a multiple of the pointer size, and
+needn't be captured. The module's regions lie within 0x100000000 bytes above it, and may have gaps or
+other regions between them. Each snapshot may cut a module differently, but a chain has to start inside
+one of its regions in all of them. A name with no module line has one region, whose start is its base.
 
 ## How it works
 It builds a sorted reverse index of each snapshot's possible pointers (src/reverse_index.stet), and

@@ -234,6 +234,100 @@ test "any other refusal comes before that of having no name in common" with scen
   })
 }
 
+test "the first number counts from the module's base" with scenarios {
+  with_snapshots(() => {
+    a = Sketch {
+      bases: Map.of_pairs([("game", u64(0x10000))]),
+      areas: [
+        Area { start: 0x14000, size: 0x10, name: "game" },
+        Area { start: 0x20000, size: 0x10 },
+      ],
+      words: Map.of_pairs([(u64(0x14008), u64(0x20000))]),
+    }
+
+    b = Sketch {
+      bases: Map.of_pairs([("game", u64(0x30000))]),
+      areas: [
+        Area { start: 0x1000, size: 0x10 },
+        Area { start: 0x34000, size: 0x10, name: "game" },
+      ],
+      words: Map.of_pairs([(u64(0x34008), u64(0x1000))]),
+    }
+
+    write_file("a.snap", a.file())
+    write_file("b.snap", b.file())
+    expect run_command("find -s a.snap 0x20004 -s b.snap 0x1004")
+      == CommandResult { stdout: "\"game\", 0x4008, 0x4\n" }
+  })
+}
+
+// A sketch with 4-byte pointers. Each area is a start, a size and a name.
+fn narrow_game(base: u64?, areas: [(u64, u64, Str)], words: [(u64, u64)]) -> List<u8> {
+  var sketch = Sketch {
+    areas: areas.map(((start, size, name)) => Area { start, size, name }),
+    words: Map.of_pairs(words),
+    pointer_bytes: 4,
+  }
+
+  if base is some(address) { sketch.bases["game"] = address }
+  sketch.file()
+}
+
+// The pointer at 0x200 above the base works in both, but in `a` it isn't in one of the game's
+// regions.
+test "snapshots may cut a module into different regions" with scenarios {
+  with_snapshots(() => {
+    a = narrow_game(
+      0x1000,
+      [
+        (0x1100, 8, "game"),
+        (0x1108, 8, "game"),
+        (0x1200, 4, ""),
+        (0x2000, 0x10, ""),
+        (0x7000_1000, 4, "game"),
+      ],
+      [(0x1104, 0x2000), (0x1108, 0x2000), (0x1200, 0x2000), (0x7000_1000, 0x2000)],
+    )
+
+    b = narrow_game(
+      0x3000,
+      [(0x100, 0x10, ""), (0x3100, 0x10, "game"), (0x3200, 4, "game"), (0x7000_3000, 4, "game")],
+      [(0x3104, 0x100), (0x3108, 0x100), (0x3200, 0x100), (0x7000_3000, 0x100)],
+    )
+
+    write_file("a.snap", a)
+    write_file("b.snap", b)
+    marks = each("-s a.snap 0x2008 -s b.snap 0x108", "-s b.snap 0x108 -s a.snap 0x2008")
+    expect run_command("find {marks}") == CommandResult {
+      stdout: "\"game\", 0x104, 0x8\n\"game\", 0x108, 0x8\n\"game\", 0x70000000, 0x8\n",
+    }
+  })
+}
+
+test "a snapshot with a module line can be compared with one without" with scenarios {
+  with_snapshots(() => {
+    write_file("a.snap", narrow_game(0x1000, [(0x1010, 8, "game")], [(0x1010, 0x1010)]))
+    write_file(
+      "b.snap",
+      narrow_game(none, [(0x5000, 0x18, "game")], [(0x5000, 0x5010), (0x5010, 0x5010)]),
+    )
+    marks = each("-s a.snap 0x1014 -s b.snap 0x5014", "-s b.snap 0x5014 -s a.snap 0x1014")
+    expect run_command("find {marks} -d 1")
+      == CommandResult { stdout: "\"game\", 0x14\n\"game\", 0x10, 0x4\n" }
+  })
+}
+
+test "a region below its base is refused at its line" with scenarios {
+  with_snapshots(() => {
+    write_file(
+      "a.snap",
+      narrow_game(0x104, [(0x100, 8, "game"), (0x2000, 8, "")], [(0x104, 0x2000)]),
+    )
+    expect run_command("find -s a.snap 0x2004")
+      == refusal("a.snap: line 4: the region starts below its module's base")
+  })
+}
+
 // A damaged header may still describe some memory, and then the search has to cope with that.
 test "a snapshot with a damaged header is searched, or refused with a reason" with scenarios {
   with_snapshots(() => {

@@ -202,7 +202,7 @@ fn shared_globals(runs: [Run]) -> List<Globals> {
 
   claim are_in_order(result) and every globals in result { globals.bases.size == runs.size }
 
-  names = runs[0].snapshot.regions.filter_map(region => region.name).sorted()
+  names = runs[0].snapshot.names().sorted()
   prove every j in 0..names.size {
     every i in 0..j { names[i] < names[j] }
   }

@@ -5,11 +5,17 @@ import ./snapshots { Snapshot }
 
 pub data Area { start: u64, size: u64, name: Text = "" }
 
-// `words` has the value at each aligned address. The rest are zero.
-pub data Sketch { areas: List<Area>, words: Map<u64, u64>, pointer_bytes: u64 = 8 }
+// `words` has the value at each aligned address. The rest are zero. `bases` has the module lines.
+pub data Sketch {
+  areas: List<Area>,
+  words: Map<u64, u64>,
+  pointer_bytes: u64 = 8,
+  bases: Map<Text, u64> = Map(),
+}
 
 pub fn Sketch.file(self) -> List<u8> {
   var header = "snapshot 1\npointer-size {@pointer_bytes}\n", memory = List<u8>()
+  for name, base in @bases { header.add("module 0x{base.hex(1)} {name}\n") }
   for area in @areas {
     header.add("region 0x{area.start.hex(1)} 0x{area.size.hex(1)} {area.name}".trim() + "\n")
     var bytes = List.filled(Int(area.size), u8(0))

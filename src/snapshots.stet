@@ -2,11 +2,13 @@
 //
 //   snapshot 1
 //   pointer-size 8
-//   region 0x400000 0x2000 game
+//   module 0x400000 game
+//   region 0x404000 0x2000 game
 //   region 0x7f0000000000 0x100000
 //
-// Each region has a start, a size, and a name if it holds fixed globals. After an empty line come
-// the bytes of all the regions, end to end.
+// Each region has a start, a size, and a name if it holds fixed globals. A module line gives a name
+// its base, and lets several regions have it. Without one, the base is the start of the one region
+// that has the name. After an empty line come the bytes of all the regions, end to end.
 //
 // Three kinds of number say where something is. An *address* is the game's own. A *position* counts
 // bytes of captured memory, so it skips the gaps between regions. A *slot* counts pointer-sized
@@ -26,8 +28,11 @@ pub table PointerSize | bytes: Int | shift: Int {
 pub data Region { name: Text?, start: u64, end: u64, position: Size }
   where start < end, end - start <= 1 << 56
 
+// How far above the base that a module line gives its regions may end.
+const max_module_size: u64 = 0x1_0000_0000
+
 // The regions that have one name. Each is a span of offsets from the base.
-pub type Module { pub readonly base: u64, pub readonly spans: List<Span> }
+pub type Module { pub readonly base: u64, pub readonly spans: List<Span>, has_line: Bool }
   claim spans.are_ascending(@spans)
 
 pub type Snapshot {
@@ -38,7 +43,7 @@ pub type Snapshot {
   header_size: Size,
 } where header_size <= file.size
   claim is_laid_out(@regions, @pointer_size, @file.size - @header_size)
-  claim has_unique_names(@regions) and is_name_index(@modules, @regions)
+  claim is_name_index(@modules, @regions)
 
 // The regions are aligned, and ascend without overlapping. Their bytes fill the memory in the same
 // order, so each byte of it belongs to exactly one of them.
@@ -58,14 +63,6 @@ spec fn end_of_first(regions: [Region], count: Int) -> Int {
   if regions.get(count - 1) is some(last) { last.end_position() } else { 0 }
 }
 
-spec fn has_unique_names(regions: [Region]) -> Bool {
-  every j in 0..regions.size {
-    every i in 0..j {
-      regions[i].name is none or regions[i].name != regions[j].name
-    }
-  }
-}
-
 // Whether the address is inside a region that has this name.
 pub spec fn is_in_named(regions: [Region], name: Str, address: Int) -> Bool {
   any region in regions { region.name == name and region.start <= address < region.end }
@@ -80,9 +77,15 @@ spec fn is_name_index(modules: Map<Text, Module>, regions: [Region]) -> Bool {
   })
     and every region in regions {
       if region.name is some(name) {
-        modules.get(name) is some(module) and region.start == module.base
+        modules.get(name) is some(module) and module.may_have(region)
       }
     }
+}
+
+// Regions don't overlap, so a name with no module line can only have one.
+spec fn Module.may_have(self, region: Region) -> Bool {
+  if not @has_line { return region.start == @base }
+  @base <= region.start and region.end <= @base + 0x1_0000_0000
 }
 
 spec fn fits(region: Region, pointer_size: PointerSize, memory_size: Int) -> Bool {
@@ -95,6 +98,13 @@ spec fn fits(region: Region, pointer_size: PointerSize, memory_size: Int) -> Boo
 pub table Problem  | message: Str {
   not_a_snapshot   | "expected \"snapshot 1\""
   bad_pointer_size | "expected \"pointer-size 4\" or \"pointer-size 8\""
+  bad_module       | "expected \"module 0xBASE NAME\""
+  late_module      | "a module line has to come before the first region"
+  repeated_module  | "another module line has the same name"
+  unaligned_base   | "the module's base has to be a multiple of the pointer size"
+  empty_module     | "no region has this module's name"
+  below_base       | "the region starts below its module's base"
+  far_above_base   | "the region ends more than 0x100000000 above its module's base"
   bad_region       | "expected \"region 0xSTART 0xSIZE\" with an optional name, or an empty line"
   empty_region     | "the region is empty"
   unaligned        | "the region's start and size have to be multiples of the pointer size"
@@ -124,15 +134,19 @@ pub fn parse(take file: List<u8>) -> Snapshot fails Damaged {
 
   // If the empty line is missing, these lines run on into the memory. So they're all read before
   // any is measured against what follows them.
-  region_lines = parse_region_lines(lines, pointer_size)
+  module_lines = parse_module_lines(lines, pointer_size)
+  region_lines = parse_region_lines(lines, 2 + module_lines.size, pointer_size)
   memory = after_header else fail Damaged { line: lines.size, problem: :bad_region }
+  if first_without_region(module_lines, region_lines) is some(line) {
+    fail Damaged { line, problem: :empty_module }
+  }
 
   var regions = List<Region>(), modules = Map<Text, Module>()
   var position: Size = 0
   for listed in region_lines {
     invariant position % pointer_size.bytes == 0 and position <= memory.size
     invariant is_laid_out(regions, pointer_size, position)
-    invariant has_unique_names(regions) and is_name_index(modules, regions)
+    invariant is_name_index(modules, regions)
 
     line = listed.number
     if i128(listed.end - listed.start) > memory.size - position {
@@ -145,8 +159,9 @@ pub fn parse(take file: List<u8>) -> Snapshot fails Damaged {
     }
 
     if region.name is some(name) {
-      if modules.has(name) { fail Damaged { line, problem: :repeated_name } }
-      modules[name] = Module { base: region.start, spans: [Span { start: 0, end: region.size() }] }
+      add_to_module(edit modules, name, region, module_lines.get(name)?.base) catch problem {
+        fail Damaged { line, problem }
+      }
     }
 
     position += region.size()
@@ -158,14 +173,77 @@ pub fn parse(take file: List<u8>) -> Snapshot fails Damaged {
   Snapshot { pointer_size, regions, modules, file, header_size }
 }
 
+// `given_base` is from the name's module line, if it has one.
+fn add_to_module(edit modules: Map<Text, Module>, name: Text, region: Region, given_base: u64?)
+    fails Problem {
+  base = given_base else region.start
+  has_line = given_base is not none
+  if not has_line and modules.has(name) { fail :repeated_name }
+  if region.start < base { fail :below_base }
+  if has_line and region.end - base > max_module_size { fail :far_above_base }
+
+  span = Span { start: Int(region.start - base), end: Int(region.end - base) }
+  modules.get_or_insert(name, Module { base, spans: [], has_line }).spans.push(span)
+}
+
 fn parse_pointer_size(line: [u8]) -> PointerSize? {
   if line == "pointer-size 4" { :four } else if line == "pointer-size 8" { :eight } else { none }
+}
+
+type ModuleLine { number: Int, base: u64 }
+
+fn is_module_line(line: [u8]) -> Bool { line.cut(' ').0 == "module" }
+
+// Reads the module lines that follow the pointer size. The result has an entry for each, in order.
+fn parse_module_lines(lines: [[u8]], pointer_size: PointerSize) -> Map<Text, ModuleLine>
+    fails Damaged {
+  var module_lines = Map<Text, ModuleLine>()
+  for index in 2..lines.size {
+    if not is_module_line(lines[index]) { break }
+    line = index + 1
+    (name, base) = parse_module_line(lines[index], pointer_size) catch problem {
+      fail Damaged { line, problem }
+    }
+
+    if module_lines.has(name) { fail Damaged { line, problem: :repeated_module } }
+    module_lines[name] = ModuleLine { number: line, base }
+  }
+
+  module_lines
+}
+
+fn parse_module_line(line: [u8], pointer_size: PointerSize) -> (Text, u64) fails Problem {
+  text = line.utf8() else fail :bad_module
+  ("module", some(fields)) = text.cut(' ') else fail :bad_module
+  (base_text, some(name)) = fields.cut(' ') else fail :bad_module
+  base = hex.parse(base_text) else fail :bad_module
+
+  if base % u64(pointer_size.bytes) != 0 { fail :unaligned_base }
+  if not is_valid_name(name) { fail :bad_name }
+  (name, base)
+}
+
+// Returns the number of the first module line whose name no region has.
+fn first_without_region(module_lines: Map<Text, ModuleLine>, region_lines: [RegionLine]) -> Int? {
+  var unused = Set.of(module_lines.keys())
+  for listed in region_lines {
+    if listed.name is some(name) { _ = unused.swap_remove(name) }
+  }
+
+  for name, listed in module_lines {
+    if unused.has(name) { return listed.number }
+  }
+
+  none
 }
 
 // A region as its line gives it, before it's known to have its bytes.
 type RegionLine { number: Int, name: Text?, start: u64, end: u64 } where start < end
 
-fn parse_region_lines(lines: [[u8]], pointer_size: PointerSize) -> List<RegionLine> fails Damaged {
+// Reads the lines from the index `first` on.
+fn parse_region_lines(lines: [[u8]], first: Int, pointer_size: PointerSize) -> List<RegionLine>
+    fails Damaged {
+  require first >= 0
   claim if succeeds {
     every listed in result {
       listed.start % u64(pointer_size.bytes) == 0 and listed.end % u64(pointer_size.bytes) == 0
@@ -173,7 +251,7 @@ fn parse_region_lines(lines: [[u8]], pointer_size: PointerSize) -> List<RegionLi
   }
 
   var region_lines = List<RegionLine>()
-  for index in 2..lines.size {
+  for index in first..lines.size {
     line = index + 1
     listed = parse_region_line(lines[index], line, pointer_size) catch problem {
       fail Damaged { line, problem }
@@ -187,6 +265,7 @@ fn parse_region_lines(lines: [[u8]], pointer_size: PointerSize) -> List<RegionLi
 
 fn parse_region_line(line: [u8], number: Int, pointer_size: PointerSize) -> RegionLine
     fails Problem {
+  if is_module_line(line) { fail :late_module }
   text = line.utf8() else fail :bad_region
   ("region", some(fields)) = text.cut(' ') else fail :bad_region
   (start_text, some(after_start)) = fields.cut(' ') else fail :bad_region
@@ -261,6 +340,9 @@ pub fn Snapshot.is_captured(self, address: u64) -> Bool {
 pub spec fn Snapshot.target_of(self, slot: Int) -> Int? {
   if 0 <= slot < @slot_count() and @word(slot) != 0 { @position_of(@word(slot)) } else { none }
 }
+
+// Lists each name once, however many regions have it.
+pub fn Snapshot.names(self) -> List<Text> { @modules.keys() }
 
 // Returns the module of fixed globals that has this name. It's called for every chain and every
 // name, so it mustn't take a pass over the regions.

@@ -114,6 +114,80 @@ test "each mistake in a region is named" {
   expect problem_after_first_region("region 0x110 0x7000000000000000") == :missing_bytes
 }
 
+fn Snapshot.base_and_spans(self, name: Str) -> (u64, List<(Int, Int)>) {
+  module = @globals(name) else panic("there's no such module")
+  (module.base, module.spans.map(span => (Int(span.start), Int(span.end))))
+}
+
+test "a module's regions are measured from its base, whatever lies between them" {
+  lines = """
+    module 0x1000 My Game.exe
+    module 0x0 ゲーム
+    region 0x1010 0x8 My Game.exe
+    region 0x1018 0x8 My Game.exe
+    region 0x1020 0x8 ゲーム
+    region 0x1028 0x8
+    region 0x1030 0x8 plain
+    region 0x100000ff8 0x8 My Game.exe
+    """
+
+  snapshot = parse(with_regions(lines, 48))
+  expect snapshot.base_and_spans("My Game.exe")
+    == (0x1000, [(0x10, 0x18), (0x18, 0x20), (0xffff_fff8, 0x1_0000_0000)])
+  expect snapshot.base_and_spans("ゲーム") == (0, [(0x1020, 0x1028)])
+  expect snapshot.base_and_spans("plain") == (0x1030, [(0, 8)])
+}
+
+test "a module may be at the top of the address space" {
+  lines = "module 0xffffffffffffff00 game\nregion 0xfffffffffffffff0 0x8 game"
+  expect parse(with_regions(lines, 8)).base_and_spans("game")
+    == (0xffff_ffff_ffff_ff00, [(0xf0, 0xf8)])
+}
+
+test "a base is aligned to the snapshot's own pointer size" {
+  lines = "module 0x4 game\nregion 0x8 0x8 game\n\n"
+  expect parse(file_of("snapshot 1\npointer-size 4\n{lines}", 8)).base_and_spans("game")
+    == (4, [(4, 12)])
+  expect parse(file_of("snapshot 1\npointer-size 8\n{lines}", 8)) fails Damaged {
+    line: 3,
+    problem: :unaligned_base,
+  }
+}
+
+// The line is the fourth, and the regions called "game" are on the sixth and the seventh.
+fn damage_from_module(line: [u8]) -> (Int, Problem)? {
+  regions = "region 0x100 0x8 engine\nregion 0x200 0x8 game\nregion 0x100000100 0x8 game"
+  header = concat(["snapshot 1\npointer-size 8\nmodule 0x0 engine\n", line, "\n{regions}\n\n"])
+  _ = parse(header + List.filled(24, u8(0))) catch damaged {
+    return (damaged.line, damaged.problem)
+  }
+
+  none
+}
+
+test "each mistake in a module is named, at its line" {
+  expect damage_from_module(each("module 0x108 game", "module 0x200 game")) is none
+  expect damage_from_module(each("module", "module 0x200", "module game", "module 512 game"))
+    == (4, :bad_module)
+  expect damage_from_module(each("module  0x200 game", "module 0x10000000000000000 game"))
+    == (4, :bad_module)
+  expect damage_from_module(concat(["module 0x200 game", [0xff]])) == (4, :bad_module)
+  expect damage_from_module("module 0x200 {each("", "a\"b", "a\\", "game\r", "ga\u{9b}me")}")
+    == (4, :bad_name)
+  expect damage_from_module("module 0x1fc game") == (4, :unaligned_base)
+  expect damage_from_module("module {each("0x0", "0x8")} engine") == (4, :repeated_module)
+  expect damage_from_module("module 0x200 {each("Game", "game ")}") == (4, :empty_module)
+  expect damage_from_module("module 0x0 b\nmodule 0x0 a\nmodule 0x0 c") == (4, :empty_module)
+  expect damage_from_module("region 0x0 0x8\nmodule 0x200 game") == (5, :late_module)
+  expect damage_from_module("module 0x208 game") == (6, :below_base)
+  expect damage_from_module("module 0x100 game") == (7, :far_above_base)
+}
+
+test "one name's module line doesn't let another be repeated" {
+  lines = "module 0x0 engine\nregion 0x0 0x8 engine\nregion 0x8 0x8 game\nregion 0x10 0x8 game"
+  expect parse(with_regions(lines, 24)) fails Damaged { line: 6, problem: :repeated_name }
+}
+
 test "a name may have any character but a quote, a backslash or a control character" {
   for code in 0..0x3100 {
     c = Char.of(u32(code)) else panic("it isn't a character")
