@@ -22,6 +22,24 @@ test "a chain starts inside globals that the snapshot has" {
   expect from_game(0xf00, [0]).follow(snapshot) is none
 }
 
+test "a chain counts from its module's base, and starts inside one of that module's regions" {
+  snapshot = Sketch {
+    bases: Map.of_pairs([("game", u64(0x100))]),
+    areas: [
+      Area { start: 0x110, size: 8, name: "game" },
+      Area { start: 0x118, size: 8 },
+      Area { start: 0x120, size: 8, name: "other" },
+      Area { start: 0x130, size: 8, name: "game" },
+    ],
+    words: Map(),
+  }.snapshot()
+
+  for root in 0..0x40 {
+    is_inside = 0x10 <= root < 0x18 or 0x30 <= root < 0x38
+    expect from_game(root, []).follow(snapshot) == if is_inside { u64(0x100 + root) } else { none }
+  }
+}
+
 test "a pointer outside the captured memory isn't followed, even if its offset leads back in" {
   snapshot = small_game([(0x100, 0xfff), (0x108, 0x2000), (0x110, 0x1ff8)]).snapshot()
   expect from_game(0, [1]).follow(snapshot) is none

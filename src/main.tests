@@ -59,9 +59,10 @@ test "one file may be given twice, and both of its addresses count" with scenari
 test "it prints just what a slow model finds in random games" (seed: Int) with scenarios {
   scenarios.run(main, autostart: false, () => {
     var rng = random.new(seed)
-    samples = model.any_samples(edit rng, 1 + rng.below(5))
+    var samples = model.any_samples(edit rng, 1 + rng.below(5))
     max_depth = rng.below(5)
     max_offset = rng.below(400)
+    if each(false, true) { samples = model.cut_up(samples, edit rng) }
     var command = "find -n 1000000 -d {max_depth} -o {hex.format(u64(max_offset))}"
     for number, sample in samples {
       write_file("{number}.snap", sample.sketch.file())
@@ -331,7 +332,9 @@ test "a region below its base is refused at its line" with scenarios {
 // A damaged header may still describe some memory, and then the search has to cope with that.
 test "a snapshot with a damaged header is searched, or refused with a reason" with scenarios {
   with_snapshots(() => {
-    file = small_game([(0x100, 0x1000), (0x1010, 0x1800)]).file()
+    var sketch = small_game([(0x100, 0x1000), (0x1010, 0x1800)])
+    if each(false, true) { sketch.bases["game"] = 0x100 }
+    file = sketch.file()
     header_size = file.size - 0x1100
     byte = each(u8('0'), '4', 'f', ' ', '\n', 0xff)
     for at in 0..header_size {

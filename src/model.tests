@@ -10,11 +10,15 @@ fn Sample.has(self, address: i128) -> Bool {
   @sketch.areas.any(area => area.start <= address < i128(area.start) + area.size)
 }
 
-fn Sample.is_reached_by(self, chain: Chain) -> Bool {
-  area = @sketch.areas.first_where(each => each.name == chain.base) else return false
-  if chain.root >= Int(area.size) { return false }
+// An area's base is in the module line for its name. If there's none, it's the area's own start.
+fn Sample.base_of(self, area: Area) -> u64 { @sketch.bases.get(area.name) else area.start }
 
-  var address = i128(area.start) + chain.root
+fn Sample.is_reached_by(self, chain: Chain) -> Bool {
+  area = @sketch.areas.first_where(each => {
+    each.name == chain.base and 0 <= i128(@base_of(each)) + chain.root - each.start < each.size
+  }) else return false
+
+  var address = i128(@base_of(area)) + chain.root
   for offset in chain.offsets {
     if not @has(address) { return false }
     pointer = @sketch.words.get(u64(address)) else return false
@@ -56,7 +60,7 @@ pub fn all_chains(samples: [Sample], max_depth: Int, max_offset: Int) -> List<Ch
     if area.name.is_empty() { continue }
     for address in first.sketch.words.keys() + [first.marked] {
       if not (area.start <= address < area.start + area.size) { continue }
-      chain = Chain { base: area.name, root: Int(address - area.start), offsets: [] }
+      chain = Chain { base: area.name, root: Int(address - first.base_of(area)), offsets: [] }
       candidates.push_unique(chain)
       if first.sketch.words.has(address) {
         first.extend(chain, address, max_depth, max_offset, edit candidates)
@@ -147,6 +151,44 @@ fn Game.any_run(self, edit rng: random.Rng) -> Sample {
 pub fn any_samples(edit rng: random.Rng, count: Size) -> List<Sample> {
   game = any_game(edit rng)
   List.filled_by(count, _ => game.any_run(edit rng))
+}
+
+// Gives most names a module line, and cuts their areas into pieces. A piece may lose its name, go
+// to a module whose regions alternate with the others', or not be captured at all.
+fn Sample.cut_up(self, edit rng: random.Rng) -> Sample {
+  step = @sketch.pointer_bytes
+  var areas = List<Area>(), bases = Map<Text, u64>()
+  for area in @sketch.areas {
+    if area.name.is_empty() or rng.chance(0.2) {
+      areas.push(area)
+      continue
+    }
+
+    bases[area.name] = area.start
+    var start = area.start
+    end = area.start + area.size
+    while start < end {
+      size = step * u64(1 + rng.below(Int((end - start) / step)))
+      must_stay = start + size == end or start <= @marked < start + size
+      if start + size == end or rng.chance(0.7) {
+        areas.push(Area { start, size, name: area.name })
+      } else if rng.chance(0.3) {
+        bases["extra"] = @sketch.areas[0].start
+        areas.push(Area { start, size, name: "extra" })
+      } else if must_stay or rng.chance(0.5) {
+        areas.push(Area { start, size })
+      }
+
+      start += size
+    }
+  }
+
+  Sample { ..self, sketch: Sketch { ..@sketch, areas, bases } }
+}
+
+// Returns the same runs, with their modules cut differently in each.
+pub fn cut_up(samples: [Sample], edit rng: random.Rng) -> List<Sample> {
+  samples.map(sample => sample.cut_up(edit rng))
 }
 
 // Returns runs of a game whose objects are in layers, and point to those in the next. Its best

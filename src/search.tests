@@ -73,6 +73,36 @@ test "an offset can cross a wide gap, and stops at the top of the address space"
     == [`"game", 0x0, 0xffffffff, 0x1`]
 }
 
+// The game has a global at each end of its 4 GB. Between them is a megabyte with this name, whose
+// every word points to the value as well.
+fn far_apart(name_between: Str) -> Run {
+  first: u64 = 0x1_0000_0000
+  between = Area { start: first + 0x1000, size: 0x10_0000, name: name_between }
+  last = first + 0xffff_fff8
+  var words = Map.of_pairs([(first, u64(0x1000)), (last, u64(0x1000))])
+  for offset in 0..Int(between.size) by 8 { words[between.start + u64(offset)] = 0x1000 }
+  Sketch {
+    bases: Map.of_pairs([("game", first)]),
+    areas: [
+      Area { start: 0x1000, size: 8 },
+      Area { start: first, size: 8, name: "game" },
+      between,
+      Area { start: last, size: 8, name: "game" },
+    ],
+    words,
+  }.run(0x1004)
+}
+
+// Each global takes one step to find, and one to follow.
+test "a gap in a module costs no steps, even if another snapshot has globals there" {
+  (first, second) = each(("", ""), ("", "game"), ("game", ""), ("other", "game"))
+  runs = [far_apart(first), far_apart(second)]
+  findings = find(runs, Limits { ..usual, max_depth: 1, max_steps: 4 })
+  expect findings.ending == :complete
+  expect findings.chains.map(chain => chain.line())
+    == [`"game", 0x0, 0x4`, `"game", 0xfffffff8, 0x4`]
+}
+
 // Twelve layers, each with eight pointers to the next. The last of them points at 0x1c00.
 fn layers(marked: u64) -> Run {
   var words: List<(u64, u64)> = [(0x100, 0x1000)]
@@ -162,6 +192,31 @@ test "the random games often have several chains that hold in several runs" {
   expect rich_games >= 30
 }
 
+// The same game, with module lines.
+fn Trial.cut_up(self, seed: Int) -> Trial {
+  var rng = random.new(seed)
+  Trial.of(model.cut_up(@samples, edit rng), @limits)
+}
+
+// The game of a seed, with or without module lines.
+fn either_trial(seed: Int) -> Trial {
+  if each(false, true) { Trial(seed).cut_up(seed) } else { Trial(seed) }
+}
+
+test "the search finds just what a slow model does, however the modules are cut" (seed: Int) {
+  _ = Trial(seed).cut_up(seed).compare_with_model()
+}
+
+test "cutting the modules up often rules out some of a game's chains, and leaves others" {
+  var telling_games = 0
+  for seed in 0..300 {
+    whole = Trial(seed)
+    if 0 < whole.cut_up(seed).compare_with_model() < whole.all_chains().size { telling_games += 1 }
+  }
+
+  expect telling_games >= 30
+}
+
 test "the best few of many deep chains are the model's" {
   var crowded_games = 0
   for seed in 0..300 {
@@ -206,19 +261,19 @@ test "no slot of a large snapshot is overlooked" {
 }
 
 test "adding a snapshot never brings a chain back" (seed: Int) {
-  trial = Trial(seed)
+  trial = either_trial(seed)
   limits = Limits { ..trial.limits, max_chains: Int.max_value() }
   before = Set.of(lines_found(trial.runs[..1], limits))
   expect lines_found(trial.runs, limits).all(line => before.has(line))
 }
 
 test "the order of the snapshots doesn't matter" (seed: Int) {
-  trial = Trial(seed)
+  trial = either_trial(seed)
   expect find(trial.runs.reversed(), trial.limits) == find(trial.runs, trial.limits)
 }
 
 test "a search that misses a chain says that it was cut short" (seed: Int, steps: u8) {
-  trial = Trial(seed)
+  trial = either_trial(seed)
   expected = trial.all_chains()
   findings = find(trial.runs, Limits { ..trial.limits, max_steps: Int(steps) + 1 })
   if findings.ending is :cut_short(depth) {
