@@ -236,11 +236,11 @@ fn globals_named(runs: [Run], name: Text) -> Globals? {
   }
 
   first = try runs[0].snapshot.globals(name)
-  var bases: List<u64> = [first.base], shared = first.spans
-  for run in runs[1..] {
-    module = try run.snapshot.globals(name)
-    bases.push(module.base)
-    shared = spans.overlap(shared, module.spans)
+  var bases = List.filled(runs.size, first.base), shared = first.spans
+  for i in 1..runs.size {
+    module = try runs[i].snapshot.globals(name)
+    bases[i] = module.base
+    if module.spans != shared { shared = spans.overlap(shared, module.spans) }
   }
 
   Globals { name, bases, spans: shared }

@@ -142,6 +142,8 @@ pub fn parse(take file: List<u8>) -> Snapshot fails Damaged {
   }
 
   var regions = List<Region>(), modules = Map<Text, Module>()
+  regions.reserve(region_lines.size)
+  modules.reserve(region_lines.count(listed => listed.name is not none))
   var position: Size = 0
   for listed in region_lines {
     invariant position % pointer_size.bytes == 0 and position <= memory.size
@@ -174,16 +176,20 @@ pub fn parse(take file: List<u8>) -> Snapshot fails Damaged {
 }
 
 // `given_base` is from the name's module line, if it has one.
-fn add_to_module(edit modules: Map<Text, Module>, name: Text, region: Region, given_base: u64?)
+fn add_to_module(edit modules: Map<Text, Module>, name: Str, region: Region, given_base: u64?)
     fails Problem {
   base = given_base else region.start
   has_line = given_base is not none
-  if not has_line and modules.has(name) { fail :repeated_name }
   if region.start < base { fail :below_base }
   if has_line and region.end - base > max_module_size { fail :far_above_base }
 
   span = Span { start: Int(region.start - base), end: Int(region.end - base) }
-  modules.get_or_insert(name, Module { base, spans: [], has_line }).spans.push(span)
+  if edit modules.get(name) is some(module) {
+    if not has_line { fail :repeated_name }
+    module.spans.push(span)
+  } else {
+    modules[name] = Module { base, spans: [span], has_line }
+  }
 }
 
 fn parse_pointer_size(line: [u8]) -> PointerSize? {
@@ -227,6 +233,7 @@ fn parse_module_line(line: [u8], pointer_size: PointerSize) -> (Text, u64) fails
 fn first_without_region(module_lines: Map<Text, ModuleLine>, region_lines: [RegionLine]) -> Int? {
   var unused = Set.of(module_lines.keys())
   for listed in region_lines {
+    if unused.is_empty() { return none }
     if listed.name is some(name) { _ = unused.swap_remove(name) }
   }
 
