@@ -120,9 +120,7 @@ pub fn can_be_compared(runs: [Run]) -> Bool {
 // Whether the first `count` snapshots all have a region with one and the same name.
 pub spec fn share_a_name(runs: [Run], count: Int) -> Bool {
   count <= runs.size and any name: Text {
-    every i in 0..count {
-      any region in runs[i].snapshot.regions { region.name == name }
-    }
+    every i in 0..count { runs[i].snapshot.has_name(name) }
   }
 }
 
@@ -137,7 +135,15 @@ pub fn first_without_shared_name(runs: [Run]) -> Size? {
   }
 
   var furthest: Size = 0
-  for region in runs[0].snapshot.regions {
+  regions = runs[0].snapshot.regions
+  for done, region in regions {
+    invariant furthest < runs.size and (furthest == 0 or share_a_name(runs, furthest))
+    invariant every earlier in regions[..done] {
+      if earlier.name is some(name) {
+        any i in 0..furthest + 1 { not runs[i].snapshot.has_name(name) }
+      }
+    }
+
     name = region.name else continue
     lacking = try runs.find_where(run => run.snapshot.globals(name) is none)
     furthest = max(furthest, lacking)

@@ -82,6 +82,10 @@ spec fn is_name_index(modules: Map<Text, Module>, regions: [Region]) -> Bool {
     }
 }
 
+spec fn Module.agrees_with(self, given_base: u64?) -> Bool {
+  if @has_line { given_base == @base } else { given_base is none }
+}
+
 // Regions don't overlap, so a name with no module line can only have one.
 spec fn Module.may_have(self, region: Region) -> Bool {
   if not @has_line { return region.start == @base }
@@ -149,6 +153,7 @@ pub fn parse(take file: List<u8>) -> Snapshot fails Damaged {
     invariant position % pointer_size.bytes == 0 and position <= memory.size
     invariant is_laid_out(regions, pointer_size, position)
     invariant is_name_index(modules, regions)
+    invariant every name, module in modules { module.agrees_with(module_lines.get(name)?.base) }
 
     line = listed.number
     if i128(listed.end - listed.start) > memory.size - position {
@@ -161,6 +166,17 @@ pub fn parse(take file: List<u8>) -> Snapshot fails Damaged {
     }
 
     if region.name is some(name) {
+      // The module's other regions are all below this one.
+      prove if modules.get(name) is some(module) {
+        every span in module.spans { module.base + span.end <= region.start }
+      } by {
+        if modules.get(name) is some(module) {
+          prove every span in module.spans { module.base + span.end <= region.start } by {
+            prove spans.cover(module.spans, span.end - 1)
+          }
+        }
+      }
+
       add_to_module(edit modules, name, region, module_lines.get(name)?.base) catch problem {
         fail Damaged { line, problem }
       }
@@ -178,6 +194,28 @@ pub fn parse(take file: List<u8>) -> Snapshot fails Damaged {
 // `given_base` is from the name's module line, if it has one.
 fn add_to_module(edit modules: Map<Text, Module>, name: Str, region: Region, given_base: u64?)
     fails Problem {
+  proved require if modules.get(name) is some(module) {
+    module.agrees_with(given_base)
+      and every span in module.spans { module.base + span.end <= region.start }
+  }
+
+  claim every other: Text {
+    if other != name { modules.get(other) == (old modules).get(other) }
+  }
+
+  // The module gains the region, and nothing else.
+  claim if succeeds {
+    modules.get(name) is some(module)
+      and module.agrees_with(given_base)
+      and module.may_have(region)
+      and module.spans.size > 0
+      and every offset: Int {
+        spans.cover(module.spans, offset)
+          == (region.start <= module.base + offset < region.end
+            or ((old modules).get(name) is some(before) and spans.cover(before.spans, offset)))
+      }
+  }
+
   base = given_base else region.start
   has_line = given_base is not none
   if region.start < base { fail :below_base }
@@ -348,19 +386,24 @@ pub spec fn Snapshot.target_of(self, slot: Int) -> Int? {
   if 0 <= slot < @slot_count() and @word(slot) != 0 { @position_of(@word(slot)) } else { none }
 }
 
+pub spec fn Snapshot.has_name(self, name: Str) -> Bool {
+  any region in @regions { region.name == name }
+}
+
 // Lists each name once, however many regions have it.
 pub fn Snapshot.names(self) -> List<Text> { @modules.keys() }
 
 // Returns the module of fixed globals that has this name. It's called for every chain and every
 // name, so it mustn't take a pass over the regions.
 pub fn Snapshot.globals(self, name: Str) -> read Module? {
-  claim (result is not none) == any region in @regions { region.name == name }
+  claim (result is not none) == @has_name(name)
   claim if result is some(module) {
     every offset: Int {
       spans.cover(module.spans, offset) == is_in_named(@regions, name, module.base + offset)
     }
   }
 
+  prove if @modules.get(name) is some(module) { spans.cover(module.spans, module.spans[0].start) }
   @modules.get(name)
 }
 

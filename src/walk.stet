@@ -90,9 +90,25 @@ fn Walk.start_from(edit self, globals: Globals) {
     if @shortlist.has(listed) { @fits(listed) and listed.base < globals.name }
   }
 
+  claim @shortlist.room == old @shortlist.room and every listed: Chain {
+    if @shortlist.has(listed) { (old self).fits(listed) and listed.base <= globals.name }
+  }
+
+  claim if succeeds {
+    @path.is_empty() and @has_lost_nothing(old self) and @has_searched_spans(globals, globals.spans)
+  }
+
   @base = globals.name
   @frames[@depth].bases = globals.bases
-  for span in globals.spans { _ = @sweep(@depth, 0, u64(span.start), u64(span.end - 1)) }
+  for done, span in globals.spans {
+    invariant @path.is_empty() and @base == globals.name and @frames[@depth].bases == globals.bases
+    invariant @has_taken(0)
+      and @has_only_passed(if done == 0 { 0 } else { globals.spans[done - 1].end })
+    invariant @shortlist.room == old @shortlist.room and @has_lost_nothing(old self)
+    invariant @has_searched_spans(globals, globals.spans[..done])
+
+    _ = @sweep(@depth, 0, u64(span.start), u64(span.end - 1))
+  }
 }
 
 // Tries each offset from `first_offset` to `last_offset` that leads to a pointer on all the trails.

@@ -141,6 +141,15 @@ spec fn Walk.has_searched(self, globals: [Globals]) -> Bool {
   }
 }
 
+// The same, for those that start in some of one module's spans.
+spec fn Walk.has_searched_spans(self, globals: Globals, searched: [Span]) -> Bool {
+  every chain: Chain {
+    if @wants(chain) and starts_in(chain, globals, @runs) and spans.cover(searched, chain.root) {
+      @shortlist.accounts_for(chain)
+    }
+  }
+}
+
 // Whether each chain that the shortlist accounted for before is still accounted for.
 spec fn Walk.has_lost_nothing(self, before: Walk) -> Bool {
   every chain: Chain {
