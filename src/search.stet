@@ -176,6 +176,7 @@ fn propose(runs: [Run], limits: Limits) -> Findings {
     if chains.size >= limits.max_chains { break }
     trails.parallel_each((i, edit trail) => trail.deepen(runs[i]))
     if trails.any(trail => trail.level(depth).is_empty()) {
+      // A deeper chain would need a slot in that level, so none is missed.
       proof none_is_this_deep(trails, runs, limits.max_offset, depth)
       break
     }

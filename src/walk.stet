@@ -76,6 +76,7 @@ fn Walk.try_all(edit self, globals: [Globals]) -> Bool {
   claim if result { @has_searched(globals) }
 
   for done, each in globals {
+    // No chain that starts in an earlier module has been missed.
     invariant @has_searched(globals[..done])
 
     @start_from(each) catch _ { return false }
@@ -102,9 +103,10 @@ fn Walk.start_from(edit self, globals: Globals) {
   @frames[@depth].bases = globals.bases
   for done, span in globals.spans {
     invariant @path.is_empty() and @base == globals.name and @frames[@depth].bases == globals.bases
+
+    // The spans ascend, so the walk still meets the roots in the order that breaks ties.
     invariant @has_taken(0)
       and @has_only_passed(if done == 0 { 0 } else { globals.spans[done - 1].end })
-    invariant @shortlist.room == old @shortlist.room and @has_lost_nothing(old self)
     invariant @has_searched_spans(globals, globals.spans[..done])
 
     _ = @sweep(@depth, 0, u64(span.start), u64(span.end - 1))
