@@ -37,7 +37,7 @@ negative. So a path through a packed structure, or one that steps backward, isn'
 |-|-|
 | 0 | It printed the best chains |
 | 1 | No chain exists within the limits on depth and offset |
-| 2 | An argument or a snapshot was refused, or the output couldn't be written |
+| 2 | An argument or a snapshot was refused, the snapshots have no name in common, or the output couldn't be written |
 | 3 | The search was cut short, and standard error says at what depth. What's printed is valid, and no chain below that depth is missing |
 | 101 | It stopped at a bug of its own |
 | 102 | It ran out of memory |
@@ -83,8 +83,9 @@ a minute and 5 GB, or nearly twice that memory with 4-byte pointers.
 ## What's proved, and what isn't
 **Checked on every run.** That a printed chain works. Each one that the search finds is followed
 again in every snapshot, and the program stops rather than print one that fails. It's proved that a
-chain passes that check just when it reaches the marked address in every snapshot, and each pointer
-on its way is stored in captured memory and points into it.
+chain passes that check just when, in every snapshot, its first number leads from its name's base into
+a region with that name, each pointer on its way is stored in captured memory and points into it, and
+it reaches the marked address.
 
 **Proved,** for a `find` that runs to its end. The main claims are on `find` in src/search.stet and
 `find_chains` in src/main.stet, and src/proofs/ has the reasoning.
@@ -93,25 +94,33 @@ on its way is stored in captured memory and points into it.
 - No chain is over your limits on depth and offset, and there are at most `--max-chains` of them.
 - Shorter chains come first, then those whose offsets add up to less, and ties go by the region's
   name and then the numbers. None is repeated.
-- A search that ends as complete has missed no chain within your limits, so exit code 1 means that
-  none exists. One that stops at `--max-chains` has left out only chains that come after all of those
-  that it lists. One that's cut short at some depth has missed none of a lower depth.
+- A search that ends as complete has missed no chain within your limits, whichever of a module's
+  regions it starts in, so exit code 1 means that none exists. One that stops at `--max-chains` has left
+  out only chains that come after all of those that it lists. One that's cut short at some depth has
+  missed none of a lower depth.
 - The exit code is 3 just when the search was cut short. Unless the search was complete, there's a
   notice on standard error. If the chains couldn't all be written, the exit code is 2, and the notice
   is still given.
 - A chain that fails in one snapshot is never among the results, whichever others you add. So adding
   snapshots to a complete search, with the same limits, never adds a chain.
 - No file can crash the snapshot reader, short of running out of memory. The regions of one that it
-  accepts don't overlap or share a name. Their bytes are all that follows the file's first empty line,
-  in order, and no two regions share any.
-- The search is never given snapshots with different pointer sizes, or an address that wasn't captured.
+  accepts don't overlap. Their bytes are all that follows the file's first empty line, in order, and no
+  two regions share any. Each name has one base: either its only region starts there, or all of its
+  regions lie within 0x100000000 above it.
+- The search is never given snapshots with different pointer sizes or no name in common, or an address
+  that wasn't captured. The test for a common name fails just when there's none, and picks the first
+  snapshot that leaves none.
 
 **Only tested:**
 - That the search runs to its end: it doesn't crash, hang or come up with a chain that fails the
   check, and it's only cut short when `--max-steps` has run out. It's compared with a slow model on
-  random games, among them deep ones and ones of several megabytes.
+  random games, among them deep ones, ones of several megabytes, and ones whose modules are cut
+  differently in each snapshot.
+- That the gaps in a module cost no steps.
 - That the reader accepts good snapshots and refuses damaged ones with the right line and reason, and
-  that each region has the start, size and name that its line gives.
+  that each region has the start, size and name that its line gives. The same goes for each name's base,
+  for which names may be repeated, and for the characters that a name may have.
+- Which refusal comes first, and what it says.
 - How the options are read and what their defaults are, how a chain is spelled, and the wording of
   the notices, including the depth that one names.
 - The simulated game.
