@@ -403,6 +403,10 @@ pub fn Snapshot.globals(self, name: Str) -> read Module? {
     }
   }
 
+  claim every region in @regions {
+    if region.name == name { result is some(module) and module.may_have(region) }
+  }
+
   prove if @modules.get(name) is some(module) { spans.cover(module.spans, module.spans[0].start) }
   @modules.get(name)
 }
