@@ -32,8 +32,6 @@ The owner has settled these four:
 - A region can't include the very last byte of the 64-bit address space.
 
 And the rest:
-- A line `module 0xBASE NAME` gives a name its base, and lets several regions have that name. A name
-  with no such line has one region, whose start is its base.
 - A module line is refused if it's malformed, comes after a region, repeats a name, has no region, or
   has a base that isn't a multiple of the pointer size. So is a region that starts below its base, or
   ends more than 0x100000000 above the base that a module line gives it.
