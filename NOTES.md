@@ -21,6 +21,11 @@ SPEC.md leaves these open. Each has the answer that the program gives today.
 6. A damaged snapshot is refused with a reason, and never crashes the command.
 7. Snapshots that have no module line and share a name give the same answers as they did before there
    were module lines, as fast.
+8. `check` keeps a listed chain just when it reaches the marked address in every snapshot, so adding a
+   snapshot never brings one back.
+9. Checking what a complete `find` printed against more snapshots prints exactly what a complete `find`
+   on all of them would, with the same limits.
+10. No list crashes the command, and every reason that's given for a rejected chain is true.
 
 ## Other rules
 The owner has settled these four:
@@ -48,10 +53,17 @@ And the rest:
 - A chain that `--max-chains` or `--max-steps` left out wasn't rejected, so it may appear once another
   snapshot has removed the ones ahead of it.
 - The same command is always cut short at the same place.
-- `find` refuses a marked address that wasn't captured, a snapshot with no named region, and
+- `find` and `check` refuse a marked address that wasn't captured, a snapshot with no named region, and
   snapshots with different pointer sizes. If there's nothing else to refuse and no name is in all the
-  snapshots, it refuses the first file that leaves them with no name in common. Capitals matter.
+  snapshots, `find` refuses the first file that leaves them with no name in common. Capitals matter.
 - A region's or a module's name is the rest of its line, and needn't be ASCII. It can't have a quote, a
   backslash or a control character, which includes a line separator or a mark that turns text around.
+- `check` refuses a bad command line first, then the list's first bad line, and then the first bad
+  snapshot, even if no chain is left by then. A refusal is all that it prints. It calls the list `-`
+  "standard input".
+- In a list, spaces between the quotes are part of the name. A comment may hold any bytes, but can't
+  follow a chain on its line. A byte-order mark is refused, like any other stray character.
+- The line for each snapshot comes after the chains, even if they couldn't all be written, and doesn't
+  begin with `stable-paths:`. Its counts take a repeated chain once.
 - Addresses, sizes and offsets are hexadecimal, and need their `0x`.
 - `simulate` refuses to print a snapshot on a terminal.
