@@ -1,7 +1,7 @@
 // What a chain is, and when it is valid. This is the plain definition, which the search's answers
 // are checked against.
 import ./hex
-import ./snapshots { Snapshot }
+import ./snapshots { Flaw, Snapshot }
 import ./spans
 
 part proofs/chains
@@ -69,15 +69,47 @@ pub spec fn Chain.step(self, count: Int) -> Int {
   if count == 0 { @root } else { @offsets.get(count - 1) else 0 }
 }
 
-// Returns the address where the chain ends, or none if it breaks on the way.
-pub fn Chain.follow(self, snapshot: Snapshot) -> u64? {
-  claim if result is some(end) { @reaches(snapshot, end) }
+// Where a chain ends, or else the first thing that goes wrong on its way. Numbers count from 1.
+pub type Outcome =
+  | ends_at(u64)
+  | unknown_name
+  | outside_module
+  | bad_pointer(number: Int, address: u64, flaw: Flaw)
+  | overflow(number: Int)
+
+// Whether the outcome is true of the chain in this snapshot.
+pub spec fn Chain.has_outcome(self, snapshot: Snapshot, outcome: Outcome) -> Bool {
+  match outcome {
+    :ends_at(end) => @reaches(snapshot, end)
+    :unknown_name => not snapshot.has_name(@base)
+    :outside_module => snapshot.globals(@base) is some(module)
+      and not snapshots.is_in_named(snapshot.regions, @base, module.base + @root)
+    :bad_pointer(number, address, flaw) =>
+      @reads(snapshot, number, address) and snapshot.has_flaw(address, flaw)
+    :overflow(number) => any address: u64 {
+      @reads(snapshot, number, address) and any pointer: u64 {
+        snapshot.holds_pointer(address, pointer) and pointer + @step(number) >= 1 << 64
+      }
+    }
+  }
+}
+
+// Whether nothing goes wrong before the chain reads the pointer with this number, at `address`.
+spec fn Chain.reads(self, snapshot: Snapshot, number: Int, address: u64) -> Bool {
+  1 <= number <= @offsets.size
+    and snapshot.globals(@base) is some(module)
+    and snapshots.is_in_named(snapshot.regions, @base, module.base + @root)
+    and leads(snapshot, module.base + u64(@root), @offsets[..number - 1], address)
+}
+
+pub fn Chain.follow(self, snapshot: Snapshot) -> Outcome {
+  claim @has_outcome(snapshot, result)
   claim every end: u64 {
-    if @walks_to(snapshot, end) { result == end }
+    if @walks_to(snapshot, end) { result == :ends_at(end) }
   }
 
-  globals = try snapshot.globals(@base)
-  if not spans.contain(globals.spans, @root) { return none }
+  globals = snapshot.globals(@base) else return :unknown_name
+  if not spans.contain(globals.spans, @root) { return :outside_module }
 
   var address = globals.base + u64(@root)
   for done, offset in @offsets {
@@ -92,11 +124,12 @@ pub fn Chain.follow(self, snapshot: Snapshot) -> u64? {
       snapshots.word_is_pointer(snapshot, address)
     }
 
-    pointer = try snapshot.pointer_at(address)
-    address = try pointer.checked_add(u64(offset))
+    number = done + 1
+    pointer = snapshot.pointer_at(address) catch flaw { return :bad_pointer(number, address, flaw) }
+    address = pointer.checked_add(u64(offset)) else return :overflow(number)
   }
 
-  address
+  :ends_at(address)
 }
 
 // Whether the chain reaches the marked address in every run.
@@ -107,5 +140,5 @@ pub fn Chain.is_stable(self, runs: [Run]) -> Bool {
 
   claim if @walks_in_all(runs) { result }
 
-  runs.all(run => @follow(run.snapshot) == run.marked)
+  runs.all(run => @follow(run.snapshot) == :ends_at(run.marked))
 }

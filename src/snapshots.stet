@@ -417,11 +417,15 @@ pub spec fn Snapshot.holds_pointer(self, address: u64, value: Int) -> Bool {
   address % u64(@pointer_size.bytes) == 0
     and value != 0
     and (any region in @regions { region.start <= value < region.end })
-    and any region in @regions {
-      region.start <= address
-        and address + @pointer_size.bytes <= region.end
-        and @stores(region.position + Int(address - region.start), value)
-    }
+    and @holds_word(address, value)
+}
+
+spec fn Snapshot.holds_word(self, address: u64, value: Int) -> Bool {
+  any region in @regions {
+    region.start <= address
+      and address + @pointer_size.bytes <= region.end
+      and @stores(region.position + Int(address - region.start), value)
+  }
 }
 
 spec fn Snapshot.stores(self, position: Int, value: Int) -> Bool {
@@ -431,11 +435,38 @@ spec fn Snapshot.stores(self, position: Int, value: Int) -> Bool {
   }
 }
 
-pub fn Snapshot.pointer_at(self, address: u64) -> u64? {
-  claim every value: u64 { (result == value) == @holds_pointer(address, value) }
+// Why there's no pointer at an address.
+pub table Flaw | message: Str {
+  unaligned    | "is unaligned"
+  not_captured | "wasn't captured"
+  null         | "is null"
+  stray        | "points outside captured memory"
+}
 
-  if address % u64(@pointer_size.bytes) != 0 { return none }
-  position = try @position_of(address)
+// Whether the word at `address` has this flaw, and none that's listed before it.
+pub spec fn Snapshot.has_flaw(self, address: u64, flaw: Flaw) -> Bool {
+  is_aligned = address % u64(@pointer_size.bytes) == 0
+  match flaw {
+    :unaligned => not is_aligned
+    :not_captured => is_aligned and not @captures(address)
+    :null => is_aligned and @holds_word(address, 0)
+    :stray => is_aligned and any value: u64 {
+      @holds_word(address, value) and value != 0 and not @captures(value)
+    }
+  }
+}
+
+pub fn Snapshot.pointer_at(self, address: u64) -> u64 fails Flaw {
+  claim every value: u64 {
+    (succeeds and result == value) == @holds_pointer(address, value)
+  }
+
+  claim if fails Flaw(flaw) { @has_flaw(address, flaw) }
+
+  if address % u64(@pointer_size.bytes) != 0 { fail :unaligned }
+  position = @position_of(address) else fail :not_captured
   value = @word(position >> @pointer_size.shift)
-  if value != 0 and @is_captured(value) { value } else { none }
+  if value == 0 { fail :null }
+  if not @is_captured(value) { fail :stray }
+  value
 }

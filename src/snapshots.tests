@@ -39,7 +39,11 @@ test "each of a thousand regions gets its own name, addresses and bytes" {
   }) == areas
 
   for address in 0..0x8000 {
-    expect snapshot.pointer_at(u64(address)) == words.get(u64(address))
+    if words.get(u64(address)) is some(word) {
+      expect snapshot.pointer_at(u64(address)) == word
+    } else {
+      expect snapshot.pointer_at(u64(address)) fails _
+    }
   }
 }
 
