@@ -328,7 +328,7 @@ fn parse_region_line(line: [u8], number: Int, pointer_size: PointerSize) -> Regi
 }
 
 // Names are printed between quotes, and have to be safe to paste into a timer's script.
-fn is_valid_name(name: Str) -> Bool {
+pub fn is_valid_name(name: Str) -> Bool {
   not name.is_empty() and name.chars.all(c => c is not '"' | '\\' and not c.is_unsafe_to_print())
 }
 
