@@ -1,18 +1,21 @@
-// The command line: reads the snapshots, runs the search, and prints what it found.
+// The command line: reads the snapshots, searches them or checks a list, and prints the result.
 import cli
 import cores
 import io
 import system
-import ./chains { Offset, Run }
+import ./chain_lists
+import ./chains { Chain, Offset, Run }
+import ./checks { Checklist }
 import ./hex
 import ./reports
 import ./search { Count, Depth }
 import ./simulated_game { CrowdSize }
-import ./snapshots
+import ./snapshots { PointerSize }
 
 // Finds chains of pointers that reach the same game value in every run.
 type Command =
   | find(Find)          // print the chains that work in all the snapshots, best first
+  | check(Check)        // print the chains of a saved list that still work in all the snapshots
   | simulate(Simulate)  // print a snapshot of a simulated game, and say where its level is
 
 type Marks = List<(cli.File, Address)> where it.size > 0, "at least one is needed"
@@ -23,6 +26,11 @@ data Find {
   max_offset: MaxOffset = MaxOffset { bytes: 0x1000 },  // the most that's added to a pointer
   max_chains: Count = 20,  // print this many of the best chains
   max_steps: Count = 500_000_000,  // give up after this much work
+}
+
+data Check {
+  list: cli.FileOrDash,  // chains as find prints them, or - for standard input
+  marks: Marks,          // a snapshot, and the value's address in it. Give one for each run
 }
 
 data Simulate {
@@ -39,6 +47,8 @@ Find is cli.Cli {
   max_offset as "-o --max-offset HEX",
   max_chains as "-n --max-chains"
 }
+
+Check is cli.Cli { list as "LIST", marks as "-s --snapshot FILE ADDRESS" }
 
 type Address { value: u64 }
 
@@ -80,7 +90,8 @@ spec fn were_all_loaded(runs: [Run], marks: [(cli.File, Address)]) -> Bool {
     and every i in 0..marks.size { was_loaded(runs[i], marks[i].0, marks[i].1) }
 }
 
-fn load_run(file: cli.File, marked: Address) -> Run {
+// `pointer_size` is that of the snapshots before this one, if there are any.
+fn load_run(file: cli.File, marked: Address, pointer_size: PointerSize?) -> Run {
   claim if succeeds { was_loaded(result, file, marked) }
 
   bytes = io.read(file.path()) catch e { fail Refusal { message: "{e.unquoted()}" } }
@@ -94,6 +105,10 @@ fn load_run(file: cli.File, marked: Address) -> Run {
 
   if snapshot.regions.all(region => region.name is none) {
     fail Refusal { message: "{file.text()}: no region has a name, so a chain has nowhere to start" }
+  }
+
+  if pointer_size is some(expected) and snapshot.pointer_size != expected {
+    fail Refusal { message: "{file.text()}: its pointer size isn't that of the first snapshot" }
   }
 
   Run { snapshot, marked: marked.value }
@@ -111,12 +126,7 @@ fn load_runs(marks: Marks) -> List<Run> {
     invariant were_all_loaded(runs, marks[..done])
     invariant runs.is_empty() or search.can_be_compared(runs)
 
-    run = load_run(file, marked)
-    if runs.first() is some(first) and first.snapshot.pointer_size != run.snapshot.pointer_size {
-      fail Refusal { message: "{file.text()}: its pointer size isn't that of the first snapshot" }
-    }
-
-    runs.push(run)
+    runs.push(load_run(file, marked, runs.first()?.snapshot.pointer_size))
   }
 
   // This waits until every file has been read, since any other refusal comes first.
@@ -179,6 +189,48 @@ fn give_notice(report: reports.Report) {
   if report.notice is some(notice) { say(notice) }
 }
 
+fn load_list(list: cli.FileOrDash) -> List<Chain> {
+  bytes = io.reader_or_stdin(list.path()).read_all() catch e {
+    fail Refusal { message: "{e.unquoted()}" }
+  }
+
+  chain_lists.parse(bytes) catch bad {
+    name = if list.file() is some(file) { file.text() } else { "standard input" }
+    fail Refusal { message: "{name}: line {bad.number}: {bad.problem.message}" }
+  }
+}
+
+// Each snapshot is dropped before the next is read, so that only one is ever in memory.
+fn judge_list(take listed: List<Chain>, marks: Marks) -> Checklist {
+  var checklist = Checklist(listed), pointer_size: PointerSize? = none
+  for (file, marked) in marks {
+    run = load_run(file, marked, pointer_size)
+    pointer_size = run.snapshot.pointer_size
+    checklist.judge(run)
+  }
+
+  checklist
+}
+
+fn check_chains(options: Check) -> u8 {
+  checklist = judge_list(load_list(options.list), options.marks)
+  report = reports.describe_check(checklist)
+  print(report.listing.bytes) catch refusal {
+    give_tallies(checklist, options.marks)
+    fail refusal
+  }
+
+  give_tallies(checklist, options.marks)
+  report.exit_code
+}
+
+fn give_tallies(checklist: Checklist, marks: Marks) {
+  for i, (file, _) in marks {
+    summary = reports.describe_tally(checklist.tallies[i], checklist.chains.size)
+    Log.line(system.unquoted_line("snapshot {i + 1} ({file.text()}): {summary}"))
+  }
+}
+
 fn simulate_game(options: Simulate) -> u8 {
   if Terminal.is_terminal(:output) {
     fail Refusal { message: "a snapshot is binary, so send it to a file, as in `> run.snap`" }
@@ -207,13 +259,14 @@ fn main() -> u8 {
   claim after cli.read<Command>(_, _, _, _, _) returned :find(_) { find_chains called }
   claim every find_chains(_) returned code { result == code }
   claim if find_chains failed _ { result == 2 }
-  claim never uses Stdout except [find_chains, simulate_game, cli.read, cli.report]
+  claim never uses Stdout except [find_chains, check_chains, simulate_game, cli.read, cli.report]
 
   cores.use_huge_pages()  // The search reads gigabytes in no particular order.
   command = cli.read<Command>("stable-paths") catch e { return cli.report(e) }
   {
     match command {
       :find(options) => find_chains(options)
+      :check(options) => check_chains(options)
       :simulate(options) => simulate_game(options)
     }
   } catch refusal {

@@ -365,3 +365,140 @@ test "a snapshot isn't printed on a terminal" with scenarios {
     expect run_command("simulate --seed 1", has_terminal: true).exit_code == 2
   })
 }
+
+fn text_of(lines: [Str]) -> Text { lines.map(line => "{line}\n").join("") }
+
+// The value is at 0x2014 in a.snap, and at 0x3004 in b.snap. Each has a module line.
+fn with_saved_chains(scene: fn()) {
+  with_snapshots(() => {
+    a = narrow_game(
+      0x1000,
+      [(0x1100, 0x10, "game"), (0x2000, 0x20, "")],
+      [(0x1100, 0x2000), (0x1104, 0x2010), (0x1108, 0x2010), (0x110c, 0x7000), (0x2004, 0x2010)],
+    )
+
+    write_file("a.snap", a)
+    write_file("b.snap", later_game("game").file())
+    saved = [
+      `"game", 0x104, 0x4`,
+      `"game", 0x108, 0x4`,
+      `"game", 0x100, 0x14`,
+      `"game", 0x100, 0x4, 0x4`,
+    ]
+
+    write_file("saved.txt", text_of(saved))
+    scene()
+  })
+}
+
+fn later_game(name: Text) -> Sketch {
+  words: List<(u64, u64)> = [(0x3014, 0x3000), (0x5100, 0x3010), (0x5104, 0x3000), (0x5108, 0x3010)]
+  Sketch {
+    bases: Map.of_pairs([(name, u64(0x5000))]),
+    areas: [Area { start: 0x3000, size: 0x20 }, Area { start: 0x5100, size: 0x10, name }],
+    words: Map.of_pairs(words),
+    pointer_bytes: 4,
+  }
+}
+
+test "check prints the saved chains that still work" with scenarios {
+  with_saved_chains(() => {
+    expect run_command("check saved.txt -s b.snap 0x3004") == CommandResult {
+      stdout: text_of([`"game", 0x104, 0x4`, `"game", 0x100, 0x4, 0x4`]),
+      stderr: "snapshot 1 (b.snap): 2 of 4 chains work\n",
+    }
+  })
+}
+
+test "check reads standard input, and prints each chain once, as find would" with scenarios {
+  with_snapshots(() => {
+    sketch = Sketch {
+      areas: [
+        Area { start: 0x100, size: 0x10, name: "a, #b" },
+        Area { start: 0x200, size: 0x10, name: "Z" },
+        Area { start: 0x2000, size: 0x10 },
+      ],
+      words: Map.of_pairs([(u64(0x100), u64(0x2008)), (0x108, 0x2000), (0x208, 0x2000)]),
+    }
+
+    write_file("a.snap", sketch.file())
+    input = "# my timer\r\n\r\n  \"a, #b\",0x08 ,\t0xC \r\n\"Z\", 0x8, 0xc\n\t# \"Z\", 0x0\n"
+      + "\"a, #b\", 0x8, 0xc\n\"a, #b\", 0x0, 0x4"
+    expect run_command("check - -s a.snap 0x200c", input) == CommandResult {
+      stdout: text_of([`"a, #b", 0x0, 0x4`, `"Z", 0x8, 0xc`, `"a, #b", 0x8, 0xc`]),
+      stderr: "snapshot 1 (a.snap): 3 of 3 chains work\n",
+    }
+  })
+}
+
+test "check points out a mistyped address" with scenarios {
+  with_saved_chains(() => {
+    expect run_command("check saved.txt -s a.snap 0x2014 -s b.snap 0x3008") == CommandResult {
+      exit_code: 1,
+      stderr: text_of([
+        "snapshot 1 (a.snap): 4 of 4 chains work",
+        "snapshot 2 (b.snap): 0 of 4 chains work; the commonest end is 0x3004, for 2",
+      ]),
+    }
+  })
+}
+
+test "the limits of find don't apply to check" with scenarios {
+  with_snapshots(() => {
+    areas: List<(u64, u64, Str)> = [(0x100, 4, "game"), (0x2000, 4, ""), (0x4000, 8, "lib")]
+    write_file("a.snap", narrow_game(none, areas, [(0x100, 0x2000), (0x2000, 0x2000)]))
+    deepest = `"game", 0x0` + ", 0x0".repeat(254) + ", 0x2005"
+    write_file("saved.txt", text_of([deepest, `"game", 0x0, 0x2005`, `"lib", 0x5`]))
+    expect run_command("check saved.txt -s a.snap 0x4005") == CommandResult {
+      stdout: text_of([`"lib", 0x5`, `"game", 0x0, 0x2005`, deepest]),
+      stderr: "snapshot 1 (a.snap): 3 of 3 chains work\n",
+    }
+  })
+}
+
+test "an empty list has no chain that works" with scenarios {
+  with_snapshots(() => {
+    expect run_command("check - -s a 0x1804", each("", "# nothing\n"))
+      == CommandResult { exit_code: 1, stderr: "snapshot 1 (a): 0 of 0 chains work\n" }
+  })
+}
+
+test "a list is refused by its name and line, before any snapshot is" with scenarios {
+  with_saved_chains(() => {
+    list = "\"game\", 0x104, 0x4\n\n# next\n\n\n\"game\", 0x100, 0x100000000\n"
+    reason = "line 6: an offset must be hexadecimal, from 0x0 to 0xffffffff"
+    marks = each("-s a.snap 0x2014", "-s a.snap 0x9000", "-s missing 0x0")
+    write_file("saved.txt", list)
+    expect run_command("check saved.txt {marks}") == refusal("saved.txt: {reason}")
+    expect run_command("check - {marks}", list) == refusal("standard input: {reason}")
+    expect run_command("check x {marks}") == refusal("x: no such file or folder")
+  })
+}
+
+test "check refuses a snapshot as find does, even if no chain is left" with scenarios {
+  with_saved_chains(() => {
+    file = later_game("game").file()
+    write_file("short", file[..file.size - 4])
+    write_globals("unnamed", [])
+    list = each("", `"game", 0x10c, 0x4`, `"game", 0x104, 0x4`)
+    for bad in ["x 0x0", "short 0x3004", "b.snap 0x2014", "unnamed 0x2004", "a 0x1804"] {
+      marks = "-s a.snap 0x2014 -s b.snap 0x3004 -s {bad} -s y 0x0"
+      outcome = run_command("check - {marks}", list)
+      expect outcome.exit_code == 2 and outcome == run_command("find {marks}")
+    }
+
+    expect run_command("check saved.txt") == run_command("find")
+  })
+}
+
+test "check owns up to lost output, and still gives its counts" with scenarios {
+  with_saved_chains(() => {
+    process = start_command("check saved.txt -s b.snap 0x3004")
+    process.close_output()
+    expect process.wait_for_exit(1s) == 2
+    expect process.stderr().lines() == [
+      "snapshot 1 (b.snap): 2 of 4 chains work",
+      "stable-paths: output was lost: standard output: it's closed",
+    ]
+  })
+}

@@ -1,5 +1,6 @@
-// What the user is told about a search.
+// What the user is told about a search or a check.
 import ./chains { Chain }
+import ./checks { Checklist, Tally }
 import ./hex
 import ./search { Findings, Limits }
 
@@ -13,6 +14,14 @@ pub spec fn listing_of(chains: [Chain]) -> [u8] {
   chains.flat_map(chain => "{chain.line()}\n".bytes)
 }
 
+fn list(chains: [Chain]) -> Text {
+  claim result.bytes == listing_of(chains)
+
+  var listing = ""
+  for chain in chains { listing.add("{chain.line()}\n") }
+  listing
+}
+
 pub fn describe(findings: Findings, limits: Limits) -> Report {
   claim result.listing.bytes == listing_of(findings.chains)
 
@@ -21,9 +30,7 @@ pub fn describe(findings: Findings, limits: Limits) -> Report {
   claim (result.exit_code == 3) == (findings.ending is :cut_short(_))
   claim (result.exit_code == 1) == (findings.ending == :complete and findings.chains.size == 0)
 
-  var listing = ""
-  for chain in findings.chains { listing.add("{chain.line()}\n") }
-
+  listing = list(findings.chains)
   match findings.ending {
     :cut_short(depth) => Report {
       listing,
@@ -42,4 +49,17 @@ pub fn describe(findings: Findings, limits: Limits) -> Report {
     }
     :complete => Report { listing, notice: none, exit_code: 0 }
   }
+}
+
+pub data CheckReport { listing: Text, exit_code: u8 }
+
+pub fn describe_check(checklist: Checklist) -> CheckReport {
+  kept = checklist.kept()
+  CheckReport { listing: list(kept), exit_code: if kept.is_empty() { none_exist_code } else { 0 } }
+}
+
+pub fn describe_tally(tally: Tally, list_size: Size) -> Text {
+  summary = "{tally.working} of {list_size} chains work"
+  end = tally.commonest_end else return summary
+  "{summary}; the commonest end is {hex.format(end.address)}, for {end.count}"
 }
