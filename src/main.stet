@@ -31,6 +31,7 @@ data Find {
 data Check {
   list: cli.FileOrDash,  // chains as find prints them, or - for standard input
   marks: Marks,          // a snapshot, and the value's address in it. Give one for each run
+  explain: Bool,         // add a comment for each chain that fails, which says why
 }
 
 data Simulate {
@@ -214,7 +215,7 @@ fn judge_list(take listed: List<Chain>, marks: Marks) -> Checklist {
 
 fn check_chains(options: Check) -> u8 {
   checklist = judge_list(load_list(options.list), options.marks)
-  report = reports.describe_check(checklist)
+  report = reports.describe_check(checklist, options.explain)
   print(report.listing.bytes) catch refusal {
     give_tallies(checklist, options.marks)
     fail refusal

@@ -502,3 +502,75 @@ test "check owns up to lost output, and still gives its counts" with scenarios {
     ]
   })
 }
+
+test "--explain says why each chain fails, and prints a valid list" with scenarios {
+  with_saved_chains(() => {
+    saved = [
+      `"game", 0x100, 0x8, 0x4`,
+      `"game", 0x100, 0x21, 0x4`,
+      `"game", 0x100, 0x20, 0x4`,
+      `"game", 0x100, 0x4, 0x4`,
+      `"game", 0x10c, 0x4`,
+      `"game", 0x108, 0x4`,
+      `"game", 0x104, 0xffffffff`,
+      `"game", 0x1004, 0x4`,
+      `"Game", 0x104, 0x4`,
+    ]
+
+    write_file("saved.txt", text_of(saved))
+    marks = "-s a.snap 0x2014 -s b.snap 0x3004"
+    explained = run_command("check saved.txt {marks} --explain")
+    expect explained == CommandResult {
+      stdout: text_of([
+        `"game", 0x100, 0x4, 0x4`,
+        `# "Game", 0x104, 0x4 fails in snapshot 1: no region has its name`,
+        `# "game", 0x108, 0x4 fails in snapshot 2: it ends at 0x3014`,
+        `# "game", 0x10c, 0x4 fails in snapshot 1: pointer 1 at 0x110c points outside captured memory`,
+        `# "game", 0x1004, 0x4 fails in snapshot 1: it starts outside its module`,
+        `# "game", 0x104, 0xffffffff fails in snapshot 1: it ends at 0x10000200f`,
+        `# "game", 0x100, 0x8, 0x4 fails in snapshot 1: pointer 2 at 0x2008 is null`,
+        `# "game", 0x100, 0x20, 0x4 fails in snapshot 1: pointer 2 at 0x2020 wasn't captured`,
+        `# "game", 0x100, 0x21, 0x4 fails in snapshot 1: pointer 2 at 0x2021 is unaligned`,
+      ]),
+      stderr: "snapshot 1 (a.snap): 2 of 9 chains work\nsnapshot 2 (b.snap): 1 of 9 chains work\n",
+    }
+
+    expect run_command("check - {marks}", explained.stdout).stdout == "\"game\", 0x100, 0x4, 0x4\n"
+  })
+}
+
+test "snapshots needn't share a name to be checked, and comments don't count as chains"
+    with scenarios {
+  with_saved_chains(() => {
+    write_file("b.snap", later_game("Game").file())
+    command = "check - -s b.snap 0x3004 -s a.snap 0x2014 --explain"
+    expect run_command(command, `"game", 0x104, 0x4`) == CommandResult {
+      exit_code: 1,
+      stdout: "# \"game\", 0x104, 0x4 fails in snapshot 1: no region has its name\n",
+      stderr: "snapshot 1 (b.snap): 0 of 1 chains work\nsnapshot 2 (a.snap): 1 of 1 chains work\n",
+    }
+  })
+}
+
+test "--explain names the offset that overflows" with scenarios {
+  with_snapshots(() => {
+    top: u64 = 0xffff_ffff_ffff_ff00
+    areas: List<Area> = [Area { start: top, size: 8, name: "game" }]
+    write_file("top", Sketch { areas, words: Map.of_pairs([(top, top)]) }.file())
+    list = text_of([`"game", 0x0, 0x0, 0x100, 0x0`, `"game", 0x0, 0xff`])
+    expect run_command("check - -s top {hex.format(top)} --explain", list).stdout == text_of([
+      `# "game", 0x0, 0xff fails in snapshot 1: it ends at 0xffffffffffffffff`,
+      `# "game", 0x0, 0x0, 0x100, 0x0 fails in snapshot 1: offset 2 overflows`,
+    ])
+  })
+}
+
+test "a refusal comes with no explanations" with scenarios {
+  with_saved_chains(() => {
+    file = later_game("game").file()
+    write_file("b.snap", file[..file.size - 4])
+    command = "check - -s a.snap 0x2014 -s b.snap 0x3004 --explain"
+    expect run_command(command, `"game", 0x10c, 0x4`)
+      == refusal("b.snap: line 5: the file ends before this region does")
+  })
+}

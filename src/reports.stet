@@ -1,5 +1,5 @@
 // What the user is told about a search or a check.
-import ./chains { Chain }
+import ./chains { Chain, Outcome }
 import ./checks { Checklist, Tally }
 import ./hex
 import ./search { Findings, Limits }
@@ -53,9 +53,30 @@ pub fn describe(findings: Findings, limits: Limits) -> Report {
 
 pub data CheckReport { listing: Text, exit_code: u8 }
 
-pub fn describe_check(checklist: Checklist) -> CheckReport {
+pub fn describe_check(checklist: Checklist, explain: Bool) -> CheckReport {
   kept = checklist.kept()
-  CheckReport { listing: list(kept), exit_code: if kept.is_empty() { none_exist_code } else { 0 } }
+  var listing = list(kept)
+  if explain {
+    for i, chain in checklist.chains {
+      rejection = checklist.rejections[i] else continue
+      listing.add(
+        "# {chain.line()} fails in snapshot {rejection.snapshot}: {reason(rejection.outcome)}\n"
+      )
+    }
+  }
+
+  CheckReport { listing, exit_code: if kept.is_empty() { none_exist_code } else { 0 } }
+}
+
+fn reason(outcome: Outcome) -> Text {
+  match outcome {
+    :unknown_name => "no region has its name"
+    :outside_module => "it starts outside its module"
+    :bad_pointer(number, address, flaw) =>
+      "pointer {number} at {hex.format(address)} {flaw.message}"
+    :overflow(number) => "offset {number} overflows"
+    :ends_at(address) => "it ends at {hex.format(address)}"
+  }
 }
 
 pub fn describe_tally(tally: Tally, list_size: Size) -> Text {
