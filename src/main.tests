@@ -574,3 +574,89 @@ test "a refusal comes with no explanations" with scenarios {
       == refusal("b.snap: line 5: the file ends before this region does")
   })
 }
+
+// Writes the samples' snapshots, and returns the arguments that name each.
+fn write_samples(samples: [model.Sample]) -> List<Text> {
+  var marks = List<Text>()
+  for number, sample in samples {
+    write_file("{number}.snap", sample.sketch.file())
+    marks.push("-s {number}.snap {hex.format(sample.marked)}")
+  }
+
+  marks
+}
+
+// Returns all that the check printed.
+fn compare_check_with_model(seed: Int) -> Text {
+  var rng = random.new(seed)
+  var samples = model.any_samples(edit rng, 1 + rng.below(4))
+  if rng.chance(0.5) { samples = model.cut_up(samples, edit rng) }
+  listed = model.any_list(samples, edit rng)
+  if rng.chance(0.3) {
+    edit mistyped = samples[rng.below(samples.size)]
+    mistyped.marked = mistyped.sketch.areas[0].start
+  }
+
+  (working, comments) = model.checked(listed, samples)
+  var expected = CommandResult { exit_code: if working == "" { 1 } else { 0 }, stdout: working }
+  for i, sample in samples {
+    expected.stderr.add("snapshot {i + 1} ({i}.snap): {sample.tally(listed)}\n")
+  }
+
+  command = "check - {write_samples(samples).join(" ")}"
+  list = listed.map(chain => chain.line()).join("\n")
+  expect run_command(command, list) == expected
+  expected.stdout.add(comments)
+  expect run_command("{command} --explain", list) == expected
+  expected.stdout + expected.stderr
+}
+
+test "check prints just what a slow model does in random games" (seed: Int) with scenarios {
+  scenarios.run(main, autostart: false, () => _ = compare_check_with_model(seed))
+}
+
+// Their addresses are too low for an offset to overflow.
+test "the random lists often have chains that work, and each of the other reasons" with scenarios {
+  scenarios.run(main, autostart: false, () => {
+    printed = List.filled_by(100, seed => compare_check_with_model(seed))
+    reasons = ["its name", "its module", "unaligned", "wasn't", "null", "points out", "ends at"]
+    for words in reasons { expect printed.count(text => text.contains(words)) >= 5 }
+    expect printed.count(text => text.contains("commonest end")) >= 5
+    expect printed.count(text => text.starts_with("\"") and text.contains("snapshot 2")) >= 20
+  })
+}
+
+test "checking what find printed is as good as searching all the snapshots" (seed: Int)
+    with scenarios {
+  scenarios.run(main, autostart: false, () => {
+    var rng = random.new(seed)
+    var samples = model.any_samples(edit rng, 2 + rng.below(3))
+    if rng.chance(0.5) { samples = model.cut_up(samples, edit rng) }
+    marks = write_samples(samples)
+    find = "find -n 1000000 -d {rng.below(5)} -o {hex.format(u64(rng.below(400)))}"
+    searched = 1 + rng.below(marks.size - 1)
+
+    saved = run_command("{find} {marks[..searched].join(" ")}").stdout
+    checked = run_command("check - {marks[searched..].join(" ")}", saved)
+    found = run_command("{find} {marks.join(" ")}")
+    expect (checked.exit_code, checked.stdout) == (found.exit_code, found.stdout)
+  })
+}
+
+test "a damaged list is checked, or refused at the damaged line" with scenarios {
+  with_saved_chains(() => {
+    first = "\"game\", 0x104, 0x4\n"
+    second = `"game", 0x100, 0x4, 0x4`.bytes
+    byte = each(u8('f'), '"', ',', '#', ' ', '\r', 0, 0xff)
+    for at in 0..second.size {
+      list = concat([first, second[..at], [byte], second[at + 1..]])
+      outcome = run_command("check - -s b.snap 0x3004 --explain", list)
+      if outcome.exit_code == 2 {
+        expect outcome.stdout == ""
+        expect outcome.stderr.starts_with("stable-paths: standard input: line 2: ")
+      } else {
+        expect outcome.exit_code == 0 and outcome.stdout.starts_with(first)
+      }
+    }
+  })
+}

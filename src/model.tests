@@ -1,5 +1,5 @@
-// A slow model of the search, and random games to try it on. It reads sketches and not snapshots,
-// and searches forward with no index, so it shares no code with the real thing.
+// A slow model of `find` and `check`, and random games to try it on. It reads sketches and not
+// snapshots, and searches forward with no index, so it shares no code with the real thing.
 import random
 import ./chains { Chain }
 import ./sketches { Area, Sketch }
@@ -68,13 +68,92 @@ pub fn all_chains(samples: [Sample], max_depth: Int, max_offset: Int) -> List<Ch
     }
   }
 
-  var chains = candidates.filter(chain => samples.all(sample => sample.is_reached_by(chain)))
+  in_order(candidates.filter(chain => samples.all(sample => sample.is_reached_by(chain))))
+}
+
+fn in_order(take unsorted: List<Chain>) -> List<Chain> {
+  var chains = unsorted
   chains.sort_by(chain => {
     (chain.offsets.size, chain.offsets.sum(), chain.base, chain.root, chain.offsets)
   })
 
   chains.dedup()
   chains
+}
+
+type Fate = ends(i128) | breaks(Text)
+
+fn Sample.fate_of(self, chain: Chain) -> Fate {
+  named = @sketch.areas.filter(area => area.name == chain.base)
+  if named.is_empty() { return :breaks("no region has its name") }
+  var address = i128(@base_of(named[0])) + chain.root
+  if not named.any(area => 0 <= address - area.start < area.size) {
+    return :breaks("it starts outside its module")
+  }
+
+  for i, offset in chain.offsets {
+    pointer = "pointer {i + 1} at 0x{u64(address).hex(1)}"
+    word = @sketch.words.get(u64(address)) else 0
+    if address % @sketch.pointer_bytes != 0 { return :breaks("{pointer} is unaligned") }
+    if not @has(address) { return :breaks("{pointer} wasn't captured") }
+    if word == 0 { return :breaks("{pointer} is null") }
+    if not @has(word) { return :breaks("{pointer} points outside captured memory") }
+    address = i128(word) + offset
+    if address > 0xffff_ffff_ffff_ffff { return :breaks("offset {i + 1} overflows") }
+  }
+
+  :ends(address)
+}
+
+// What `check --explain` prints: the chains that work, and then the comments.
+pub fn checked(listed: [Chain], samples: [Sample]) -> (Text, Text) {
+  var working = "", comments = ""
+  for chain in in_order(listed) {
+    index = samples.find_where(sample => not sample.is_reached_by(chain)) else {
+      working.add("{chain.line()}\n")
+      continue
+    }
+
+    reason: Text = match samples[index].fate_of(chain) {
+      :ends(address) => "it ends at 0x{u64(address).hex(1)}"
+      :breaks(why) => why
+    }
+
+    comments.add("# {chain.line()} fails in snapshot {index + 1}: {reason}\n")
+  }
+
+  (working, comments)
+}
+
+// What `check` says of this sample on standard error, after its file's name.
+pub fn Sample.tally(self, listed: [Chain]) -> Text {
+  chains = in_order(listed)
+  ends = chains.filter_map(chain => if @fate_of(chain) is :ends(end) { u64(end) } else { none })
+  working = ends.count(end => end == @marked)
+  summary = "{working} of {chains.size} chains work"
+  if working > 0 or ends.is_empty() { return summary }
+  commonest = ends.sorted_by(end => (-ends.count(other => other == end), end))[0]
+  "{summary}; the commonest end is 0x{commonest.hex(1)}, for {ends.count(end => end == commonest)}"
+}
+
+// Returns a shuffled list of chains that work in one of the samples, and of slips from those.
+pub fn any_list(samples: [Sample], edit rng: random.Rng) -> List<Chain> {
+  var listed = samples.flat_map(sample => all_chains([sample], 3, 200).first_items(12))
+  for _ in 0..listed.size {
+    var chain = listed[rng.below(listed.size)]
+    match rng.below(5) {
+      0 => chain.base = ["game", "engine", "Game"][rng.below(3)]
+      1 => chain.root += rng.below(40)
+      2 => chain.offsets.insert(rng.below(chain.offsets.size + 1), 4 * rng.below(100))
+      3 => chain.offsets.insert(0, 0xffff_ffff - rng.below(8))
+      else => _ = chain.offsets.pop()
+    }
+
+    listed.push(chain)
+  }
+
+  rng.shuffle(edit listed)
+  listed
 }
 
 // A place in one of a game's objects. The first two objects are its globals.
