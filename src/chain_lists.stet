@@ -25,7 +25,7 @@ pub fn parse(list: [u8]) -> List<Chain> fails BadLine {
   claim if succeeds { search.is_best_first(result) }
 
   var listed = List<Chain>()
-  for index, line in list.split('\n').list() {
+  for index, line in list.split('\n') {
     found = parse_line(line) catch problem { fail BadLine { number: index + 1, problem } }
     if found is some(chain) { listed.push(chain) }
   }

@@ -1,5 +1,6 @@
 // Judges a list of chains by one snapshot at a time, so that none has to be kept.
 import ./chains { Chain, Outcome, Run }
+import ./snapshots { Snapshot }
 
 must not panic
 
@@ -26,7 +27,7 @@ pub fn Checklist.new(take chains: List<Chain>) -> Checklist {
 
 pub fn Checklist.judge(edit self, run: Run) {
   // Chains that are already rejected are followed too, since a tally is of the whole list.
-  outcomes = @chains.map(chain => chain.follow(run.snapshot))
+  outcomes = follow_all(@chains, run.snapshot)
   @tallies.push(tally(outcomes, run.marked))
   for i, outcome in outcomes {
     if @rejections[i] is none and outcome != :ends_at(run.marked) {
@@ -43,6 +44,13 @@ pub fn Checklist.kept(self) -> List<Chain> {
   }
 
   kept
+}
+
+// Most of the time goes to waiting for memory, so all the cores share it.
+fn follow_all(chains: [Chain], snapshot: Snapshot) -> List<Outcome> {
+  var outcomes = List.filled(chains.size, Outcome.unknown_name)
+  outcomes.parallel_each((i, edit outcome) => outcome = chains[i].follow(snapshot))
+  outcomes
 }
 
 fn tally(outcomes: [Outcome], marked: u64) -> Tally {
