@@ -1,7 +1,6 @@
 // A list has a chain on each line, as `find` prints them, and may have empty lines and comments.
-import ./chains { Chain, Offset }
+import ./chains { Chain, Offset, is_best_first }
 import ./hex
-import ./search
 import ./snapshots
 
 must not panic
@@ -22,7 +21,7 @@ pub data BadLine { number: Int, problem: Problem }
 
 // Returns each chain once, in the order that `find` prints them.
 pub fn parse(list: [u8]) -> List<Chain> fails BadLine {
-  claim if succeeds { search.is_best_first(result) }
+  claim if succeeds { is_best_first(result) }
 
   var listed = List<Chain>()
   for index, line in list.split('\n') {
@@ -65,7 +64,7 @@ fn parse_number(field: Str, limit: u64) -> u64? {
 }
 
 fn best_first(take listed: List<Chain>) -> List<Chain> {
-  claim search.is_best_first(result)
+  claim is_best_first(result)
   claim every chain: Chain { result.has(chain) == (old listed).has(chain) }
 
   var sorted = listed

@@ -43,6 +43,13 @@ pub spec fn Chain.has_offsets_up_to(self, max_offset: Int) -> Bool {
   every offset in @offsets { offset <= max_offset }
 }
 
+// Each chain comes before all those after it, so none is repeated.
+pub spec fn is_best_first(chains: [Chain]) -> Bool {
+  every j in 0..chains.size {
+    every i in 0..j { chains[i].comes_before(chains[j]) }
+  }
+}
+
 // Shorter chains come first.
 pub spec fn Chain.comes_before(self, other: Chain) -> Bool {
   @offsets.size < other.offsets.size

@@ -3,7 +3,7 @@
 // It takes one depth at a time. First it searches backward in each snapshot, for the slots that are
 // that many pointers from the value. Then it starts at the globals that all of those searches
 // reached, and walks down their trails in step, taking only the offsets that they all share.
-import ./chains { Chain, Offset, Run }
+import ./chains { Chain, Offset, Run, is_best_first }
 import ./memos { Memo }
 import ./shortlists { Shortlist, beyond_any_sum }
 import ./spans { Span }
@@ -40,13 +40,6 @@ pub spec fn Findings.account_for(self, chain: Chain) -> Bool {
     :complete => false
     :enough_found => every listed in @chains { listed.comes_before(chain) }
     :cut_short(depth) => chain.offsets.size >= depth
-  }
-}
-
-// Each chain comes before all those after it, so none is repeated.
-pub spec fn is_best_first(chains: [Chain]) -> Bool {
-  every j in 0..chains.size {
-    every i in 0..j { chains[i].comes_before(chains[j]) }
   }
 }
 
