@@ -22,6 +22,12 @@ pub data BadLine { number: Int, problem: Problem }
 // Returns each chain once, in the order that `find` prints them.
 pub fn parse(list: [u8]) -> List<Chain> fails BadLine {
   claim if succeeds { is_best_first(result) }
+  claim if succeeds {
+    every chain: Chain {
+      result.has(chain)
+        == any line in list.split('\n') { parse_line(line) returns found and found == chain }
+    }
+  }
 
   var listed = List<Chain>()
   for index, line in list.split('\n') {
@@ -68,10 +74,30 @@ fn best_first(take listed: List<Chain>) -> List<Chain> {
   claim every chain: Chain { result.has(chain) == (old listed).has(chain) }
 
   var sorted = listed
-  sorted.sort_by(chain => {
-    (chain.offsets.size, chain.offsets.sum(), chain.base[..], chain.root, chain.offsets[..])
-  })
+  sorted.sort_by(chain => sort_key(chain))
+  prove every j in 0..sorted.size {
+    every i in 0..j { not (sort_key(sorted[j]) < sort_key(sorted[i])) }
+  }
 
   sorted.dedup()
+  prove every j in 0..sorted.size {
+    every i in 0..j { sort_key(sorted[i]) < sort_key(sorted[j]) }
+  }
+
+  prove every j in 0..sorted.size {
+    every i in 0..j { sorted[i].comes_before(sorted[j]) }
+  } by {
+    keys_are_in_order(sorted[i], sorted[j])
+  }
+
   sorted
+}
+
+fn sort_key(chain: Chain) -> (Int, i128, Str, Int, [Offset]) {
+  sum = chain.offsets.sum(offset => i128(offset))
+  (chain.offsets.size, sum, chain.base, chain.root, chain.offsets)
+}
+
+proof fn keys_are_in_order(a: Chain, b: Chain) {
+  claim if sort_key(a) < sort_key(b) { a.comes_before(b) }
 }

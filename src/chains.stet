@@ -115,6 +115,14 @@ pub fn Chain.follow(self, snapshot: Snapshot) -> Outcome {
     if @walks_to(snapshot, end) { result == :ends_at(end) }
   }
 
+  claim every end: u64 { (result == :ends_at(end)) == @reaches(snapshot, end) }
+
+  prove every end: u64 {
+    if @reaches(snapshot, end) { @walks_to(snapshot, end) }
+  } by {
+    reaching_is_walking(self, snapshot, end)
+  }
+
   globals = snapshot.globals(@base) else return :unknown_name
   if not spans.contain(globals.spans, @root) { return :outside_module }
 

@@ -1,5 +1,5 @@
 // Judges a list of chains by one snapshot at a time, so that none has to be kept.
-import ./chains { Chain, Outcome, Run }
+import ./chains { Chain, Outcome, Run, is_best_first }
 import ./snapshots { Snapshot }
 
 must not panic
@@ -19,17 +19,63 @@ pub type Checklist {
   pub readonly chains: List<Chain>,
   pub readonly rejections: List<Rejection?>,
   pub readonly tallies: List<Tally>,
+  pub readonly runs: ProofOnly<List<Run>>,
 } where rejections.size == chains.size
+  claim is_best_first(@chains) and @tallies.size == @runs.size
+  claim every i in 0..@chains.size { is_verdict(@rejections[i], @chains[i], @runs) }
+  claim every i in 0..@runs.size { @tallies[i].is_true_of(@chains, @runs[i]) }
+
+spec fn works_in(chain: Chain, runs: [Run]) -> Bool {
+  every run in runs { chain.reaches(run.snapshot, run.marked) }
+}
+
+// Whether the chain works in all the runs, or else first fails where and how its rejection says.
+spec fn is_verdict(rejection: Rejection?, chain: Chain, runs: [Run]) -> Bool {
+  Rejection { snapshot, outcome } = rejection else return works_in(chain, runs)
+  runs.get(snapshot - 1) is some(run)
+    and works_in(chain, runs[..snapshot - 1])
+    and not chain.reaches(run.snapshot, run.marked)
+    and chain.has_outcome(run.snapshot, outcome)
+}
+
+spec fn Tally.is_true_of(self, listed: [Chain], run: Run) -> Bool {
+  if @working != count_reaching(listed, run.snapshot, run.marked) { return false }
+  end = @commonest_end
+    else return @working > 0
+      or every address: u64 { count_reaching(listed, run.snapshot, address) == 0 }
+
+  @working == 0
+    and end.count > 0
+    and end.count == count_reaching(listed, run.snapshot, end.address)
+    and every other: u64 {
+      count_reaching(listed, run.snapshot, other) < end.count
+        or (count_reaching(listed, run.snapshot, other) == end.count and other >= end.address)
+    }
+}
+
+spec fn count_reaching(listed: [Chain], snapshot: Snapshot, address: u64) -> Int {
+  listed.count(chain => chain.reaches(snapshot, address))
+}
 
 pub fn Checklist.new(take chains: List<Chain>) -> Checklist {
-  Checklist { rejections: chains.map(_ => none), chains, tallies: [] }
+  proved require is_best_first(chains)
+  claim result.chains == old chains and result.runs.size == 0
+
+  Checklist { rejections: chains.map(_ => none), chains, tallies: [], runs: proof_only([]) }
 }
 
 pub fn Checklist.judge(edit self, run: Run) {
+  claim @chains == old @chains and identical(@runs, old @runs + [run])
+
   // Chains that are already rejected are followed too, since a tally is of the whole list.
   outcomes = follow_all(@chains, run.snapshot)
   @tallies.push(tally(outcomes, run.marked))
+  @runs = proof_only(@runs + [run])
   for i, outcome in outcomes {
+    invariant @rejections.size == @chains.size
+    invariant every done in 0..i { is_verdict(@rejections[done], @chains[done], @runs) }
+    invariant every left in i..@chains.size { @rejections[left] == old @rejections[left] }
+
     if @rejections[i] is none and outcome != :ends_at(run.marked) {
       @rejections[i] = Rejection { snapshot: @tallies.size, outcome }
     }
@@ -38,8 +84,19 @@ pub fn Checklist.judge(edit self, run: Run) {
 
 // The chains that work in every run so far, in the list's order.
 pub fn Checklist.kept(self) -> List<Chain> {
+  claim is_best_first(result)
+  claim every chain: Chain {
+    result.has(chain)
+      == (@chains.has(chain) and every run in @runs { chain.reaches(run.snapshot, run.marked) })
+  }
+
   var kept = List<Chain>()
   for i, chain in @chains {
+    invariant is_best_first(kept)
+    invariant every each: Chain {
+      kept.has(each) == (@chains[..i].has(each) and works_in(each, @runs))
+    }
+
     if @rejections[i] is none { kept.push(chain) }
   }
 
@@ -48,6 +105,17 @@ pub fn Checklist.kept(self) -> List<Chain> {
 
 // Most of the time goes to waiting for memory, so all the cores share it.
 fn follow_all(chains: [Chain], snapshot: Snapshot) -> List<Outcome> {
+  claim result.size == chains.size
+  claim every i in 0..chains.size {
+    chains[i].has_outcome(snapshot, result[i]) and every end: u64 {
+      (result[i] == :ends_at(end)) == chains[i].reaches(snapshot, end)
+    }
+  }
+
+  claim every end: u64 {
+    count_at(result, end) == count_reaching(chains, snapshot, end)
+  }
+
   var outcomes = List.filled(chains.size, Outcome.unknown_name)
   outcomes.parallel_each((i, edit outcome) => outcome = chains[i].follow(snapshot))
   outcomes
@@ -58,18 +126,31 @@ fn tally(outcomes: [Outcome], marked: u64) -> Tally {
   Tally { working, commonest_end: if working == 0 { commonest_end(outcomes) } else { none } }
 }
 
+spec fn count_at(outcomes: [Outcome], address: u64) -> Int {
+  outcomes.count(outcome => outcome == :ends_at(address))
+}
+
 // A tie goes to the lowest address.
 fn commonest_end(outcomes: [Outcome]) -> End? {
+  claim if result is none {
+    every address: u64 { count_at(outcomes, address) == 0 }
+  }
+
+  claim if result is some(end) {
+    end.count > 0 and end.count == count_at(outcomes, end.address) and every other: u64 {
+      count_at(outcomes, other) < end.count
+        or (count_at(outcomes, other) == end.count and other >= end.address)
+    }
+  }
+
   var counts = Map<u64, Int>()
-  for outcome in outcomes {
+  for done, outcome in outcomes {
+    invariant every end: u64 { (counts.get(end) else 0) == count_at(outcomes[..done], end) }
+    invariant every _, count in counts { count > 0 }
+
     if outcome is :ends_at(address) { counts.increment(address) }
   }
 
-  var commonest: End? = none
-  for address, count in counts {
-    if commonest is some(best) and (count, best.address) <= (best.count, address) { continue }
-    commonest = End { address, count }
-  }
-
-  commonest
+  commonest = try counts.entry_list().min_by(entry => (-i128(entry.value), entry.key))
+  End { address: commonest.key, count: commonest.value }
 }

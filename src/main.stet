@@ -4,13 +4,15 @@ import cores
 import io
 import system
 import ./chain_lists
-import ./chains { Chain, Offset, Run }
+import ./chains { Chain, Offset, Run, is_best_first }
 import ./checks { Checklist }
 import ./hex
 import ./reports
 import ./search { Count, Depth }
 import ./simulated_game { CrowdSize }
 import ./snapshots { PointerSize }
+
+part proofs/main
 
 // Finds chains of pointers that reach the same game value in every run.
 type Command =
@@ -191,6 +193,8 @@ fn give_notice(report: reports.Report) {
 }
 
 fn load_list(list: cli.FileOrDash) -> List<Chain> {
+  claim if succeeds { is_best_first(result) }
+
   bytes = io.reader_or_stdin(list.path()).read_all() catch e {
     fail Refusal { message: "{e.unquoted()}" }
   }
@@ -203,8 +207,15 @@ fn load_list(list: cli.FileOrDash) -> List<Chain> {
 
 // Each snapshot is dropped before the next is read, so that only one is ever in memory.
 fn judge_list(take listed: List<Chain>, marks: Marks) -> Checklist {
+  proved require is_best_first(listed)
+  claim if succeeds {
+    result.chains == old listed and were_all_loaded(result.runs, marks)
+  }
+
   var checklist = Checklist(listed), pointer_size: PointerSize? = none
-  for (file, marked) in marks {
+  for done, (file, marked) in marks {
+    invariant checklist.chains == old listed and were_all_loaded(checklist.runs, marks[..done])
+
     run = load_run(file, marked, pointer_size)
     pointer_size = run.snapshot.pointer_size
     checklist.judge(run)
@@ -214,6 +225,19 @@ fn judge_list(take listed: List<Chain>, marks: Marks) -> Checklist {
 }
 
 fn check_chains(options: Check) -> u8 {
+  // The whole list is judged by every snapshot, and just the verdicts are printed.
+  claim if succeeds {
+    any reports.describe_check(checklist, _) returned _ {
+      (any load_list(_) returned listed { checklist.chains == listed })
+        and were_all_loaded(checklist.runs, options.marks)
+        and io.printed() == reports.verdicts_of(checklist, options.explain)
+        and result == if checklist.kept().is_empty() { 1 } else { 0 }
+    }
+  }
+
+  // Nothing is printed until the list and all the snapshots have been accepted.
+  claim before io.write_stdout(_) { judge_list returned _ }
+
   checklist = judge_list(load_list(options.list), options.marks)
   report = reports.describe_check(checklist, options.explain)
   print(report.listing.bytes) catch refusal {
@@ -226,6 +250,8 @@ fn check_chains(options: Check) -> u8 {
 }
 
 fn give_tallies(checklist: Checklist, marks: Marks) {
+  proved require checklist.tallies.size == marks.size
+
   for i, (file, _) in marks {
     summary = reports.describe_tally(checklist.tallies[i], checklist.chains.size)
     Log.line(system.unquoted_line("snapshot {i + 1} ({file.text()}): {summary}"))
@@ -260,6 +286,18 @@ fn main() -> u8 {
   claim after cli.read<Command>(_, _, _, _, _) returned :find(_) { find_chains called }
   claim every find_chains(_) returned code { result == code }
   claim if find_chains failed _ { result == 2 }
+
+  // So it is with a check.
+  claim before check_chains(options) {
+    any cli.read<Command>(_, _, _, _, _) returned command {
+      command is :check(given) and identical(given, options)
+    }
+  }
+
+  claim after cli.read<Command>(_, _, _, _, _) returned :check(_) { check_chains called }
+  claim every check_chains(_) returned code { result == code }
+  claim if check_chains failed _ { result == 2 }
+
   claim never uses Stdout except [find_chains, check_chains, simulate_game, cli.read, cli.report]
 
   cores.use_huge_pages()  // The search reads gigabytes in no particular order.

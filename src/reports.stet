@@ -1,6 +1,6 @@
 // What the user is told about a search or a check.
 import ./chains { Chain, Outcome }
-import ./checks { Checklist, Tally }
+import ./checks { Checklist, Rejection, Tally }
 import ./hex
 import ./search { Findings, Limits }
 
@@ -53,19 +53,35 @@ pub fn describe(findings: Findings, limits: Limits) -> Report {
 
 pub data CheckReport { listing: Text, exit_code: u8 }
 
+// The chains that work, and then with `explain`, a comment on each of the others.
+pub spec fn verdicts_of(checklist: Checklist, explain: Bool) -> [u8] {
+  listing_of(checklist.kept()) + if explain { comments_on(checklist) } else { [] }
+}
+
+spec fn comments_on(checklist: Checklist) -> [u8] {
+  range_list(0, checklist.chains.size)
+    .flat_map(i => comment(checklist.chains[i], checklist.rejections[i]).bytes)
+}
+
 pub fn describe_check(checklist: Checklist, explain: Bool) -> CheckReport {
+  claim result.listing.bytes == verdicts_of(checklist, explain)
+  claim result.exit_code == if checklist.kept().is_empty() { 1 } else { 0 }
+
   kept = checklist.kept()
   var listing = list(kept)
   if explain {
-    for i, chain in checklist.chains {
-      rejection = checklist.rejections[i] else continue
-      listing.add(
-        "# {chain.line()} fails in snapshot {rejection.snapshot}: {reason(rejection.outcome)}\n"
-      )
+    for i in 0..checklist.chains.size {
+      listing.add(comment(checklist.chains[i], checklist.rejections[i]))
     }
   }
 
   CheckReport { listing, exit_code: if kept.is_empty() { none_exist_code } else { 0 } }
+}
+
+// A chain that works has no comment.
+fn comment(chain: Chain, rejection: Rejection?) -> Text {
+  Rejection { snapshot, outcome } = rejection else return ""
+  "# {chain.line()} fails in snapshot {snapshot}: {reason(outcome)}\n"
 }
 
 fn reason(outcome: Outcome) -> Text {

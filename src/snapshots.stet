@@ -466,6 +466,7 @@ pub fn Snapshot.pointer_at(self, address: u64) -> u64 fails Flaw {
   if address % u64(@pointer_size.bytes) != 0 { fail :unaligned }
   position = @position_of(address) else fail :not_captured
   value = @word(position >> @pointer_size.shift)
+  prove @holds_word(address, value)
   if value == 0 { fail :null }
   if not @is_captured(value) { fail :stray }
   value

@@ -73,3 +73,12 @@ pub spec fn Chain.sum_after(self, count: Int) -> Int {
 pub spec fn Chain.walks_in_all(self, runs: [Run]) -> Bool {
   every run in runs { @walks_to(run.snapshot, run.marked) }
 }
+
+// There's only one way to list the same chains, best first.
+pub proof fn listings_agree(a: [Chain], b: [Chain]) {
+  require is_best_first(a), is_best_first(b)
+  require every chain: Chain { a.has(chain) == b.has(chain) }
+  claim a == b
+
+  same_members_sorted(a, b, (first, second) => first.comes_before(second))
+}
