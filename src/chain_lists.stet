@@ -79,6 +79,7 @@ fn best_first(take listed: List<Chain>) -> List<Chain> {
     every i in 0..j { not (sort_key(sorted[j]) < sort_key(sorted[i])) }
   }
 
+  // Only equal chains have equal keys, so the keys then ascend strictly.
   sorted.dedup()
   prove every j in 0..sorted.size {
     every i in 0..j { sort_key(sorted[i]) < sort_key(sorted[j]) }
@@ -93,6 +94,7 @@ fn best_first(take listed: List<Chain>) -> List<Chain> {
   sorted
 }
 
+// `Chain.comes_before` as a key, so that each sum is worked out only once.
 fn sort_key(chain: Chain) -> (Int, i128, Str, Int, [Offset]) {
   sum = chain.offsets.sum(offset => i128(offset))
   (chain.offsets.size, sum, chain.base, chain.root, chain.offsets)

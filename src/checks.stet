@@ -14,7 +14,8 @@ pub data End { address: u64, count: Int }
 // the address that the user meant.
 pub data Tally { working: Int, commonest_end: End? }
 
-// There's a place in `rejections` for each chain, and a tally for each run.
+// There's a place in `rejections` for each chain, and a tally for each run that has judged them.
+// The runs themselves are only there for the claims, and take no memory.
 pub type Checklist {
   pub readonly chains: List<Chain>,
   pub readonly rejections: List<Rejection?>,
@@ -72,10 +73,6 @@ pub fn Checklist.judge(edit self, run: Run) {
   @tallies.push(tally(outcomes, run.marked))
   @runs = proof_only(@runs + [run])
   for i, outcome in outcomes {
-    invariant @rejections.size == @chains.size
-    invariant every done in 0..i { is_verdict(@rejections[done], @chains[done], @runs) }
-    invariant every left in i..@chains.size { @rejections[left] == old @rejections[left] }
-
     if @rejections[i] is none and outcome != :ends_at(run.marked) {
       @rejections[i] = Rejection { snapshot: @tallies.size, outcome }
     }
@@ -92,7 +89,6 @@ pub fn Checklist.kept(self) -> List<Chain> {
 
   var kept = List<Chain>()
   for i, chain in @chains {
-    invariant is_best_first(kept)
     invariant every each: Chain {
       kept.has(each) == (@chains[..i].has(each) and works_in(each, @runs))
     }

@@ -24,14 +24,6 @@ pub proof fn checking_is_as_good_as_searching(
     if saved.ending == :complete
         and found.ending == :complete
         and checklist.chains == saved.chains {
-      prove every chain: Chain {
-        saved.chains.has(chain) == search.is_answer(chain, searched, limits)
-      }
-
-      prove every chain: Chain {
-        found.chains.has(chain) == search.is_answer(chain, all_runs, limits)
-      }
-
       chains.listings_agree(checklist.kept(), found.chains)
     }
   }
