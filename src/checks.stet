@@ -68,6 +68,9 @@ pub fn Checklist.new(take chains: List<Chain>) -> Checklist {
 pub fn Checklist.judge(edit self, run: Run) {
   claim @chains == old @chains and identical(@runs, old @runs + [run])
 
+  // A snapshot never brings a chain back, or changes the reason that it was rejected for.
+  claim every i, rejection in old @rejections { rejection is none or @rejections[i] == rejection }
+
   // Chains that are already rejected are followed too, since a tally is of the whole list.
   outcomes = follow_all(@chains, run.snapshot)
   @tallies.push(tally(outcomes, run.marked))

@@ -193,7 +193,11 @@ fn give_notice(report: reports.Report) {
 }
 
 fn load_list(list: cli.FileOrDash) -> List<Chain> {
-  claim if succeeds { is_best_first(result) }
+  claim if succeeds {
+    is_best_first(result) and any io.Reader.read_all(_, _) returned contents {
+      chain_lists.parse(contents) returns listed and result == listed
+    }
+  }
 
   bytes = io.reader_or_stdin(list.path()).read_all() catch e {
     fail Refusal { message: "{e.unquoted()}" }
@@ -237,6 +241,7 @@ fn check_chains(options: Check) -> u8 {
 
   // Nothing is printed until the list and all the snapshots have been accepted.
   claim before io.write_stdout(_) { judge_list returned _ }
+  claim never panics
 
   checklist = judge_list(load_list(options.list), options.marks)
   report = reports.describe_check(checklist, options.explain)
