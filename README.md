@@ -1,7 +1,8 @@
 # stable-paths
 
 Compares memory snapshots of a game, and prints the chains of pointers and offsets that reach the
-same value in all of them, however its objects moved between runs.
+same value in all of them, however its objects moved between runs. Later it can check which of those
+chains still work.
 
 ## Try it
 Build it with `stet build -o stable-paths`. It comes with a simulated game to take snapshots of:
@@ -33,13 +34,66 @@ negative. So a path through a packed structure, or one that steps backward, isn'
 | `-n`, `--max-chains N` | 20 | Stop at this many of the best chains, and say that there may be more |
 | `--max-steps N` | 500000000 | Give up after this much work on comparing the snapshots, which takes 10 to 40 seconds. The backward search isn't counted |
 
-| Exit code | |
+| Exit code of `find` | |
 |-|-|
 | 0 | It printed the best chains |
 | 1 | No chain exists within the limits on depth and offset |
 | 2 | An argument or a snapshot was refused, the snapshots have no name in common, or the output couldn't be written |
 | 3 | The search was cut short, and standard error says at what depth. What's printed is valid, and no chain below that depth is missing |
 | 101 | It stopped at a bug of its own |
+| 102 | It ran out of memory |
+
+## Check your chains later
+After a restart or a patch, `check` says which of your chains still work, without the old snapshots.
+It finds no new chains, so first save many, with a large `--max-chains`. If `find` gives no notice,
+you have all that are within its limits.
+
+    $ ./stable-paths find -s 1.snap 0x7edff74edfc4 --max-offset 0x40 --max-chains 1000000 > saved.txt
+
+Later, check them against new snapshots. The ones that work in all of those are printed as `find`
+would print them. Standard error has a line for each snapshot, which is judged alone on the whole list.
+
+    $ ./stable-paths simulate --seed 3 > 3.snap
+    stable-paths: level 8 is at 0x7edd5c79c394
+    $ ./stable-paths check saved.txt -s 2.snap 0x7e0233249444 -s 3.snap 0x7edd5c79c394 > kept.txt
+    snapshot 1 (2.snap): 2 of 3 chains work
+    snapshot 2 (3.snap): 2 of 3 chains work
+
+If none works in one snapshot, you may have mistyped its address. Its line then says where the most
+chains end, taking the lowest address on a tie. Here the last digit should have been a 4:
+
+    $ ./stable-paths check saved.txt -s 2.snap 0x7e0233249444 -s 3.snap 0x7edd5c79c390
+    snapshot 1 (2.snap): 2 of 3 chains work
+    snapshot 2 (3.snap): 0 of 3 chains work; the commonest end is 0x7edd5c79c394, for 2
+
+`--explain` adds a comment for each rejected chain, with the first snapshot that it fails in and the
+first thing that goes wrong there. The output is still a valid list.
+
+    $ ./stable-paths check saved.txt -s 2.snap 0x7e0233249444 --explain
+    "game.exe", 0x1a8, 0x10, 0x38, 0x24
+    "game.exe", 0x2c0, 0x18, 0x38, 0x24
+    # "game.exe", 0x970, 0x24 fails in snapshot 1: it ends at 0x7e0233165a54
+    snapshot 1 (2.snap): 2 of 3 chains work
+
+| Reason | |
+|-|-|
+| `no region has its name` | Capitals matter |
+| `it starts outside its module` | Its first number leads into no region with that name |
+| `pointer K at 0xADDRESS` | Pointer K, counting from 1, is read there. The first that applies follows: `is unaligned`, `wasn't captured`, `is null` or `points outside captured memory` |
+| `offset K overflows` | The sum passes 64 bits. Sums never wrap, even with 4-byte pointers |
+| `it ends at 0xADDRESS` | That isn't the marked address, and may not have been captured |
+
+The list is a file, or `-` for standard input, with a chain on each line. The first number is at most
+0xffffffffffff, and up to 255 offsets follow, each at most 0xffffffff. The limits of `find`'s options
+don't apply. Spaces and tabs around the name and the numbers are ignored, and so are a carriage return
+that ends a line, empty lines and lines that begin with `#`. Any other line is refused by its number. A
+repeated chain counts once. Snapshots are refused as by `find`, except that they needn't share a name.
+
+| Exit code of `check` | |
+|-|-|
+| 0 | It printed at least one chain that works |
+| 1 | No chain works in every snapshot, or the list is empty |
+| 2 | An argument, the list or a snapshot was refused, or the output couldn't be written |
 | 102 | It ran out of memory |
 
 ## Snapshots of your own
@@ -80,8 +134,12 @@ with the default limits. The snapshots are held in memory, with 8 more bytes for
 bit for each word at each depth. So for each gigabyte, a search that gets to depth 255 can take half
 a minute and 5 GB, or nearly twice that memory with 4-byte pointers.
 
+`check` reads the list (src/chain_lists.stet), and then follows every chain in one snapshot at a time
+(src/checks.stet). So ten snapshots take the memory of the largest. A million of `find`'s chains take
+about 2 seconds and 1.1 GB against a 1 GB snapshot. With 255 offsets each, they take 20 seconds and 3.5 GB.
+
 ## What's proved, and what isn't
-**Checked on every run.** That a printed chain works. Each one that the search finds is followed
+**Checked on every run.** That a chain which `find` prints works. Each one that the search finds is followed
 again in every snapshot, and the program stops rather than print one that fails. It's proved that a
 chain passes that check just when, in every snapshot, its first number leads from its name's base into
 a region with that name, each pointer on its way is stored in captured memory and points into it, and
@@ -111,6 +169,23 @@ it reaches the marked address.
   that wasn't captured. The test for a common name fails just when there's none, and picks the first
   snapshot that leaves none.
 
+**Proved,** for `check`. The main claims are on `Checklist` in src/checks.stet and `check_chains` in
+src/main.stet.
+- Every chain that was read from the list is judged by every snapshot that you named, each with its own
+  address. It's printed just when it reaches that address in all of them, so adding a snapshot never
+  brings one back. Chains are printed once each, in `find`'s order.
+- The exit code is 0 if a chain is printed, and else 1, unless something was refused or the output was
+  lost. Nothing is printed on standard output until the list and all the snapshots have been accepted.
+- With `--explain`, each rejected chain gets a comment, in order, and nothing else is printed. The
+  snapshot that's picked for it is the first that it fails in, and the reason is true, and is the first
+  thing that goes wrong there. Putting those into words is only tested.
+- The count of working chains and the commonest end that are worked out for each snapshot are right.
+  Printing them is only tested.
+- Checking the chains of a complete `find` against more snapshots keeps exactly those that a complete
+  `find` on all of them would, with the same limits and in the same order. That a printed chain is read
+  back as itself is only tested.
+- No list or snapshot crashes it, short of running out of memory.
+
 **Only tested:**
 - That the search runs to its end: it doesn't crash, hang or come up with a chain that fails the
   check, and it's only cut short when `--max-steps` has run out. It's compared with a slow model on
@@ -120,6 +195,9 @@ it reaches the marked address.
 - That the reader accepts good snapshots and refuses damaged ones with the right line and reason, and
   that each region has the start, size and name that its line gives. The same goes for each name's base,
   for which names may be repeated, and for the characters that a name may have.
+- Which lines of a list are accepted, skipped or refused, and which chain each one spells. All that
+  `check` prints is also compared with the slow model, on random games and lists.
+- That `check` refuses the snapshots that `find` does. Its memory was only measured by hand.
 - Which refusal comes first, and what it says.
 - How the options are read and what their defaults are, how a chain is spelled, and the wording of
   the notices, including the depth that one names.
