@@ -241,6 +241,9 @@ fn check_chains(options: Check) -> u8 {
 
   // Nothing is printed until the list and all the snapshots have been accepted.
   claim before io.write_stdout(_) { judge_list returned _ }
+  claim never uses Stdout except [io.write_stdout]
+
+  // No list or snapshot crashes it.
   claim never panics
 
   checklist = judge_list(load_list(options.list), options.marks)
