@@ -1,8 +1,13 @@
 # Notes
 
 ## Open questions
-SPEC.md leaves these open. Each has the answer that the program gives today.
+SPEC.md and the tickets leave these open. Each has the answer that the program gives today.
 
+- **Should `--fold` join copies that have a gap between them?** The ticket joins all the copies of a
+  route, and also says that any pointer in the range will do. With copies at 0x100 and 0x110 and a null
+  at 0x108, `0x100..0x110` would offer a chain that doesn't work, against rule 1. So a range ends at a
+  gap, and the next copy starts a new line. Pointers that are evenly spaced but not adjacent, as in an
+  array of structures, therefore don't fold. That would need a notation that gives the stride.
 - **What does a snapshot look like?** No format is given, so the program has its own: a few lines of
   text that list the regions of memory, and then their raw bytes.
 - **What's a fixed global?** Anything in a region that the snapshot gives a name. The region may
@@ -13,6 +18,7 @@ SPEC.md leaves these open. Each has the answer that the program gives today.
 ## Rules that must always hold
 1. Every printed chain reaches the marked address in every snapshot that I supplied, when I count its
    first number from that snapshot's base for its name. In each, it starts in a region with that name.
+   That goes for the chain from every pointer in a folded line's range.
 2. Adding a snapshot never makes a rejected chain valid.
 3. No chain follows a pointer outside the captured memory.
 4. A search that was cut short says so, even if its chains couldn't all be written. One that doesn't
@@ -23,9 +29,10 @@ SPEC.md leaves these open. Each has the answer that the program gives today.
    were module lines, as fast.
 8. `check` keeps a listed chain just when it reaches the marked address in every snapshot, so adding a
    snapshot never brings one back.
-9. Checking what a complete `find` printed against more snapshots prints exactly what a complete `find`
-   on all of them would, with the same limits.
+9. Checking what a complete `find` printed without `--fold` against more snapshots prints exactly what a
+   complete `find` on all of them would, with the same limits.
 10. No list crashes the command, and every reason that's given for a rejected chain is true.
+11. Folding loses no chain, and changes neither the exit code nor standard error.
 
 ## Other rules
 The owner has settled these four:
@@ -62,7 +69,10 @@ And the rest:
   snapshot, even if no chain is left by then. A refusal is all that it prints. It calls the list `-`
   "standard input".
 - In a list, spaces between the quotes are part of the name. A comment may hold any bytes, but can't
-  follow a chain on its line. A byte-order mark is refused, like any other stray character.
+  follow a chain on its line. One byte-order mark at the very start is ignored. Any other is treated
+  like any stray character.
+- Only the chains that would have been printed are folded. So a pointer that isn't in `check`'s list is
+  a gap, even if its chain would have worked.
 - The line for each snapshot comes after the chains, even if they couldn't all be written, and doesn't
   begin with `stable-paths:`. Its counts take a repeated chain once.
 - Addresses, sizes and offsets are hexadecimal, and need their `0x`.
