@@ -86,8 +86,9 @@ first thing that goes wrong there. The output is still a valid list.
 The list is a file, or `-` for standard input, with a chain on each line. The first number is at most
 0xffffffffffff, and up to 255 offsets follow, each at most 0xffffffff. The limits of `find`'s options
 don't apply. Spaces and tabs around the name and the numbers are ignored, and so are a carriage return
-that ends a line, empty lines and lines that begin with `#`. Any other line is refused by its number. A
-repeated chain counts once. Snapshots are refused as by `find`, except that they needn't share a name.
+that ends a line, empty lines and lines that begin with `#`, as well as one UTF-8 byte-order mark at the
+very start of the list. Any other line is refused by its number. A repeated chain counts once. Snapshots
+are refused as by `find`, except that they needn't share a name.
 
 | Exit code of `check` | |
 |-|-|

@@ -8,6 +8,7 @@ must not panic
 const max_root: u64 = 0xffff_ffff_ffff
 const max_offsets = 255
 const blanks = ascii_set(" \t")
+const byte_order_mark = "\u{feff}"
 
 pub table Problem  | message: Str {
   not_a_chain      | "expected a name in quotes, and then numbers with a comma before each"
@@ -24,19 +25,23 @@ pub fn parse(list: [u8]) -> List<Chain> fails BadLine {
   claim if succeeds { is_best_first(result) }
   claim if succeeds {
     every chain: Chain {
-      result.has(chain)
-        == any line in list.split('\n') { parse_line(line) returns found and found == chain }
+      result.has(chain) == any line in without_mark(list).split('\n') {
+        parse_line(line) returns found and found == chain
+      }
     }
   }
 
   var listed = List<Chain>()
-  for index, line in list.split('\n') {
+  for index, line in without_mark(list).split('\n') {
     found = parse_line(line) catch problem { fail BadLine { number: index + 1, problem } }
     if found is some(chain) { listed.push(chain) }
   }
 
   best_first(listed)
 }
+
+// Some Windows editors put a byte-order mark at the start of a file.
+fn without_mark(list: [u8]) -> [u8] { list.strip_prefix(byte_order_mark) else list }
 
 // Returns none for an empty line or a comment.
 fn parse_line(line: [u8]) -> Chain? fails Problem {

@@ -15,6 +15,20 @@ test "blanks, comments and a carriage return that ends a line are ignored" {
   expect parse(['#', 0xff, 0, '\r', '"']) == []
 }
 
+test "one byte-order mark at the very start is ignored" {
+  mark: [u8] = [0xef, 0xbb, 0xbf]
+  list = each("", "\r\n", "# one", `"a", 0x0`, " \"a\", 0x8\r\n\"a\", 0x0\r\n")
+  expect parse(concat([mark, list])) == parse(list)
+  expect parse(concat([mark, "\nworse"])) fails BadLine { number: 2, problem: :not_a_chain }
+}
+
+test "any other byte-order mark is a stray character" {
+  (start, number) = each(("\u{feff}", 1), (" ", 1), ("\n", 2), ("\u{feff}\n", 2))
+  expect parse("{start}\u{feff}\"a\", 0x0") fails BadLine { number, problem: :not_a_chain }
+  expect parse(concat([[0xef, 0xbb], `"a", 0x0`])) fails BadLine { number: 1, .. }
+  expect parse("# \u{feff}") == []
+}
+
 test "the limits on the numbers are inclusive" {
   expect parse(`"a", 0xffffffffffff, 0x000000000000000000ffffffff`)
     == [Chain { base: "a", root: 0xffff_ffff_ffff, offsets: [0xffff_ffff] }]

@@ -660,3 +660,51 @@ test "a damaged list is checked, or refused at the damaged line" with scenarios 
     }
   })
 }
+
+// In a.snap the value is at 0x2014. Three globals in a row lead there by one route, and a fourth by
+// another. It's at 0x3014 in b.snap, and at 0x4014 in c.snap, where the outer two are null.
+fn with_copies(scene: fn()) {
+  with_snapshots(() => {
+    write_file("a.snap", game_with_globals(0x1000, 0x2000, [0x2010, 0x2010, 0x2010, 0x2000]))
+    write_file("b.snap", game_with_globals(0x5000, 0x3000, [0x3010, 0x3010, 0x3010, 0x3000]))
+    write_file("c.snap", game_with_globals(0x6000, 0x4000, [0, 0x4010, 0x4010, 0]))
+    scene()
+  })
+}
+
+// The globals have 8 bytes each, and start 0x100 above the base.
+fn game_with_globals(base: u64, heap: u64, globals: [u64]) -> List<u8> {
+  areas: List<Area> = [
+    Area { start: base + 0x100, size: u64(globals.size * 8), name: "game" },
+    Area { start: heap, size: 0x20 },
+  ]
+
+  Sketch {
+    bases: Map.of_pairs([("game", base)]),
+    areas: areas.sorted_by(area => area.start),
+    words: Map.of_pairs(List.filled_by(globals.size, i => (base + 0x100 + u64(i * 8), globals[i]))),
+  }.file()
+}
+
+test "a list may begin with a byte-order mark, in a file or on standard input" with scenarios {
+  with_copies(() => {
+    list = "\u{feff}\"game\", 0x108, 0x4\r\n\"game\", 0x100, 0x4\r\n"
+    expected = CommandResult {
+      stdout: text_of([`"game", 0x100, 0x4`, `"game", 0x108, 0x4`]),
+      stderr: "snapshot 1 (a.snap): 2 of 2 chains work\n",
+    }
+
+    write_file("saved.txt", list)
+    expect run_command("check saved.txt -s a.snap 0x2014") == expected
+    expect run_command("check - -s a.snap 0x2014", list) == expected
+  })
+}
+
+test "a byte-order mark on a later line is refused" with scenarios {
+  with_copies(() => {
+    write_file("saved.txt", "\u{feff}# level\n\"game\", 0x100, 0x4\n\u{feff}\"game\", 0x108, 0x4\n")
+    expect run_command("check saved.txt -s a.snap 0x2014") == refusal(
+      "saved.txt: line 3: expected a name in quotes, and then numbers with a comma before each"
+    )
+  })
+}
