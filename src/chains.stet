@@ -18,8 +18,11 @@ pub data Chain { base: Text, root: Size, offsets: List<Offset> }
 pub data Run { snapshot: Snapshot, marked: u64 }
 
 // This is how a LiveSplit auto splitter declares a pointer path.
-pub fn Chain.line(self) -> Text {
-  var line = "\"{@base}\", {hex.format(u64(@root))}"
+pub fn Chain.line(self) -> Text { @line_from(hex.format(u64(@root))) }
+
+// Its line, with `start` in place of the first number.
+pub fn Chain.line_from(self, start: Str) -> Text {
+  var line = "\"{@base}\", {start}"
   for offset in @offsets { line.add(", {hex.format(u64(offset))}") }
   line
 }
