@@ -28,6 +28,7 @@ data Find {
   max_offset: MaxOffset = MaxOffset { bytes: 0x1000 },  // the most that's added to a pointer
   max_chains: Count = 20,  // print this many of the best chains
   max_steps: Count = 500_000_000,  // give up after this much work
+  fold: Bool,  // print chains that differ only in starting at adjacent pointers as one line
 }
 
 data Check {
@@ -155,8 +156,11 @@ fn find_chains(options: Find) -> u8 {
 
   // It prints just the chains that were found, and its exit code says how the search ended.
   claim if succeeds {
-    any search.find(_, _) returned findings {
-      io.printed() == reports.listing_of(findings.chains)
+    any search.find(runs, _) returned findings {
+      io.printed() == reports.listing_of(
+        findings.chains,
+        if options.fold { runs[0].snapshot.pointer_size } else { none },
+      )
         and (result == 3) == (findings.ending is :cut_short(_))
         and (result == 1) == (findings.ending == :complete and findings.chains.size == 0)
     }
@@ -167,7 +171,7 @@ fn find_chains(options: Find) -> u8 {
     findings.ending == :complete or Log.line called
   }
 
-  claim after reports.describe(_, _) returned report {
+  claim after reports.describe(_, _, _) returned report {
     if report.notice is some(notice) { say(notice) called }
   }
 
@@ -178,7 +182,9 @@ fn find_chains(options: Find) -> u8 {
     max_steps: options.max_steps,
   }
 
-  report = reports.describe(search.find(load_runs(options.marks), limits), limits)
+  runs = load_runs(options.marks)
+  fold_by = if options.fold { runs[0].snapshot.pointer_size } else { none }
+  report = reports.describe(search.find(runs, limits), limits, fold_by)
   print(report.listing.bytes) catch refusal {
     give_notice(report)  // The user may have seen the first chains, as with `| head`.
     fail refusal

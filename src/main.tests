@@ -708,3 +708,67 @@ test "a byte-order mark on a later line is refused" with scenarios {
     )
   })
 }
+
+test "--fold prints the copies of a route as one line" with scenarios {
+  with_copies(() => {
+    expect run_command("find -s a.snap 0x2014 -s b.snap 0x3014 --fold")
+      == CommandResult { stdout: text_of([`"game", 0x100..0x110, 0x4`, `"game", 0x118, 0x14`]) }
+  })
+}
+
+test "copies fold even if other chains stand between them" with scenarios {
+  with_snapshots(() => {
+    areas: List<(u64, u64, Str)> = [(0x100, 8, "game"), (0x2000, 8, ""), (0x3000, 0x10, "")]
+    words: List<(u64, u64)> = [(0x100, 0x2000), (0x104, 0x2000), (0x2000, 0x3000), (0x2004, 0x3004)]
+    write_file("a.snap", narrow_game(none, areas, words))
+    expect run_command("find --fold -s a.snap 0x3008 -o 0x40") == CommandResult {
+      stdout: text_of([`"game", 0x0..0x4, 0x0, 0x8`, `"game", 0x0..0x4, 0x4, 0x4`]),
+    }
+  })
+}
+
+test "a chain with no copy under its own name is printed as it is" with scenarios {
+  with_snapshots(() => {
+    areas: List<(u64, u64, Str)> = [(0x100, 8, "a.dll"), (0x200, 0x10, "game")]
+    write_file("a.snap", narrow_game(none, areas, [(0x100, 0x208), (0x104, 0x208), (0x200, 0x208)]))
+    expect run_command("find -s a.snap 0x20c -o 0x40 --fold") == CommandResult {
+      stdout: text_of([`"game", 0xc`, `"a.dll", 0x0..0x4, 0x4`, `"game", 0x0, 0x4`]),
+    }
+  })
+}
+
+test "--max-chains counts chains, and not folded lines" with scenarios {
+  with_copies(() => {
+    expect run_command("find -s a.snap 0x2014 -s b.snap 0x3014 --fold -n 2") == CommandResult {
+      stdout: text_of([`"game", 0x100..0x108, 0x4`]),
+      stderr: "stable-paths: stopped at the best 2, and there may be more. Raise --max-chains to look\n",
+    }
+  })
+}
+
+test "a range never spans a pointer that fails in one of the snapshots" with scenarios {
+  with_copies(() => {
+    spoiled = each(u64(0), 0x4018, 0x9000)
+    write_file("c.snap", game_with_globals(0x6000, 0x4000, [0x4010, spoiled, 0x4010]))
+    expect run_command("find -s a.snap 0x2014 -s c.snap 0x4014 --fold")
+      == CommandResult { stdout: text_of([`"game", 0x100, 0x4`, `"game", 0x110, 0x4`]) }
+  })
+}
+
+test "a range may cross from one of a module's regions to the next, but not over a gap"
+    with scenarios {
+  with_snapshots(() => {
+    areas: List<(u64, u64, Str)> = [
+      (0x100, 4, "game"),
+      (0x104, 4, "game"),
+      (0x108, 4, ""),
+      (0x10c, 4, "game"),
+      (0x2000, 8, ""),
+    ]
+
+    words = List.filled_by(4, i => (u64(0x100 + i * 4), u64(0x2000)))
+    write_file("a.snap", narrow_game(0x100, areas, words))
+    expect run_command("find -s a.snap 0x2004 --fold")
+      == CommandResult { stdout: text_of([`"game", 0x0..0x4, 0x4`, `"game", 0xc, 0x4`]) }
+  })
+}

@@ -1,8 +1,10 @@
 // What the user is told about a search or a check.
 import ./chains { Chain, Outcome }
 import ./checks { Checklist, Rejection, Tally }
+import ./folds
 import ./hex
 import ./search { Findings, Limits }
+import ./snapshots { PointerSize }
 
 // The listing is for standard output, and the notice for standard error.
 pub data Report { listing: Text, notice: Text?, exit_code: u8 }
@@ -10,27 +12,34 @@ pub data Report { listing: Text, notice: Text?, exit_code: u8 }
 const none_exist_code: u8 = 1
 const cut_short_code: u8 = 3
 
-pub spec fn listing_of(chains: [Chain]) -> [u8] {
-  chains.flat_map(chain => "{chain.line()}\n".bytes)
+// `fold_by` is the size of the snapshots' pointers, or none to give each chain its own line.
+pub spec fn listing_of(chains: [Chain], fold_by: PointerSize?) -> [u8] {
+  pointer_size = fold_by else return chains.flat_map(chain => "{chain.line()}\n".bytes)
+  folds.fold(chains, pointer_size).flat_map(fold => "{fold.line()}\n".bytes)
 }
 
-fn list(chains: [Chain]) -> Text {
-  claim result.bytes == listing_of(chains)
+fn list(chains: [Chain], fold_by: PointerSize?) -> Text {
+  claim result.bytes == listing_of(chains, fold_by)
 
   var listing = ""
-  for chain in chains { listing.add("{chain.line()}\n") }
+  if fold_by is some(pointer_size) {
+    for fold in folds.fold(chains, pointer_size) { listing.add("{fold.line()}\n") }
+  } else {
+    for chain in chains { listing.add("{chain.line()}\n") }
+  }
+
   listing
 }
 
-pub fn describe(findings: Findings, limits: Limits) -> Report {
-  claim result.listing.bytes == listing_of(findings.chains)
+pub fn describe(findings: Findings, limits: Limits, fold_by: PointerSize?) -> Report {
+  claim result.listing.bytes == listing_of(findings.chains, fold_by)
 
   // Silence means that the listing is all there is.
   claim (result.notice is none) == (findings.ending == :complete and findings.chains.size > 0)
   claim (result.exit_code == 3) == (findings.ending is :cut_short(_))
   claim (result.exit_code == 1) == (findings.ending == :complete and findings.chains.size == 0)
 
-  listing = list(findings.chains)
+  listing = list(findings.chains, fold_by)
   match findings.ending {
     :cut_short(depth) => Report {
       listing,
@@ -55,7 +64,7 @@ pub data CheckReport { listing: Text, exit_code: u8 }
 
 // The chains that work, and then with `explain`, a comment on each of the others.
 pub spec fn verdicts_of(checklist: Checklist, explain: Bool) -> [u8] {
-  listing_of(checklist.kept()) + if explain { comments_on(checklist) } else { [] }
+  listing_of(checklist.kept(), none) + if explain { comments_on(checklist) } else { [] }
 }
 
 spec fn comments_on(checklist: Checklist) -> [u8] {
@@ -68,7 +77,7 @@ pub fn describe_check(checklist: Checklist, explain: Bool) -> CheckReport {
   claim result.exit_code == if checklist.kept().is_empty() { 1 } else { 0 }
 
   kept = checklist.kept()
-  var listing = list(kept)
+  var listing = list(kept, none)
   if explain {
     for i in 0..checklist.chains.size {
       listing.add(comment(checklist.chains[i], checklist.rejections[i]))
