@@ -1,6 +1,6 @@
 // Judges a list of chains by one snapshot at a time, so that none has to be kept.
 import ./chains { Chain, Outcome, Run, is_best_first }
-import ./snapshots { Snapshot }
+import ./snapshots { PointerSize, Snapshot }
 
 must not panic
 
@@ -20,9 +20,11 @@ pub type Checklist {
   pub readonly chains: List<Chain>,
   pub readonly rejections: List<Rejection?>,
   pub readonly tallies: List<Tally>,
+  pub readonly pointer_size: PointerSize?,
   pub readonly runs: ProofOnly<List<Run>>,
 } where rejections.size == chains.size
   claim is_best_first(@chains) and @tallies.size == @runs.size
+  claim @pointer_size == @runs.last()?.snapshot.pointer_size
   claim every i in 0..@chains.size { is_verdict(@rejections[i], @chains[i], @runs) }
   claim every i in 0..@runs.size { @tallies[i].is_true_of(@chains, @runs[i]) }
 
@@ -62,7 +64,13 @@ pub fn Checklist.new(take chains: List<Chain>) -> Checklist {
   proved require is_best_first(chains)
   claim result.chains == old chains and result.runs.size == 0
 
-  Checklist { rejections: chains.map(_ => none), chains, tallies: [], runs: proof_only([]) }
+  Checklist {
+    rejections: chains.map(_ => none),
+    chains,
+    tallies: [],
+    pointer_size: none,
+    runs: proof_only([]),
+  }
 }
 
 pub fn Checklist.judge(edit self, run: Run) {
@@ -74,6 +82,7 @@ pub fn Checklist.judge(edit self, run: Run) {
   // Chains that are already rejected are followed too, since a tally is of the whole list.
   outcomes = follow_all(@chains, run.snapshot)
   @tallies.push(tally(outcomes, run.marked))
+  @pointer_size = run.snapshot.pointer_size
   @runs = proof_only(@runs + [run])
   for i, outcome in outcomes {
     if @rejections[i] is none and outcome != :ends_at(run.marked) {

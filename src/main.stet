@@ -33,8 +33,9 @@ data Find {
 
 data Check {
   list: cli.FileOrDash,  // chains as find prints them, or - for standard input
-  marks: Marks,          // a snapshot, and the value's address in it. Give one for each run
-  explain: Bool,         // add a comment for each chain that fails, which says why
+  marks: Marks,  // a snapshot, and the value's address in it. Give one for each run
+  explain: Bool,  // add a comment for each chain that fails, which says why
+  fold: Bool,  // print chains that differ only in starting at adjacent pointers as one line
 }
 
 data Simulate {
@@ -222,13 +223,11 @@ fn judge_list(take listed: List<Chain>, marks: Marks) -> Checklist {
     result.chains == old listed and were_all_loaded(result.runs, marks)
   }
 
-  var checklist = Checklist(listed), pointer_size: PointerSize? = none
+  var checklist = Checklist(listed)
   for done, (file, marked) in marks {
     invariant checklist.chains == old listed and were_all_loaded(checklist.runs, marks[..done])
 
-    run = load_run(file, marked, pointer_size)
-    pointer_size = run.snapshot.pointer_size
-    checklist.judge(run)
+    checklist.judge(load_run(file, marked, checklist.pointer_size))
   }
 
   checklist
@@ -237,10 +236,14 @@ fn judge_list(take listed: List<Chain>, marks: Marks) -> Checklist {
 fn check_chains(options: Check) -> u8 {
   // The whole list is judged by every snapshot, and just the verdicts are printed.
   claim if succeeds {
-    any reports.describe_check(checklist, _) returned _ {
+    any reports.describe_check(checklist, _, _) returned _ {
       (any load_list(_) returned listed { checklist.chains == listed })
         and were_all_loaded(checklist.runs, options.marks)
-        and io.printed() == reports.verdicts_of(checklist, options.explain)
+        and io.printed() == reports.verdicts_of(
+          checklist,
+          options.explain,
+          if options.fold { checklist.pointer_size } else { none },
+        )
         and result == if checklist.kept().is_empty() { 1 } else { 0 }
     }
   }
@@ -253,7 +256,8 @@ fn check_chains(options: Check) -> u8 {
   claim never panics
 
   checklist = judge_list(load_list(options.list), options.marks)
-  report = reports.describe_check(checklist, options.explain)
+  fold_by = if options.fold { checklist.pointer_size } else { none }
+  report = reports.describe_check(checklist, options.explain, fold_by)
   print(report.listing.bytes) catch refusal {
     give_tallies(checklist, options.marks)
     fail refusal

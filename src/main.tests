@@ -772,3 +772,49 @@ test "a range may cross from one of a module's regions to the next, but not over
       == CommandResult { stdout: text_of([`"game", 0x0..0x4, 0x4`, `"game", 0xc, 0x4`]) }
   })
 }
+
+test "check folds the chains that work, and still explains and counts each one" with scenarios {
+  with_copies(() => {
+    saved = [
+      `"game", 0x110, 0x4`,
+      `"game", 0x118, 0x14`,
+      `"game", 0x108, 0x4`,
+      `"game", 0x100, 0x4`,
+      `"game",0x0108,0x4`,
+      `"game", 0x108, 0x8`,
+      `"game", 0x110, 0x8`,
+    ]
+
+    write_file("saved.txt", text_of(saved))
+    command = "check saved.txt -s a.snap 0x2014 -s c.snap 0x4014 --fold --explain"
+    expect run_command(command) == CommandResult {
+      stdout: text_of([
+        `"game", 0x108..0x110, 0x4`,
+        `# "game", 0x100, 0x4 fails in snapshot 2: pointer 1 at 0x6100 is null`,
+        `# "game", 0x108, 0x8 fails in snapshot 1: it ends at 0x2018`,
+        `# "game", 0x110, 0x8 fails in snapshot 1: it ends at 0x2018`,
+        `# "game", 0x118, 0x14 fails in snapshot 2: pointer 1 at 0x6118 is null`,
+      ]),
+      stderr: "snapshot 1 (a.snap): 4 of 6 chains work\nsnapshot 2 (c.snap): 2 of 6 chains work\n",
+    }
+  })
+}
+
+test "check's range never spans a chain that was rejected, or wasn't listed" with scenarios {
+  with_copies(() => {
+    write_file("c.snap", game_with_globals(0x6000, 0x4000, [0x4010, 0, 0x4010]))
+    outer = text_of([`"game", 0x100, 0x4`, `"game", 0x110, 0x4`])
+    expect run_command("check - -s c.snap 0x4014 --fold", outer + `"game", 0x108, 0x4`).stdout
+      == outer
+    expect run_command("check - -s a.snap 0x2014 --fold", outer).stdout == outer
+  })
+}
+
+test "check refuses a line with a range" with scenarios {
+  with_copies(() => {
+    write_file("saved.txt", text_of([`"game", 0x118, 0x14`, `"game", 0x100..0x110, 0x4`]))
+    expect run_command("check saved.txt -s a.snap 0x2014" + each("", " --fold")) == refusal(
+      "saved.txt: line 2: the first number must be hexadecimal, from 0x0 to 0xffffffffffff"
+    )
+  })
+}

@@ -63,8 +63,8 @@ pub fn describe(findings: Findings, limits: Limits, fold_by: PointerSize?) -> Re
 pub data CheckReport { listing: Text, exit_code: u8 }
 
 // The chains that work, and then with `explain`, a comment on each of the others.
-pub spec fn verdicts_of(checklist: Checklist, explain: Bool) -> [u8] {
-  listing_of(checklist.kept(), none) + if explain { comments_on(checklist) } else { [] }
+pub spec fn verdicts_of(checklist: Checklist, explain: Bool, fold_by: PointerSize?) -> [u8] {
+  listing_of(checklist.kept(), fold_by) + if explain { comments_on(checklist) } else { [] }
 }
 
 spec fn comments_on(checklist: Checklist) -> [u8] {
@@ -72,12 +72,12 @@ spec fn comments_on(checklist: Checklist) -> [u8] {
     .flat_map(i => comment(checklist.chains[i], checklist.rejections[i]).bytes)
 }
 
-pub fn describe_check(checklist: Checklist, explain: Bool) -> CheckReport {
-  claim result.listing.bytes == verdicts_of(checklist, explain)
+pub fn describe_check(checklist: Checklist, explain: Bool, fold_by: PointerSize?) -> CheckReport {
+  claim result.listing.bytes == verdicts_of(checklist, explain, fold_by)
   claim result.exit_code == if checklist.kept().is_empty() { 1 } else { 0 }
 
   kept = checklist.kept()
-  var listing = list(kept, none)
+  var listing = list(kept, fold_by)
   if explain {
     for i in 0..checklist.chains.size {
       listing.add(comment(checklist.chains[i], checklist.rejections[i]))
