@@ -818,3 +818,71 @@ test "check refuses a line with a range" with scenarios {
     )
   })
 }
+
+// The chains of a folded listing, with one from every pointer in each range.
+fn unfold(listing: Str, pointer_bytes: u64) -> List<Chain> {
+  var unfolded = List<Chain>()
+  for line in listing.lines().filter(line => not line.starts_with("#")) {
+    fields = line.split_text(", ").list()
+    ends = fields[1].split_text("..").map(end => hex.parse(end) else panic("not a number"))
+    chain = chain_lists.parse((fields[..1] + ["0x0"] + fields[2..]).join(", "))[0]
+    for root in Int(ends[0])..=Int(ends[ends.size - 1]) by Int(pointer_bytes) {
+      unfolded.push(Chain { ..chain, root })
+    }
+  }
+
+  unfolded
+}
+
+// Runs the command with and without --fold, and returns the folded listing.
+fn compare_fold_with_model(command: Str, input: Str, samples: [model.Sample]) -> Text {
+  pointer_bytes = samples[0].sketch.pointer_bytes
+  plain = run_command(command, input)
+  printed = chain_lists.parse(plain.stdout)
+  comments = text_of(plain.stdout.lines().filter(line => line.starts_with("#")))
+  folded = run_command("{command} --fold", input)
+  expect folded
+    == CommandResult { ..plain, stdout: model.folded(printed, pointer_bytes) + comments }
+
+  // Whatever the model says, no chain is lost, and a timer can start from any pointer in a range.
+  offered = unfold(folded.stdout, pointer_bytes)
+  expect offered.size == printed.size and printed.all(chain => offered.has(chain))
+  expect offered.all(chain => samples.all(sample => sample.is_reached_by(chain)))
+  folded.stdout
+}
+
+// Returns what find printed, and what check did.
+fn fold_random_game(seed: Int) -> (Text, Text) {
+  var rng = random.new(seed)
+  var samples = model.any_samples_with_arrays(edit rng, 1 + rng.below(3))
+  if rng.chance(0.5) { samples = model.cut_up(samples, edit rng) }
+  marks = write_samples(samples).join(" ")
+  limit = ["-n 300", "-n {1 + rng.below(10)}", "--max-steps {1 + rng.below(40)}"][rng.below(3)]
+  find = "find {marks} -d {1 + rng.below(2)} -o {hex.format(u64(rng.below(400)))} {limit}"
+  list = model.any_list(samples, edit rng).map(chain => chain.line()).join("\n")
+  (
+    compare_fold_with_model(find, "", samples),
+    compare_fold_with_model("check - {marks} --explain", list, samples),
+  )
+}
+
+test "--fold prints what a slow model does, and changes nothing else" (seed: Int) with scenarios {
+  scenarios.run(main, autostart: false, () => _ = fold_random_game(seed))
+}
+
+// Whether two of its lines are copies, which only a gap can keep apart.
+fn has_gap(listing: Str) -> Bool {
+  lines = listing.lines().filter(line => not line.starts_with("#"))
+  routes = lines.map(line => line.split_text(", ").list()).map(fields => fields[..1] + fields[2..])
+  Set.of(routes).size < routes.size
+}
+
+test "the random games often have copies that fold, and copies with a gap" with scenarios {
+  scenarios.run(main, autostart: false, () => {
+    games = List.filled_by(50, seed => fold_random_game(seed))
+    for listings in [games.map(game => game.0), games.map(game => game.1)] {
+      expect listings.count(listing => listing.contains("..")) >= 10
+      expect listings.count(listing => has_gap(listing)) >= 10
+    }
+  })
+}

@@ -13,7 +13,7 @@ fn Sample.has(self, address: i128) -> Bool {
 // An area's base is in the module line for its name. If there's none, it's the area's own start.
 fn Sample.base_of(self, area: Area) -> u64 { @sketch.bases.get(area.name) else area.start }
 
-fn Sample.is_reached_by(self, chain: Chain) -> Bool {
+pub fn Sample.is_reached_by(self, chain: Chain) -> Bool {
   area = @sketch.areas.first_where(each => {
     each.name == chain.base and 0 <= i128(@base_of(each)) + chain.root - each.start < each.size
   }) else return false
@@ -79,6 +79,28 @@ fn in_order(take unsorted: List<Chain>) -> List<Chain> {
 
   chains.dedup()
   chains
+}
+
+// What --fold prints for these chains. Each joins the line of a copy that it's next to, if any.
+pub fn folded(chains: [Chain], pointer_bytes: u64) -> Text {
+  var lines = List<List<Chain>>()
+  for chain in chains {
+    found = lines.find_where(line => {
+      line.any(other => chain == Chain { ..other, root: other.root + Int(pointer_bytes) })
+    })
+
+    if found is some(index) { lines[index].push(chain) } else { lines.push([chain]) }
+  }
+
+  lines.map(copies => line_of(copies)).join("")
+}
+
+fn line_of(copies: [Chain]) -> Text {
+  roots = copies.map(chain => chain.root).sorted()
+  var line = "\"{copies[0].base}\", 0x{roots[0].hex(1)}"
+  if roots.size > 1 { line.add("..0x{roots[roots.size - 1].hex(1)}") }
+  for offset in copies[0].offsets { line.add(", 0x{offset.hex(1)}") }
+  "{line}\n"
 }
 
 type Fate = ends(i128) | breaks(Text)
@@ -288,6 +310,22 @@ pub fn any_layered_samples(edit rng: random.Rng, count: Size) -> List<Sample> {
     for _ in 0..1 + rng.below(3) {
       to = Place { object: min(next_layer + rng.below(width), object_count - 1), offset: 0 }
       game.links.push((Place { object, offset: 8 * rng.below(8) }, to))
+    }
+  }
+
+  List.filled_by(count, _ => game.any_run(edit rng))
+}
+
+// Returns runs of a random game whose globals have arrays of pointers to one object. An array may
+// skip every other slot, and each run spoils a few of its pointers.
+pub fn any_samples_with_arrays(edit rng: random.Rng, count: Size) -> List<Sample> {
+  var game = any_game(edit rng)
+  for object in 0..2 {
+    to = Place { object: game.value.object, offset: 0 }
+    stride = game.pointer_bytes * if rng.chance(0.2) { 2 } else { 1 }
+    for _ in 0..2 + rng.below(7) {
+      game.links.push((Place { object, offset: game.sizes[object] }, to))
+      game.sizes[object] += stride
     }
   }
 
