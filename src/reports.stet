@@ -60,6 +60,15 @@ pub fn describe(findings: Findings, limits: Limits, fold_by: PointerSize?) -> Re
   }
 }
 
+pub proof fn folding_changes_only_the_listing(
+  findings: Findings,
+  limits: Limits,
+  size: PointerSize,
+) {
+  claim describe(findings, limits, size).notice == describe(findings, limits, none).notice
+  claim describe(findings, limits, size).exit_code == describe(findings, limits, none).exit_code
+}
+
 pub data CheckReport { listing: Text, exit_code: u8 }
 
 // The chains that work, and then with `explain`, a comment on each of the others.
