@@ -33,10 +33,10 @@ pub proof fn any_pointer_in_a_range_works(listed: [Chain], run: Run, line: Fold,
   chains.reaching_is_walking(line.first, run.snapshot, run.marked)
   chains.reaching_is_walking(last, run.snapshot, run.marked)
 
-  // A chain that reads a pointer starts at an aligned address. One that reads none has no copy.
+  // A chain that reads a pointer starts at an aligned address.
   prove if timer.offsets.size > 0 { line.first.goes_on(run.snapshot, 0) }
+
+  // One that reads none has no copy that works.
   prove if timer.offsets.size == 0 { line.first.root == line.last_root }
-  prove timer.root - line.first.root
-    == timer.address_after(run.snapshot, 0) - line.first.address_after(run.snapshot, 0)
-  prove line.offers(timer, run.snapshot.pointer_size) by { cases run.snapshot.pointer_size }
+  prove line.offers(timer, run.snapshot.pointer_size)
 }
