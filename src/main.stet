@@ -162,6 +162,7 @@ fn find_chains(options: Find) -> u8 {
         findings.chains,
         if options.fold { runs[0].snapshot.pointer_size } else { none },
       )
+        and result is 0 | 1 | 3
         and (result == 3) == (findings.ending is :cut_short(_))
         and (result == 1) == (findings.ending == :complete and findings.chains.size == 0)
     }
