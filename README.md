@@ -33,6 +33,7 @@ negative. So a path through a packed structure, or one that steps backward, isn'
 | `-o`, `--max-offset HEX` | 0x1000 | The most that's added to a pointer, up to 0xffffffff |
 | `-n`, `--max-chains N` | 20 | Stop at this many of the best chains, and say that there may be more |
 | `--max-steps N` | 500000000 | Give up after this much work on comparing the snapshots, which takes 10 to 40 seconds. The backward search isn't counted |
+| `--fold` | | Print copies from adjacent pointers as one line, as described below |
 
 | Exit code of `find` | |
 |-|-|
@@ -43,10 +44,28 @@ negative. So a path through a packed structure, or one that steps backward, isn'
 | 101 | It stopped at a bug of its own |
 | 102 | It ran out of memory |
 
+## Fold the copies of a route
+Chains with the same name, and the same offsets after the first number, are copies. An array of globals
+that all lead to the value can fill the top of the list with them. With `--fold`, `find` and `check`
+print copies from adjacent pointers as one line, where the first of them stood. `--max-chains` and the
+counts on standard error still count chains and not lines, so give a large one. For a game with an
+array of 33 such pointers:
+
+    $ ./stable-paths find -s a.snap 0x20114 -s b.snap 0x30114 --max-offset 0x40 --fold --max-chains 1000
+    "game", 0x40e0..0x41e0, 0x8, 0x40, 0x14
+    "game", 0x4200, 0x10, 0x40, 0x14
+
+You can start your timer from any pointer from 0x40e0 to 0x41e0, in steps of the pointer size. To keep
+that true, a range ends at a pointer whose chain wouldn't have been printed, and the next copy starts a
+new line. If the pointer at 0x4100 were null, you'd get `0x40e0..0x40f8` and `0x4108..0x41e0`. So copies
+that are scattered, or spaced out in an array of structures, keep a line each.
+
+A folded list is for reading, not for saving: `check` refuses a line with a range.
+
 ## Check your chains later
 After a restart or a patch, `check` says which of your chains still work, without the old snapshots.
-It finds no new chains, so first save many, with a large `--max-chains`. If `find` gives no notice,
-you have all that are within its limits.
+It finds no new chains, so first save many, with a large `--max-chains` and no `--fold`. If `find`
+gives no notice, you have all that are within its limits.
 
     $ ./stable-paths find -s 1.snap 0x7edff74edfc4 --max-offset 0x40 --max-chains 1000000 > saved.txt
 
@@ -67,7 +86,8 @@ chains end, taking the lowest address on a tie. Here the last digit should have 
     snapshot 2 (3.snap): 0 of 3 chains work; the commonest end is 0x7edd5c79c394, for 2
 
 `--explain` adds a comment for each rejected chain, with the first snapshot that it fails in and the
-first thing that goes wrong there. The output is still a valid list.
+first thing that goes wrong there. Comments are never folded, and without `--fold` the output is still
+a valid list.
 
     $ ./stable-paths check saved.txt -s 2.snap 0x7e0233249444 --explain
     "game.exe", 0x1a8, 0x10, 0x38, 0x24
@@ -137,7 +157,8 @@ a minute and 5 GB, or nearly twice that memory with 4-byte pointers.
 
 `check` reads the list (src/chain_lists.stet), and then follows every chain in one snapshot at a time
 (src/checks.stet). So ten snapshots take the memory of the largest. A million of `find`'s chains take
-about 2 seconds and 1.1 GB against a 1 GB snapshot. With 255 offsets each, they take 20 seconds and 3.5 GB.
+about 2 seconds and 1.1 GB against a 1 GB snapshot. With 255 offsets each, they take 20 seconds and 3.5 GB,
+or 5.6 GB if they all work. `--fold` adds less than a second to a million of `find`'s chains.
 
 ## What's proved, and what isn't
 **Checked on every run.** That a chain which `find` prints works. Each one that the search finds is followed
@@ -149,7 +170,8 @@ it reaches the marked address.
 **Proved,** for a `find` that runs to its end. The main claims are on `find` in src/search.stet and
 `find_chains` in src/main.stet, and src/proofs/ has the reasoning.
 - The search gets every snapshot that you named, each with its own address, and your limits.
-  Standard output has a line for each chain that it found, and nothing else.
+  Standard output has a line for each chain that it found, or with `--fold` for each range, and nothing
+  else.
 - No chain is over your limits on depth and offset, and there are at most `--max-chains` of them.
 - Shorter chains come first, then those whose offsets add up to less, and ties go by the region's
   name and then the numbers. None is repeated.
@@ -187,6 +209,14 @@ src/main.stet.
   back as itself is only tested.
 - No list or snapshot crashes it, short of running out of memory.
 
+**Proved,** for `--fold`. The main claims are on `fold` in src/folds.stet, and in src/proofs/folds.stet.
+- The folded lines stand for just the chains that would have been printed: none is lost, and none is
+  added. So the chain from any pointer in a range reaches the marked address.
+- A line starts at each chain that has no copy at the pointer just below it, in the order of those
+  chains, and its range goes on to the first gap. How a range is spelled is only tested.
+- It changes neither the exit code nor `find`'s notice. That the rest of standard error is the same is
+  only tested.
+
 **Only tested:**
 - That the search runs to its end: it doesn't crash, hang or come up with a chain that fails the
   check, and it's only cut short when `--max-steps` has run out. It's compared with a slow model on
@@ -196,8 +226,9 @@ src/main.stet.
 - That the reader accepts good snapshots and refuses damaged ones with the right line and reason, and
   that each region has the start, size and name that its line gives. The same goes for each name's base,
   for which names may be repeated, and for the characters that a name may have.
-- Which lines of a list are accepted, skipped or refused, and which chain each one spells. All that
-  `check` prints is also compared with the slow model, on random games and lists.
+- Which lines of a list are accepted, skipped or refused, and which chain each one spells, with or
+  without a byte-order mark. All that `check` prints is also compared with the slow model, on random
+  games and lists, and so is all that `--fold` prints.
 - That `check` refuses the snapshots that `find` does. Its memory was only measured by hand.
 - Which refusal comes first, and what it says.
 - How the options are read and what their defaults are, how a chain is spelled, and the wording of
