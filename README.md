@@ -161,11 +161,14 @@ about 2 seconds and 1.1 GB against a 1 GB snapshot. With 255 offsets each, they 
 or 5.6 GB if they all work. `--fold` adds less than a second to a million of `find`'s chains.
 
 ## What's proved, and what isn't
-**Checked on every run.** That a chain which `find` prints works. Each one that the search finds is followed
-again in every snapshot, and the program stops rather than print one that fails. It's proved that a
-chain passes that check just when, in every snapshot, its first number leads from its name's base into
-a region with that name, each pointer on its way is stored in captured memory and points into it, and
-it reaches the marked address.
+The proofs are about the chains that are picked, once your input has been read and accepted. Reading it
+correctly, and putting the results into words, are only tested. The last list below has the details.
+
+**Checked on every run.** Every chain that `find` prints works in all your snapshots, so one that fails
+in a snapshot never appears, whichever others you add. The program follows each chain again before it
+prints it, and stops rather than print one that fails. It's proved that a chain passes that check just
+when, in every snapshot, it starts in a region with its name, each pointer on its way is stored in
+captured memory and points into it, and it ends at the marked address.
 
 **Proved,** for a `find` that runs to its end. The main claims are on `find` in src/search.stet and
 `find_chains` in src/main.stet, and src/proofs/ has the reasoning.
@@ -175,62 +178,62 @@ it reaches the marked address.
 - No chain is over your limits on depth and offset, and there are at most `--max-chains` of them.
 - Shorter chains come first, then those whose offsets add up to less, and ties go by the region's
   name and then the numbers. None is repeated.
-- A search that ends as complete has missed no chain within your limits, whichever of a module's
-  regions it starts in, so exit code 1 means that none exists. One that stops at `--max-chains` has left
-  out only chains that come after all of those that it lists. One that's cut short at some depth has
-  missed none of a lower depth.
-- The exit code is 3 just when the search was cut short. Unless the search was complete, there's a
-  notice on standard error. If the chains couldn't all be written, the exit code is 2, and the notice
-  is still given.
-- A chain that fails in one snapshot is never among the results, whichever others you add. So adding
-  snapshots to a complete search, with the same limits, never adds a chain.
-- No file can crash the snapshot reader, short of running out of memory. The regions of one that it
-  accepts don't overlap. Their bytes are all that follows the file's first empty line, in order, and no
-  two regions share any. Each name has one base: either its only region starts there, or all of its
-  regions lie within 0x100000000 above it.
-- The search is never given snapshots with different pointer sizes or no name in common, or an address
-  that wasn't captured. The test for a common name fails just when there's none, and picks the first
-  snapshot that leaves none.
+- A search is complete unless it stops at `--max-chains` or is cut short, and then there's a notice on
+  standard error.
+- A complete search has missed no chain within your limits, so exit code 1 means that none exists.
+  Adding snapshots to it, with the same limits, never adds a chain.
+- A search that stops at `--max-chains` has listed the best ones. One that's cut short at some depth has
+  missed no shorter chain.
+- The exit code is 3 just when the search was cut short, unless the chains couldn't all be written.
+  Then it's 2, and the notice is still given.
+- Nothing is searched if the snapshots have different pointer sizes or no name in common, or if an
+  address wasn't captured.
+- The file that's picked as leaving no name in common is the first that does. None is picked if the
+  snapshots all share a name.
+
+**Proved,** for reading a snapshot. The claims are in src/snapshots.stet.
+- No file can crash the reader, short of running out of memory.
+- In a snapshot that's accepted, no two regions overlap. Their bytes are all that follows the file's
+  first empty line, in order.
+- Each name has one base: either its only region starts there, or all of its regions lie within
+  0x100000000 above it.
 
 **Proved,** for `check`. The main claims are on `Checklist` in src/checks.stet and `check_chains` in
 src/main.stet.
-- Every chain that was read from the list is judged by every snapshot that you named, each with its own
-  address. It's printed just when it reaches that address in all of them, so adding a snapshot never
-  brings one back. Chains are printed once each, in `find`'s order.
-- The exit code is 0 if a chain is printed, and else 1, unless something was refused or the output was
+- A chain from your list is kept just when it reaches the marked address in every snapshot that you
+  named, so adding a snapshot never brings one back. The kept chains are printed once each, in `find`'s
+  order.
+- The exit code is 0 if a chain is kept, and else 1, unless something was refused or the output was
   lost. Nothing is printed on standard output until the list and all the snapshots have been accepted.
-- With `--explain`, each rejected chain gets a comment, in order, and nothing else is printed. The
-  snapshot that's picked for it is the first that it fails in, and the reason is true, and is the first
-  thing that goes wrong there. Putting those into words is only tested.
-- The count of working chains and the commonest end that are worked out for each snapshot are right.
-  Printing them is only tested.
+- For each rejected chain, it finds the first snapshot that it fails in, and the first thing that goes
+  wrong there. That `--explain` prints one comment for each, which says so, is only tested.
+- For each snapshot, it gets the count of working chains and the commonest end right.
 - Checking the chains of a complete `find` against more snapshots keeps exactly those that a complete
-  `find` on all of them would, with the same limits and in the same order. That a printed chain is read
-  back as itself is only tested.
+  `find` on all of them would, with the same limits and in the same order.
 - No list or snapshot crashes it, short of running out of memory.
 
 **Proved,** for `--fold`. The main claims are on `fold` in src/folds.stet, and in src/proofs/folds.stet.
 - The folded lines stand for just the chains that would have been printed: none is lost, and none is
   added. So the chain from any pointer in a range reaches the marked address.
-- A line starts at each chain that has no copy at the pointer just below it, in the order of those
-  chains, and its range goes on to the first gap. How a range is spelled is only tested.
+- Copies from adjacent pointers always share a line, which stands where the lowest of them stood.
 - It changes neither the exit code nor `find`'s notice. That the rest of standard error is the same is
   only tested.
 
 **Only tested:**
-- That the search runs to its end: it doesn't crash, hang or come up with a chain that fails the
-  check, and it's only cut short when `--max-steps` has run out. It's compared with a slow model on
-  random games, among them deep ones, ones of several megabytes, and ones whose modules are cut
-  differently in each snapshot.
+- That good input isn't refused, and that the search runs to its end: it doesn't crash, hang or come up
+  with a chain that fails the check, and it's only cut short when `--max-steps` has run out.
 - That the gaps in a module cost no steps.
-- That the reader accepts good snapshots and refuses damaged ones with the right line and reason, and
-  that each region has the start, size and name that its line gives. The same goes for each name's base,
-  for which names may be repeated, and for the characters that a name may have.
+- How the options and addresses are read, and what the defaults are.
+- That a snapshot's pointer size, bases and regions are those that its lines give, and which names are
+  allowed or may be repeated.
 - Which lines of a list are accepted, skipped or refused, and which chain each one spells, with or
-  without a byte-order mark. All that `check` prints is also compared with the slow model, on random
-  games and lists, and so is all that `--fold` prints.
-- That `check` refuses the snapshots that `find` does. Its memory was only measured by hand.
-- Which refusal comes first, and what it says.
-- How the options are read and what their defaults are, how a chain is spelled, and the wording of
-  the notices, including the depth that one names.
+  without a byte-order mark. That includes reading a printed chain back as itself.
+- That a damaged snapshot is refused with the right line and reason, that `check` refuses the snapshots
+  that `find` does, and which refusal comes first.
+- How everything is written out: chains, ranges, comments, counts, refusals and notices, including the
+  depth that a notice names.
 - The simulated game.
+
+The tests compare `find`, `check` and `--fold` with a slow model on random games and lists. The games
+for `find` include deep ones, ones of several megabytes, and ones whose modules are cut differently in
+each snapshot. The memory that `check` takes was only measured by hand.
