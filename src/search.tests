@@ -144,6 +144,78 @@ test "an object that was too costly to explore isn't remembered as a dead end" {
     == [`"game", 0x10, 0x0, 0x10, 0x0, 0x0`]
 }
 
+// A game of five tables, of which the first is its globals. Each pointer in a table leads to a
+// record that's some distance below the next table, or below the value.
+type Tables { distances: List<List<Int>> }
+
+// Each table lists its records from the nearest, from the furthest or in no order. One is long.
+// It's the first or the second, since a walk pays for a table each time that it comes to it.
+fn any_tables(edit rng: random.Rng) -> Tables {
+  long = rng.below(2)
+  Tables {
+    distances: List.filled_by(5, table => {
+      (size, record_size) = if table == long { (512, 32) } else { (16, 4 * rng.below(3)) }
+      var distances = List.filled_by(size, i => i * record_size)
+      match rng.below(4) {
+        0 => {}
+        1 => rng.shuffle(edit distances)
+        else => distances.reverse()
+      }
+
+      distances
+    }),
+  }
+}
+
+fn Tables.run(self) -> Run {
+  var sketch = Sketch { areas: [], words: Map(), pointer_bytes: 4 }
+  var start: u64 = 0x10_0000, below: u64 = 0
+  for table, distances in @distances {
+    name = if table == 0 { "game" } else { "" }
+    sketch.areas.push(Area { start: start - below, size: below + u64(distances.size * 4), name })
+    for at, distance in distances {
+      sketch.words[start + u64(at * 4)] = start + 0x10_0000 - u64(distance)
+    }
+
+    start += 0x10_0000
+    below = u64(distances.max() else panic("the table is empty"))
+  }
+
+  sketch.areas.push(Area { start: start - below, size: below + 4 })
+  sketch.run(start)
+}
+
+// What the offsets of the best chains add up to. A global's place in its table isn't an offset.
+fn Tables.least_sums(self, count: Size) -> List<Int> {
+  var chains_by_sum: List<Int> = [1]
+  for table, distances in @distances {
+    var longer = List.filled(chains_by_sum.size + 0x5000, 0)
+    for sum, chains in chains_by_sum {
+      if chains == 0 { continue }
+      for at, distance in distances {
+        longer[sum + distance + if table == 0 { 0 } else { at * 4 }] += chains
+      }
+    }
+
+    chains_by_sum = longer
+  }
+
+  var sums = List<Int>()
+  for sum, chains in chains_by_sum { sums.grow_by(min(chains, count - sums.size), sum) }
+  sums
+}
+
+// These games have 33 million chains.
+test "the best chains take few steps, whichever way a game orders its pointers" (seed: Int) {
+  var rng = random.new(seed)
+  tables = any_tables(edit rng)
+  max_chains = 1 + rng.below(30_000)
+  limits = Limits { max_depth: 5, max_offset: 0x5000, max_chains, max_steps: 5_000_000 }
+  findings = find([tables.run()], limits)
+  expect findings.ending == :enough_found
+  expect findings.chains.map(chain => chain.offsets.sum()) == tables.least_sums(max_chains)
+}
+
 // A random game, and limits to search it with.
 type Trial { samples: List<model.Sample>, runs: List<Run>, limits: Limits }
 
