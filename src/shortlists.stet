@@ -1,41 +1,41 @@
 // Keeps the best few of the chains of one depth, which are those whose offsets add up to the least.
 // Of two with the same sum, the one that was added first is the better.
+import sorted { SortedMap }
 import ./chains { Chain }
 
 // This is above the sum of any chain's offsets.
 pub const beyond_any_sum = 1 << 48
 
-type Entry { sum: Int, arrival: Int, chain: Chain }
+// A long list has far fewer sums than chains, so grouping them is much quicker than a heap.
+type Groups = SortedMap<Int, List<Chain>>
 
-pub type Shortlist { pub readonly room: Int, worst_first: Heap<Entry>, arrivals: Int = 0 }
+pub type Shortlist { pub readonly room: Int, pub readonly size: Int = 0, by_sum: Groups }
   where room >= 1
-  claim @worst_first.size <= @room
-  claim is_ranked(@worst_first.items(), @arrivals)
+  claim @size <= @room and are_ranked(@by_sum) and @size == chain_count(@by_sum)
 
-// The entries are a heap, and they arrived in the order that breaks ties.
-spec fn is_ranked(entries: [Entry], arrivals: Int) -> Bool {
-  is_heap(entries, is_worse)
-    and entries.all_distinct(entry => entry.arrival)
-    and (every entry in entries {
-      entry.sum == entry.chain.offsets.sum() and entry.arrival < arrivals
-    })
-    and every a in entries {
-      every b in entries {
-        if a.arrival < b.arrival { a.chain.wins_tie(b.chain) }
+// Each chain is in the group for its sum, and a group is in the order that breaks ties.
+spec fn are_ranked(groups: Groups) -> Bool {
+  groups.is_valid() and every group in groups.entries() {
+    group.value.size > 0
+      and (every chain in group.value { chain.offsets.sum() == group.key })
+      and every j in 0..group.value.size {
+        every i in 0..j { group.value[i].wins_tie(group.value[j]) }
       }
-    }
+  }
 }
 
-pub spec fn Shortlist.size(self) -> Int { @worst_first.size }
+spec fn chain_count(groups: Groups) -> Int { groups.entries().sum(group => group.value.size) }
 
-pub spec fn Shortlist.has(self, chain: Chain) -> Bool {
-  any entry in @worst_first.items() { entry.chain == chain }
+spec fn holds(groups: Groups, chain: Chain) -> Bool {
+  any group in groups.entries() { group.value.has(chain) }
 }
+
+pub spec fn Shortlist.has(self, chain: Chain) -> Bool { holds(@by_sum, chain) }
 
 // Whether the chain is on the list, or the list is full of better ones.
 pub spec fn Shortlist.accounts_for(self, chain: Chain) -> Bool {
   @has(chain)
-    or (@size() == @room and every listed: Chain {
+    or (@size == @room and every listed: Chain {
       if @has(listed) { listed.ranks_above(chain) }
     })
 }
@@ -43,21 +43,17 @@ pub spec fn Shortlist.accounts_for(self, chain: Chain) -> Bool {
 pub fn Shortlist.new(room: Int) -> Shortlist {
   claim result.room == room and every chain: Chain { not result.has(chain) }
 
-  Shortlist { room, worst_first: Heap() }
+  Shortlist { room, by_sum: SortedMap() }
 }
 
 // A chain gets on the list only if its sum is below this.
 pub fn Shortlist.cutoff(self) -> Int {
   claim result == beyond_any_sum
-    or (@size() == @room and every listed: Chain {
+    or (@size == @room and every listed: Chain {
       if @has(listed) { listed.offsets.sum() <= result }
     })
 
-  if @worst_first.size == @room and @worst_first.peek() is some(worst) {
-    worst.sum
-  } else {
-    beyond_any_sum
-  }
+  if @size == @room and @by_sum.last() is some(worst) { worst.key } else { beyond_any_sum }
 }
 
 // If there's no room, the worst chain is dropped, which may be this one.
@@ -75,74 +71,94 @@ pub fn Shortlist.add(edit self, take chain: Chain) {
     if @has(listed) { listed == old chain or (old self).has(listed) }
   }
 
-  spec before = @worst_first.items()
-  prove every entry in before { entry.chain.wins_tie(chain) }
-  @worst_first.push(Entry { sum: chain.offsets.sum(), arrival: @arrivals, chain }, is_worse)
-  @arrivals += 1
-  if @worst_first.size > @room {
-    dropped = pop_worst(edit @worst_first, proof_only(@arrivals))
-    prove every other: Chain {
-      if (old self).accounts_for(other) and not (old self).has(other) {
-        every entry in @worst_first.items() { entry.chain.ranks_above(other) }
+  push(edit @by_sum, chain)
+  if @size < @room {
+    @size += 1
+    return
+  }
+
+  dropped = pop_worst(edit @by_sum)
+  prove every other: Chain {
+    if (old self).accounts_for(other) and not (old self).has(other) {
+      every listed: Chain {
+        if holds(@by_sum, listed) { listed.ranks_above(other) }
       }
+    }
+  } by {
+    prove every listed: Chain {
+      if holds(@by_sum, listed) { listed.ranks_above(other) }
     } by {
-      prove every entry in before { entry.chain.ranks_above(other) }
-      prove every entry in @worst_first.items() { entry.chain.ranks_above(other) } by {
-        if entry.arrival == old @arrivals { chains.ranks_are_ordered(entry.chain, dropped, other) }
-      }
+      if listed == old chain { chains.ranks_are_ordered(listed, dropped, other) }
     }
   }
 }
 
 pub fn Shortlist.best_first(take self) -> List<Chain> {
-  claim result.size == (old self).size()
+  claim result.size == (old self).size
   claim every chain: Chain { result.has(chain) == (old self).has(chain) }
   claim every j in 0..result.size {
     every i in 0..j { result[i].ranks_above(result[j]) }
   }
 
-  Shortlist { worst_first, arrivals, .. } = take self
-  var rest = worst_first, chains = List<Chain>()
-  while not rest.is_empty() {
-    invariant is_ranked(rest.items(), arrivals) and chains.size + rest.size == (old self).size()
+  Shortlist { by_sum, size, .. } = take self
+  var rest = by_sum, chains = List<Chain>()
+  while chains.size < size {
+    invariant are_ranked(rest) and chains.size + chain_count(rest) == size
     invariant every chain: Chain {
-      (old self).has(chain)
-        == (chains.has(chain) or any entry in rest.items() { entry.chain == chain })
+      (old self).has(chain) == (chains.has(chain) or holds(rest, chain))
     }
 
-    invariant every entry in rest.items() {
-      every chain in chains { entry.chain.ranks_above(chain) }
+    invariant every better: Chain {
+      if holds(rest, better) {
+        every chain in chains { better.ranks_above(chain) }
+      }
     }
 
     invariant every j in 0..chains.size {
       every i in 0..j { chains[j].ranks_above(chains[i]) }
     }
 
-    chains.push(pop_worst(edit rest, proof_only(arrivals)))
+    chains.push(pop_worst(edit rest))
   }
 
   chains.reverse()
   chains
 }
 
-// Removes the chain that all the others rank above.
-fn pop_worst(edit entries: Heap<Entry>, arrivals: ProofOnly<Int>) -> Chain {
-  proved require is_ranked(entries.items(), arrivals)
-  claim is_ranked(entries.items(), arrivals) and entries.size == old entries.size - 1
-  claim every entry in entries.items() {
-    old entries.items().has(entry) and entry.chain.ranks_above(result)
+fn push(edit groups: Groups, take chain: Chain) {
+  proved require are_ranked(groups)
+  proved require every listed: Chain {
+    if holds(groups, listed) { listed.wins_tie(chain) }
   }
 
-  claim every entry in old entries.items() { entries.items().has(entry) or entry.chain == result }
-  claim any entry in old entries.items() {
-    entry.chain == result and not entries.items().has(entry)
+  claim are_ranked(groups) and chain_count(groups) == chain_count(old groups) + 1
+  claim every other: Chain {
+    holds(groups, other) == (other == old chain or holds(old groups, other))
   }
 
-  worst = entries.pop(is_worse) else panic("the shortlist is empty")
-  worst.chain
+  sum = chain.offsets.sum()
+  if edit groups.get(sum) is some(group) { group.push(chain) } else { _ = groups.put(sum, [chain]) }
 }
 
-fn is_worse(a: Entry, b: Entry) -> Bool { (a.sum, a.arrival) > (b.sum, b.arrival) }
+// Removes the chain that all the others rank above.
+fn pop_worst(edit groups: Groups) -> Chain {
+  proved require are_ranked(groups)
+  claim are_ranked(groups) and chain_count(groups) == chain_count(old groups) - 1
+  claim every chain: Chain {
+    holds(old groups, chain) == (chain == result or holds(groups, chain))
+  }
+
+  claim every chain: Chain {
+    if holds(groups, chain) { chain.ranks_above(result) }
+  }
+
+  last = groups.pop_last() else panic("the shortlist is empty")
+  sum = last.key
+  var group = take last.value
+  worst = group.pop() else panic("a group is empty")
+  if not group.is_empty() { _ = groups.put(sum, group) }
+  worst
+}
 
 type Small = Int where 1 <= it <= 5
 
