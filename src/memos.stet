@@ -1,26 +1,26 @@
 // Remembers what a walk learned at the places where it has been, since many chains meet at the same
 // objects. A place is an address in each run, and a number of pointers that are left to follow.
-// What's known of it is a floor: the offsets of any chain from there add up to at least that much.
+// What's known of it is one number, such as the least that a chain from there can cost.
 //
 // It's a cache of a fixed size, where a new place evicts an old one. The whole place is compared,
 // and not just its hash, so a collision can only cost time.
 
-// An entry is one word for the floor and the pointers left, and then the addresses.
+// An entry is one word for the number and the pointers left, and then the addresses.
 pub type Memo { words: List<u64>, entry_size: Size, entry_count: Size }
   claim @entry_size > 0 and @entry_count > 0 and @words.size == @entry_size * @entry_count
 
 pub spec fn Memo.run_count(self) -> Int { @entry_size - 1 }
 
-// Whether some entry has this floor for this place. A floor of 0 says nothing.
-pub spec fn Memo.has(self, left: u8, bases: [u64], floor: Int) -> Bool {
-  floor > 0 and any entry in 0..@entry_count { @entry_is(entry, left, bases, floor) }
+// Whether some entry has this number for this place. A number of 0 says nothing.
+pub spec fn Memo.has(self, left: u8, bases: [u64], number: Int) -> Bool {
+  number > 0 and any entry in 0..@entry_count { @entry_is(entry, left, bases, number) }
 }
 
-spec fn Memo.entry_is(self, entry: Int, left: u8, bases: [u64], floor: Int) -> Bool {
+spec fn Memo.entry_is(self, entry: Int, left: u8, bases: [u64], number: Int) -> Bool {
   at = entry * @entry_size
   0 <= at
     and at + @entry_size <= @words.size
-    and @words[at] == floor * 256 + left
+    and @words[at] == number * 256 + left
     and bases.size == @run_count()
     and every i in 0..bases.size { @words[at + 1 + i] == bases[i] }
 }
@@ -30,7 +30,7 @@ pub fn Memo.new(run_count: Size, entry_count: Size) -> Memo {
   claim result.run_count() == run_count
   claim every left: u8 {
     every bases: List<u64> {
-      every floor: Int { not result.has(left, bases, floor) }
+      every number: Int { not result.has(left, bases, number) }
     }
   }
 
@@ -39,7 +39,7 @@ pub fn Memo.new(run_count: Size, entry_count: Size) -> Memo {
 }
 
 // Returns 0 for a place that it doesn't know.
-pub fn Memo.floor(self, left: u8, bases: [u64]) -> Int {
+pub fn Memo.recall(self, left: u8, bases: [u64]) -> Int {
   claim if bases.size == @run_count() { result == 0 or @has(left, bases, result) }
 
   at = @entry_for(left, bases) * @entry_size
@@ -51,17 +51,17 @@ pub fn Memo.floor(self, left: u8, bases: [u64]) -> Int {
   Int(@words[at] >> 8)
 }
 
-pub fn Memo.record(edit self, left: u8, bases: [u64], floor: Int) {
+pub fn Memo.record(edit self, left: u8, bases: [u64], number: Int) {
   claim @run_count() == (old self).run_count()
 
   // It learns nothing about any other place.
   claim if bases.size == @run_count() {
     every other_left: u8 {
       every other_bases: List<u64> {
-        every other_floor: Int {
-          if @has(other_left, other_bases, other_floor)
-              and not (old self).has(other_left, other_bases, other_floor) {
-            other_left == left and other_bases == bases and other_floor == floor
+        every other_number: Int {
+          if @has(other_left, other_bases, other_number)
+              and not (old self).has(other_left, other_bases, other_number) {
+            other_left == left and other_bases == bases and other_number == number
           }
         }
       }
@@ -69,7 +69,7 @@ pub fn Memo.record(edit self, left: u8, bases: [u64], floor: Int) {
   }
 
   at = @entry_for(left, bases) * @entry_size
-  @words[at] = (u64(floor) << 8) | left
+  @words[at] = (u64(number) << 8) | left
   for i, base in bases { @words[at + 1 + i] = base }
 }
 
@@ -87,7 +87,7 @@ fn Memo.entry_for(self, left: u8, bases: [u64]) -> Int {
 test "a place that shares an entry isn't mistaken for another" {
   var memo = Memo(2, 1)
   memo.record(3, [10, 20], 99)
-  expect memo.floor(3, [10, 20]) == 99
-  expect memo.floor(2, [10, 20]) == 0
-  expect memo.floor(3, [11, 20]) == 0 and memo.floor(3, [10, 21]) == 0
+  expect memo.recall(3, [10, 20]) == 99
+  expect memo.recall(2, [10, 20]) == 0
+  expect memo.recall(3, [11, 20]) == 0 and memo.recall(3, [10, 21]) == 0
 }

@@ -236,7 +236,7 @@ fn Walk.follow(edit self, left: Depth, bit: Int, sum: Int) -> Int {
   // The trails' first level is so sparse that it's quicker to sweep than to ask the memo.
   if next == 1 { return @sweep(next, sum, 0, u64(@max_offset)) }
 
-  known = @memo.floor(u8(next), @frames[next].bases)
+  known = @memo.recall(u8(next), @frames[next].bases)
   prove is_floor(known, @runs, @depth, @max_offset, next, @frames[next].bases)
   proof pruning_is_safe(self, 0, @shortlist.cutoff())
   if sum + known >= @shortlist.cutoff() { return known }
