@@ -33,6 +33,8 @@ SPEC.md and the tickets leave these open. Each has the answer that the program g
    complete `find` on all of them would, with the same limits.
 10. No list crashes the command, and every reason that's given for a rejected chain is true.
 11. Folding loses no chain, and changes neither the exit code nor standard error.
+12. A faster way to search never cuts short a search that the plain walk would finish with the same
+    `--max-steps`, and never changes its chains or its exit code.
 
 ## Other rules
 The owner has settled these four:
@@ -60,6 +62,9 @@ And the rest:
 - A chain that `--max-chains` or `--max-steps` left out wasn't rejected, so it may appear once another
   snapshot has removed the ones ahead of it.
 - The same command is always cut short at the same place.
+- A search that has dropped 8 times `--max-chains` and 100,000 more chains for better ones starts its
+  depth again, and counts chains first. If the steps then run out, it gets that depth's steps back for
+  one plain walk, to keep rule 12. So it can take up to twice `--max-steps` in all.
 - `find` and `check` refuse a marked address that wasn't captured, a snapshot with no named region, and
   snapshots with different pointer sizes. If there's nothing else to refuse and no name is in all the
   snapshots, `find` refuses the first file that leaves them with no name in common. Capitals matter.

@@ -148,7 +148,9 @@ one of its regions in all of them. A name with no module line has one region, wh
 It builds a sorted reverse index of each snapshot's possible pointers (src/reverse_index.stet), and
 searches backward from the value, keeping a bit for each word that it reaches at each depth
 (src/trails.stet). From the globals that every snapshot reached, it then walks down all those trails
-in step, and compares them 64 words at a time (src/search.stet and src/walk.stet).
+in step, and compares them 64 words at a time (src/search.stet and src/walk.stet). If it keeps
+meeting better chains than those that it has, as when a table lists its worst pointers first, it counts
+how good a chain has to be, and starts again with that ceiling (src/ceilings.stet).
 
 On four cores, three 1 GB snapshots of the simulated game take about 2 seconds and 4 GB of memory
 with the default limits. The snapshots are held in memory, with 8 more bytes for each pointer, and a
@@ -223,6 +225,8 @@ src/main.stet.
 - That good input isn't refused, and that the search runs to its end: it doesn't crash, hang or come up
   with a chain that fails the check, and it's only cut short when `--max-steps` has run out.
 - That the gaps in a module cost no steps.
+- That a table of pointers takes few steps in any order, and that counting chains never cuts a search
+  short.
 - How the options and addresses are read, and what the defaults are.
 - That a snapshot's pointer size, bases and regions are those that its lines give, and which names are
   allowed or may be repeated.

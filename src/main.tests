@@ -318,6 +318,33 @@ test "a snapshot with a module line can be compared with one without" with scena
   })
 }
 
+test "the best chains may start at the end of a table" with scenarios {
+  with_snapshots(() => {
+    areas: List<(u64, u64, Str)> = [
+      (0x100, 0x10, "game"),
+      (0x10000, 0x2c, ""),
+      (0x20000, 0xc, ""),
+      (0x30000, 8, ""),
+    ]
+    var words = List.filled_by(4, i => (u64(0x100 + i * 4), u64(0x10000 + i * 8)))
+    for i in 0..3 {
+      words.extend([(u64(0x10020 + i * 4), 0x20000), (u64(0x20000 + i * 4), 0x30000)])
+    }
+
+    write_file("a.snap", narrow_game(none, areas, words))
+    expect run_command("find -s a.snap 0x30004 -n 5") == CommandResult {
+      stdout: text_of([
+        `"game", 0xc, 0x8, 0x0, 0x4`,
+        `"game", 0xc, 0x8, 0x4, 0x4`,
+        `"game", 0xc, 0xc, 0x0, 0x4`,
+        `"game", 0x8, 0x10, 0x0, 0x4`,
+        `"game", 0xc, 0x8, 0x8, 0x4`,
+      ]),
+      stderr: "stable-paths: stopped at the best 5, and there may be more. Raise --max-chains to look\n",
+    }
+  })
+}
+
 test "a region below its base is refused at its line" with scenarios {
   with_snapshots(() => {
     write_file(

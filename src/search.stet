@@ -10,7 +10,7 @@ import ./spans { Span }
 import ./sweeps
 import ./trails { Trail }
 
-part walk, proofs/search, proofs/walk
+part walk, ceilings, proofs/search, proofs/walk
 
 pub type Depth = Int where 0 <= it <= 255
 pub type Count = Int where it >= 1
@@ -68,7 +68,7 @@ pub fn find(runs: [Run], limits: Limits) -> Findings {
 
   claim if result.ending is :enough_found { result.chains.size == limits.max_chains }
 
-  findings = propose(runs, limits)
+  findings = propose(runs, limits, usual_patience(limits.max_chains))
   prove every chain: Chain {
     if is_answer(chain, runs, limits) { chain.walks_in_all(runs) }
   } by {
@@ -147,7 +147,7 @@ pub fn first_without_shared_name(runs: [Run]) -> Size? {
 
 // This is the fast search. It's proved to miss nothing, but not that what it finds works, so `find`
 // checks each chain that it comes up with.
-fn propose(runs: [Run], limits: Limits) -> Findings {
+fn propose(runs: [Run], limits: Limits, patience: Count) -> Findings {
   proved require can_be_compared(runs)
   claim is_best_first(result.chains) and result.chains.size <= limits.max_chains
   claim every chain in result.chains { limits.allow(chain) }
@@ -174,9 +174,9 @@ fn propose(runs: [Run], limits: Limits) -> Findings {
       break
     }
 
-    room = limits.max_chains - chains.size
-    var walk = Walk(runs, trails, depth, limits.max_offset, room, steps_left)
-    is_finished = walk.try_all(globals)
+    shortlist = Shortlist(limits.max_chains - chains.size)
+    var walk = Walk(runs, trails, depth, limits.max_offset, shortlist, steps_left, patience)
+    is_finished = walk.find_best(globals)
     steps_left = walk.steps_left
     chains.append(walk.shortlist.best_first())
     if not is_finished { return Findings { chains, ending: :cut_short(depth) } }

@@ -247,6 +247,7 @@ fn Trial.compare_with_model(self) -> Int {
   expect findings.chains == expected.first_items(@limits.max_chains)
   expect findings.ending
     == if expected.size < @limits.max_chains { Ending.complete } else { :enough_found }
+  expect propose(@runs, @limits, patience: 1) == findings
   expected.size
 }
 
@@ -354,5 +355,19 @@ test "a search that misses a chain says that it was cut short" (seed: Int, steps
     expect findings.chains.all(chain => expected.has(chain))
   } else {
     expect findings.chains == expected.first_items(trial.limits.max_chains)
+  }
+}
+
+test "counting chains never cuts a search short, or changes what it finds" (seed: Int) {
+  var rng = random.new(seed)
+  samples = model.any_layered_samples(edit rng, 1 + rng.below(2))
+  trial = Trial.of(samples, Limits { ..usual, max_depth: 5, max_chains: 1 + rng.below(8) })
+  patience = 1 + rng.below(3)
+  best = trial.all_chains().first_items(trial.limits.max_chains)
+  for max_steps in 1..400 {
+    limits = Limits { ..trial.limits, max_steps }
+    findings = propose(trial.runs, limits, patience)
+    expect findings == propose(trial.runs, limits, endless_patience)
+      or findings == Findings { chains: best, ending: :enough_found }
   }
 }

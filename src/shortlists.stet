@@ -9,9 +9,17 @@ pub const beyond_any_sum = 1 << 48
 // A long list has far fewer sums than chains, so grouping them is much quicker than a heap.
 type Groups = SortedMap<Int, List<Chain>>
 
-pub type Shortlist { pub readonly room: Int, pub readonly size: Int = 0, by_sum: Groups }
-  where room >= 1
+// It only takes chains whose sums are below its ceiling.
+pub type Shortlist {
+  pub readonly room: Int,
+  pub readonly ceiling: Int,
+  pub readonly size: Int = 0,
+  by_sum: Groups,
+} where room >= 0
   claim @size <= @room and are_ranked(@by_sum) and @size == chain_count(@by_sum)
+  claim every chain: Chain {
+    if holds(@by_sum, chain) { chain.offsets.sum() < @ceiling }
+  }
 
 // Each chain is in the group for its sum, and a group is in the order that breaks ties.
 spec fn are_ranked(groups: Groups) -> Bool {
@@ -33,27 +41,35 @@ spec fn holds(groups: Groups, chain: Chain) -> Bool {
 pub spec fn Shortlist.has(self, chain: Chain) -> Bool { holds(@by_sum, chain) }
 
 // Whether the chain is on the list, or the list is full of better ones.
-pub spec fn Shortlist.accounts_for(self, chain: Chain) -> Bool {
+pub spec fn Shortlist.has_or_beats(self, chain: Chain) -> Bool {
   @has(chain)
     or (@size == @room and every listed: Chain {
       if @has(listed) { listed.ranks_above(chain) }
     })
 }
 
-pub fn Shortlist.new(room: Int) -> Shortlist {
-  claim result.room == room and every chain: Chain { not result.has(chain) }
-
-  Shortlist { room, by_sum: SortedMap() }
+pub spec fn Shortlist.accounts_for(self, chain: Chain) -> Bool {
+  @has_or_beats(chain) or chain.offsets.sum() >= @ceiling
 }
+
+pub fn Shortlist.new(room: Int, ceiling: Int = beyond_any_sum) -> Shortlist {
+  claim result.room == room and result.ceiling == ceiling
+  claim every chain: Chain { not result.has(chain) }
+
+  Shortlist { room, ceiling, by_sum: SortedMap() }
+}
+
+pub fn Shortlist.is_full(self) -> Bool { @size == @room }
 
 // A chain gets on the list only if its sum is below this.
 pub fn Shortlist.cutoff(self) -> Int {
-  claim result == beyond_any_sum
+  claim result <= @ceiling
+  claim result == @ceiling
     or (@size == @room and every listed: Chain {
       if @has(listed) { listed.offsets.sum() <= result }
     })
 
-  if @size == @room and @by_sum.last() is some(worst) { worst.key } else { beyond_any_sum }
+  if @is_full() and @by_sum.last() is some(worst) { worst.key } else { @ceiling }
 }
 
 // If there's no room, the worst chain is dropped, which may be this one.
@@ -71,6 +87,7 @@ pub fn Shortlist.add(edit self, take chain: Chain) {
     if @has(listed) { listed == old chain or (old self).has(listed) }
   }
 
+  if chain.offsets.sum() >= @ceiling { return }
   push(edit @by_sum, chain)
   if @size < @room {
     @size += 1
@@ -79,7 +96,7 @@ pub fn Shortlist.add(edit self, take chain: Chain) {
 
   dropped = pop_worst(edit @by_sum)
   prove every other: Chain {
-    if (old self).accounts_for(other) and not (old self).has(other) {
+    if (old self).has_or_beats(other) and not (old self).has(other) {
       every listed: Chain {
         if holds(@by_sum, listed) { listed.ranks_above(other) }
       }

@@ -15,8 +15,10 @@ type Walk {
   depth: Depth,
   max_offset: Offset,
   shortlist: Shortlist,
-  memo: Memo,
+  memo: Memo,    // the floor of each place
+  counts: Memo,  // how many chains go on from each place, if the walk is counting
   steps_left: Int,
+  patience: Int,  // it stops when it has dropped this many more chains
   base: Text = "",
   path: List<Int> = [],  // the root and the offsets that have been taken so far
   frames: List<Frame>,   // indexed by the number of pointers that are left to follow
@@ -38,20 +40,24 @@ fn Walk.new(
   trails: [Trail],
   depth: Depth,
   max_offset: Offset,
-  room: Count,
+  take shortlist: Shortlist,
   steps_left: Int,
+  patience: Count,
 ) -> Walk {
   proved require sweeps.have_one_pointer_size(runs) and are_whole(trails, runs, max_offset, depth)
 
   frame = Frame { bases: List.filled(runs.size, u64(0)), first_slots: List.filled(runs.size, 0) }
+  count_entries = if shortlist.room == 0 { min(patience, max_memo_entries) } else { 1 }
   Walk {
     runs,
     trails,
     depth,
     max_offset,
-    shortlist: Shortlist(room),
+    shortlist,
     memo: Memo(runs.size, min(runs[0].snapshot.slot_count(), max_memo_entries)),
+    counts: Memo(runs.size + 1, count_entries),
     steps_left,
+    patience,
     frames: List.filled(depth + 1, frame),
   }
 }
@@ -63,11 +69,16 @@ fn Walk.take_step(edit self) {
   @steps_left -= 1
 }
 
-// Returns false if the steps ran out first.
+type OutOfPatience {}
+
+fn Walk.drop_chains(edit self, count: Int) {
+  @patience -= count
+  if @patience <= 0 { fail OutOfPatience {} }
+}
+
+// Returns false if the steps or the patience ran out first.
 fn Walk.try_all(edit self, globals: [Globals]) -> Bool {
-  proved require are_in_order(globals) and @path.is_empty() and @depth >= 1
-  proved require every each in globals { each.bases.size == @runs.size }
-  proved require every listed: Chain { not @shortlist.has(listed) }
+  proved require @can_start(globals)
   claim @shortlist.room == old @shortlist.room
   claim every listed: Chain {
     if @shortlist.has(listed) { (old self).fits(listed) }
@@ -234,14 +245,25 @@ fn Walk.follow(edit self, left: Depth, bit: Int, sum: Int) -> Int {
   if next == 0 { return @finish(sum) }
 
   // The trails' first level is so sparse that it's quicker to sweep than to ask the memo.
-  if next == 1 { return @sweep(next, sum, 0, u64(@max_offset)) }
+  if next == 1 and not @is_counting() { return @sweep(next, sum, 0, u64(@max_offset)) }
 
   known = @memo.recall(u8(next), @frames[next].bases)
   prove is_floor(known, @runs, @depth, @max_offset, next, @frames[next].bases)
   proof pruning_is_safe(self, 0, @shortlist.cutoff())
   if sum + known >= @shortlist.cutoff() { return known }
+  if @is_counting() {
+    count = @counts.recall(u8(next), @count_key(next, sum))
+    @drop_chains(count)
+    if count > 0 { return known }
+  }
+
+  patience = @patience
   floor = @sweep(next, sum, 0, u64(@max_offset))
   @memo.record(u8(next), @frames[next].bases, floor)
+  if @is_counting() {
+    @counts.record(u8(next), @count_key(next, sum), patience - @patience)
+  }
+
   floor
 }
 
@@ -252,7 +274,7 @@ fn Walk.finish(edit self, sum: Int) -> Int {
     and @has_returned_to(old self, 0)
     and @has_lost_nothing(old self)
   claim every chain: Chain {
-    if @meets(chain, 0, @frames[0].bases) { @has_settled(chain, 0, sum, result) }
+    if succeeds and @meets(chain, 0, @frames[0].bases) { @has_settled(chain, 0, sum, result) }
   }
 
   prove every chain: Chain {
@@ -266,6 +288,8 @@ fn Walk.finish(edit self, sum: Int) -> Int {
   if offset > @max_offset { return beyond_any_sum }
   proof pruning_is_safe(self, 0, @shortlist.cutoff())
   if sum + offset < @shortlist.cutoff() {
+    if @shortlist.is_full() { @drop_chains(1) }
+    if @is_counting() { return offset }
     offsets = List.filled_by(@depth, i => Offset(@path.get(i + 1) else offset))
     found = Chain { base: @base, root: @path[0], offsets }
     prove every chain: Chain {

@@ -9,6 +9,18 @@ spec fn Walk.fits(self, chain: Chain) -> Bool {
   chain.offsets.size == @depth and chain.has_offsets_up_to(@max_offset)
 }
 
+spec fn Walk.can_search(self, globals: [Globals]) -> Bool {
+  @depth >= 1 and are_in_order(globals) and every each in globals { each.bases.size == @runs.size }
+}
+
+spec fn Walk.has_same_task(self, before: Walk) -> Bool {
+  identical(@runs, before.runs) and @depth == before.depth and @max_offset == before.max_offset
+}
+
+spec fn Walk.can_start(self, globals: [Globals]) -> Bool {
+  @can_search(globals) and @path.is_empty() and every listed: Chain { not @shortlist.has(listed) }
+}
+
 spec fn is_below(chain: Chain, base: Text, path: [Int]) -> Bool {
   chain.base == base and every count in 0..path.size { chain.step(count) == path[count] }
 }

@@ -1,0 +1,95 @@
+// A shortcut for games that list their worst pointers first.
+//
+// A walk can only pass over chains that are worse than those on its list. If each chain that it
+// meets is better than the last, it lists and drops them all, however many there are. So once it
+// has dropped too many, it works out how good a chain has to be, by counting, and starts over with
+// that ceiling.
+part of search
+
+// How many chains a walk may drop before that. In a random order, it drops about ln(N / max_chains)
+// times `max_chains` of N chains. Counting wouldn't pay for those, or for a short list's few drops.
+fn usual_patience(max_chains: Count) -> Count {
+  max_chains.saturating_mul(8).saturating_add(100_000)
+}
+
+// A walk would run out of steps first.
+const endless_patience = Int.max_value()
+
+// Fills the shortlist with the best chains. Returns false if the steps ran out first.
+fn Walk.find_best(edit self, globals: [Globals]) -> Bool {
+  proved require @can_start(globals)
+    and @shortlist.room >= 1
+    and @shortlist.ceiling == beyond_any_sum
+  claim @shortlist.room == old @shortlist.room
+  claim every listed: Chain {
+    if @shortlist.has(listed) { (old self).fits(listed) }
+  }
+
+  // The ceiling never keeps a chain from a place on the list.
+  claim every chain: Chain {
+    if result
+        and (old self).wants(chain)
+        and any each in globals { starts_in(chain, each, old @runs) } {
+      @shortlist.has_or_beats(chain)
+    }
+  }
+
+  prove every chain: Chain {
+    if @fits(chain) {
+      chain.offsets.sum() == chain.sum_after(0) and chain.offsets.sum() < beyond_any_sum
+    }
+  }
+
+  (room, steps) = (@shortlist.room, @steps_left)
+  if @try_all(globals) { return true }
+  if @patience > 0 { return false }
+
+  if @lowest_ceiling(globals) is some(ceiling) {
+    @start_over(Shortlist(room, ceiling), endless_patience)
+    if @try_all(globals) {
+      if not @shortlist.is_full() { panic("the chains were miscounted") }
+      return true
+    }
+  }
+
+  // The first walk might have finished with the steps that all this took, so it gets them back. The
+  // list is full at this depth, so no other needs them.
+  @steps_left = steps
+  @start_over(Shortlist(room), endless_patience)
+  @try_all(globals)
+}
+
+// Returns the lowest ceiling that has enough chains below it to fill the shortlist, or none if the
+// steps run out. The list has to be full already.
+fn Walk.lowest_ceiling(edit self, globals: [Globals]) -> Int? {
+  proved require @can_search(globals)
+  claim @has_same_task(old self)
+
+  room = @shortlist.room
+  var too_low = 0, high_enough = @shortlist.cutoff() + 1
+  while high_enough - too_low > 1 {
+    ceiling = (too_low + high_enough) / 2
+    @start_over(Shortlist(0, ceiling), room)
+    if @try_all(globals) {
+      too_low = ceiling
+    } else if @patience <= 0 {
+      high_enough = ceiling
+    } else {
+      return none
+    }
+  }
+
+  high_enough
+}
+
+fn Walk.start_over(edit self, take shortlist: Shortlist, patience: Count) {
+  claim @has_same_task(old self) and @path.is_empty() and identical(@shortlist, old shortlist)
+
+  self = Walk(@runs, @trails, @depth, @max_offset, shortlist, @steps_left, patience)
+}
+
+// A list with no room drops every chain below its ceiling, so the walk's patience counts them.
+fn Walk.is_counting(self) -> Bool { @shortlist.room == 0 }
+
+// As many chains go on from a place each time that it's reached with the same sum.
+fn Walk.count_key(self, left: Depth, sum: Int) -> List<u64> { @frames[left].bases + [u64(sum)] }
