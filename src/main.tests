@@ -235,6 +235,68 @@ test "any other refusal comes before that of having no name in common" with scen
   })
 }
 
+fn not_searched(names: Str) -> Text {
+  "stable-paths: not searched, since some snapshot lacks the name: {names}. Capitals matter\n"
+}
+
+test "a misspelled module is pointed out, before any other notice" with scenarios {
+  with_snapshots(() => {
+    for (file, name, heap) in [
+      ("a.snap", "game.exe", u64(0x2000)),
+      ("b.snap", "Game.exe", 0x3000),
+    ] {
+      areas: List<(u64, u64, Str)> = [(0x100, 8, name), (0x200, 8, "ntdll.dll"), (heap, 0x10, "")]
+      write_file(file, narrow_game(none, areas, [(0x100, heap)]))
+    }
+
+    expect run_command("find -s a.snap 0x2004 -s b.snap 0x3004") == CommandResult {
+      exit_code: 1,
+      stderr: not_searched(`"Game.exe", "game.exe"`)
+        + "stable-paths: no chain works in every snapshot, up to depth 5 and offset 0x1000\n",
+    }
+  })
+}
+
+test "a name that isn't searched is listed once, however many regions and snapshots have it"
+    with scenarios {
+  with_snapshots(() => {
+    a = Sketch {
+      bases: Map.of_pairs([("z.dll", u64(0x200))]),
+      areas: [
+        Area { start: 0x100, size: 8, name: "game" },
+        Area { start: 0x200, size: 4, name: "z.dll" },
+        Area { start: 0x300, size: 4, name: "z.dll" },
+        Area { start: 0x2000, size: 0x10 },
+      ],
+      words: Map.of([u64(0x100), 0x104, 0x200], at => (at, u64(0x2000))),
+      pointer_bytes: 4,
+    }
+
+    write_file("a.snap", a.file())
+    write_file(
+      "b.snap",
+      narrow_game(
+        none,
+        [(0x100, 8, "game"), (0x200, 4, "z.dll"), (0x3000, 0x10, "")],
+        [(0x100, 0x3000), (0x104, 0x3000), (0x200, 0x3000)],
+      ),
+    )
+    write_file(
+      "c.snap",
+      narrow_game(
+        none,
+        [(0x100, 8, "game"), (0x200, 4, "overlay.dll"), (0x4000, 0x10, "")],
+        [(0x100, 0x4000), (0x104, 0x4000)],
+      ),
+    )
+    expect run_command("find -s a.snap 0x2004 -s b.snap 0x3004 -s c.snap 0x4004 --fold")
+      == CommandResult {
+        stdout: "\"game\", 0x0..0x4, 0x4\n",
+        stderr: not_searched(`"overlay.dll", "z.dll"`),
+      }
+  })
+}
+
 test "the first number counts from the module's base" with scenarios {
   with_snapshots(() => {
     a = Sketch {
