@@ -168,6 +168,11 @@ fn find_chains(options: Find) -> u8 {
     }
   }
 
+  // It doesn't start a search that leaves out a name until it has said so.
+  claim before search.find(runs, _) {
+    Log.line called or every name: Text { not search.is_left_out(name, runs) }
+  }
+
   // It owns up to a search that wasn't complete, whatever else goes wrong.
   claim after search.find(_, _) returned findings {
     findings.ending == :complete or Log.line called

@@ -297,6 +297,51 @@ test "a name that isn't searched is listed once, however many regions and snapsh
   })
 }
 
+// Each snapshot has a name that they all share, and some of the others, in any order.
+fn any_names(edit rng: random.Rng) -> List<Text> {
+  others: List<Text> = ["game", "Game", "game.exe", "a, b", "a b", "a", "é", "Z"]
+  var names = others.filter(_ => rng.chance(0.8)) + ["shared"]
+  rng.shuffle(edit names)
+  names
+}
+
+test "each name is either searched or listed, however the search ends" (seed: Int) with scenarios {
+  scenarios.run(main, autostart: false, () => {
+    var rng = random.new(seed)
+    games = List.filled_by(1 + rng.below(4), _ => any_names(edit rng))
+    var marks = ""
+    for number, names in games {
+      write_globals("{number}.snap", names.map(name => name[..]))
+      marks.add(" -s {number}.snap 0x2004")
+    }
+
+    all_names = Set.of(games.flat_map(names => names)).keys().sorted()
+    skipped = all_names.filter(name => not games.all(names => names.has(name)))
+    listed = skipped.map(name => "\"{name}\"").join(", ")
+    notice = if skipped.is_empty() { "" } else { not_searched(listed) }
+
+    // The same search, of just the first snapshot's shared names, has only the other notices.
+    write_globals(
+      "shared.snap",
+      games[0].filter(name => not skipped.has(name)).map(name => name[..]),
+    )
+    limits = each("", "-n 1", "-o 0x0", "--max-steps 1")
+    is_output_lost = each(false, true)
+    expect errors_of("find{marks} {limits}", is_output_lost)
+      == notice + errors_of("find -s shared.snap 0x2004 {limits}", is_output_lost)
+
+    expect run_command("find{marks} -s x 0x0") == refusal("x: no such file or folder")
+    expect not run_command("check -{marks}", "").stderr.contains("not searched")
+  })
+}
+
+fn errors_of(command: Str, is_output_lost: Bool) -> Text {
+  process = start_command(command)
+  if is_output_lost { process.close_output() }
+  _ = process.wait_for_exit(1s)
+  process.stderr()
+}
+
 test "the first number counts from the module's base" with scenarios {
   with_snapshots(() => {
     a = Sketch {

@@ -145,6 +145,13 @@ pub fn first_without_shared_name(runs: [Run]) -> Size? {
   furthest
 }
 
+// Whether some of the snapshots have this name and others lack it, so that no chain can start
+// there.
+pub spec fn is_left_out(name: Str, runs: [Run]) -> Bool {
+  (any run in runs { run.snapshot.has_name(name) })
+    and any run in runs { not run.snapshot.has_name(name) }
+}
+
 // This is the fast search. It's proved to miss nothing, but not that what it finds works, so `find`
 // checks each chain that it comes up with.
 fn propose(runs: [Run], limits: Limits, patience: Count) -> Findings {
