@@ -35,6 +35,7 @@ SPEC.md and the tickets leave these open. Each has the answer that the program g
 11. Folding loses no chain, and changes neither the exit code nor standard error.
 12. A faster way to search never cuts short a search that the plain walk would finish with the same
     `--max-steps`, and never changes its chains or its exit code.
+13. `find` never leaves a name out of its search without saying so.
 
 ## Other rules
 The owner has settled these four:
@@ -68,6 +69,7 @@ And the rest:
 - `find` and `check` refuse a marked address that wasn't captured, a snapshot with no named region, and
   snapshots with different pointer sizes. If there's nothing else to refuse and no name is in all the
   snapshots, `find` refuses the first file that leaves them with no name in common. Capitals matter.
+- `find` lists the names that it leaves out before it starts to search, on one line however long.
 - A region's or a module's name is the rest of its line, and needn't be ASCII. It can't have a quote, a
   backslash or a control character, which includes a line separator or a mark that turns text around.
 - `check` refuses a bad command line first, then the list's first bad line, and then the first bad

@@ -127,7 +127,10 @@ if you've dumped two regions to data.bin and heap.bin, this makes one:
 Pointers are little-endian, and have 4 or 8 bytes. Each region has a start and a size, which are
 multiples of the pointer size, and the regions are listed in ascending order. Give a name to each
 one that holds fixed globals, and the same name in every snapshot, since chains start only there.
-Snapshots with no name in common are refused, and capitals matter.
+Snapshots with no name in common are refused, and capitals matter. If they share some names but not
+others, `find` searches the shared ones, and lists the rest before any other notice:
+
+    stable-paths: not searched, since some snapshot lacks the name: "Game.exe", "game.exe". Capitals matter
 
 LiveSplit counts a chain's first number from the module's base. If your dump doesn't start there, or
 the module's globals are in several regions, give its base in a `module` line before the first region:
@@ -190,6 +193,8 @@ captured memory and points into it, and it ends at the marked address.
   Then it's 2, and the notice is still given.
 - Nothing is searched if the snapshots have different pointer sizes or no name in common, or if an
   address wasn't captured.
+- If some snapshots have a name and others lack it, a notice is given before the search starts. It's
+  made from all such names and no others.
 - The file that's picked as leaving no name in common is the first that does. None is picked if the
   snapshots all share a name.
 

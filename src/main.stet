@@ -168,9 +168,13 @@ fn find_chains(options: Find) -> u8 {
     }
   }
 
-  // It doesn't start a search that leaves out a name until it has said so.
+  // It doesn't start a search that leaves out a name until it has listed them all.
   claim before search.find(runs, _) {
-    Log.line called or every name: Text { not search.is_left_out(name, runs) }
+    (every name: Text { not search.is_left_out(name, runs) })
+      or any reports.describe_left_out(names) returned notice {
+        say(notice) called
+          and every name: Text { names.has(name) == search.is_left_out(name, runs) }
+      }
   }
 
   // It owns up to a search that wasn't complete, whatever else goes wrong.
@@ -190,6 +194,8 @@ fn find_chains(options: Find) -> u8 {
   }
 
   runs = load_runs(options.marks)
+  left_out = search.names_left_out(runs)
+  if not left_out.is_empty() { say(reports.describe_left_out(left_out)) }
   fold_by = if options.fold { runs[0].snapshot.pointer_size } else { none }
   report = reports.describe(search.find(runs, limits), limits, fold_by)
   print(report.listing.bytes) catch refusal {

@@ -213,7 +213,10 @@ test "the first file that leaves no name in common is refused" with scenarios {
     expect run_command("find {b} {c} {a}") == no_name_in_common("c.snap")
 
     // One shared name is enough.
-    expect run_command("find {a} {c}") == CommandResult { stdout: "\"engine.dll\", 0x0, 0x4\n" }
+    expect run_command("find {a} {c}") == CommandResult {
+      stdout: "\"engine.dll\", 0x0, 0x4\n",
+      stderr: not_searched(`"Game.exe", "game.exe"`),
+    }
   })
 }
 

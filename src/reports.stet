@@ -60,6 +60,11 @@ pub fn describe(findings: Findings, limits: Limits, fold_by: PointerSize?) -> Re
   }
 }
 
+pub fn describe_left_out(names: [Text]) -> Text {
+  quoted = names.map(name => "\"{name}\"").join(", ")
+  "not searched, since some snapshot lacks the name: {quoted}. Capitals matter"
+}
+
 pub proof fn folding_changes_only_the_listing(
   findings: Findings,
   limits: Limits,

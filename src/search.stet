@@ -152,6 +152,26 @@ pub spec fn is_left_out(name: Str, runs: [Run]) -> Bool {
     and any run in runs { not run.snapshot.has_name(name) }
 }
 
+// Lists each such name once, in the order that breaks ties between chains.
+pub fn names_left_out(runs: [Run]) -> List<Text> {
+  claim every name: Text { result.has(name) == is_left_out(name, runs) }
+  claim every j in 0..result.size {
+    every i in 0..j { result[i] < result[j] }
+  }
+
+  var names = Set<Text>()
+  for done, run in runs {
+    invariant every name: Text {
+      names.has(name) == any earlier in runs[..done] { earlier.snapshot.has_name(name) }
+    }
+
+    names.extend(run.snapshot.names())
+  }
+
+  names.retain(name => runs.any(run => run.snapshot.globals(name) is none))
+  names.keys().sorted()
+}
+
 // This is the fast search. It's proved to miss nothing, but not that what it finds works, so `find`
 // checks each chain that it comes up with.
 fn propose(runs: [Run], limits: Limits, patience: Count) -> Findings {

@@ -391,7 +391,12 @@ pub spec fn Snapshot.has_name(self, name: Str) -> Bool {
 }
 
 // Lists each name once, however many regions have it.
-pub fn Snapshot.names(self) -> List<Text> { @modules.keys() }
+pub fn Snapshot.names(self) -> List<Text> {
+  claim every name: Text { result.has(name) == @has_name(name) }
+
+  prove every _, module in @modules { spans.cover(module.spans, module.spans[0].start) }
+  @modules.keys()
+}
 
 // Returns the module of fixed globals that has this name. It's called for every chain and every
 // name, so it mustn't take a pass over the regions.

@@ -14,3 +14,10 @@ head -c 800000 /dev/zero | tr '\000' A >> run.snap  # Each of the game's globals
 set -- -s run.snap 0x41414143
 timeout 30 "$PROGRAM" find "$@" "$@" "$@" --max-chains 1000000 > out
 awk 'BEGIN { for (i = 0; i < 200000; i++) printf "\"game.exe\", 0x%x, 0x2\n", 4 * i }' | cmp - out
+
+# A snapshot that lacks those 100,000 names gets one line that lists them all.
+printf 'snapshot 1\npointer-size 4\nregion 0x41414140 0x4\nregion 0x50000000 0x4 game.exe\n\nAAAAAAAA' > few.snap
+timeout 30 "$PROGRAM" find "$@" -s few.snap 0x41414143 > out 2> err
+echo '"game.exe", 0x0, 0x2' | diff - out
+names=$(seq -f '"library-%.0f"' 0 99999 | LC_ALL=C sort | paste -s -d , - | sed 's/,/, /g')
+echo "stable-paths: not searched, since some snapshot lacks the name: $names. Capitals matter" | cmp - err
