@@ -580,6 +580,41 @@ test "check points out a mistyped address" with scenarios {
   })
 }
 
+// The first two globals point to different objects in a.snap, and to the same one in b.snap.
+fn with_scattered_ends(scene: fn()) {
+  with_snapshots(() => {
+    a_words: List<(u64, u64)> = [(0x100, 0x2000), (0x104, 0x2010)]
+    b_words: List<(u64, u64)> = [(0x100, 0x3010), (0x104, 0x3010), (0x108, 0x3000)]
+    write_file("a.snap", narrow_game(none, [(0x100, 0xc, "game"), (0x2000, 0x20, "")], a_words))
+    write_file("b.snap", narrow_game(none, [(0x100, 0xc, "game"), (0x3000, 0x20, "")], b_words))
+    scene()
+  })
+}
+
+test "a lone chain's end is no hint, even if it's listed twice" with scenarios {
+  with_scattered_ends(() => {
+    write_file("saved.txt", text_of([`"game", 0x0, 0x8`, `"game", 0x0, 0x8`]))
+    expect run_command("check saved.txt -s a.snap 0x2004 --explain") == CommandResult {
+      exit_code: 1,
+      stdout: "# \"game\", 0x0, 0x8 fails in snapshot 1: it ends at 0x2008\n",
+      stderr: "snapshot 1 (a.snap): 0 of 1 chains work\n",
+    }
+  })
+}
+
+test "the commonest end is only given where two chains agree" with scenarios {
+  with_scattered_ends(() => {
+    write_file("saved.txt", text_of([`"game", 0x0, 0x8`, `"game", 0x4, 0x8`, `"game", 0x8, 0x0`]))
+    expect run_command("check saved.txt -s a.snap 0x2004 -s b.snap 0x3008") == CommandResult {
+      exit_code: 1,
+      stderr: text_of([
+        "snapshot 1 (a.snap): 0 of 3 chains work",
+        "snapshot 2 (b.snap): 0 of 3 chains work; the commonest end is 0x3018, for 2",
+      ]),
+    }
+  })
+}
+
 test "the limits of find don't apply to check" with scenarios {
   with_snapshots(() => {
     areas: List<(u64, u64, Str)> = [(0x100, 4, "game"), (0x2000, 4, ""), (0x4000, 8, "lib")]
