@@ -45,10 +45,10 @@ spec fn Tally.is_true_of(self, listed: [Chain], run: Run) -> Bool {
   if @working != count_reaching(listed, run.snapshot, run.marked) { return false }
   end = @commonest_end
     else return @working > 0
-      or every address: u64 { count_reaching(listed, run.snapshot, address) == 0 }
+      or every address: u64 { count_reaching(listed, run.snapshot, address) <= 1 }
 
   @working == 0
-    and end.count > 0
+    and end.count >= 2
     and end.count == count_reaching(listed, run.snapshot, end.address)
     and every other: u64 {
       count_reaching(listed, run.snapshot, other) < end.count

@@ -153,7 +153,7 @@ pub fn Sample.tally(self, listed: [Chain]) -> Text {
   ends = chains.filter_map(chain => if @fate_of(chain) is :ends(end) { u64(end) } else { none })
   working = ends.count(end => end == @marked)
   summary = "{working} of {chains.size} chains work"
-  if working > 0 or ends.is_empty() { return summary }
+  if working > 0 or Set.of(ends).size == ends.size { return summary }
   commonest = ends.sorted_by(end => (-ends.count(other => other == end), end))[0]
   "{summary}; the commonest end is 0x{commonest.hex(1)}, for {ends.count(end => end == commonest)}"
 }
