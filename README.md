@@ -78,12 +78,15 @@ would print them. Standard error has a line for each snapshot, which is judged a
     snapshot 1 (2.snap): 2 of 3 chains work
     snapshot 2 (3.snap): 2 of 3 chains work
 
-If none works in one snapshot, you may have mistyped its address. Its line then says where the most
-chains end, taking the lowest address on a tie. Here the last digit should have been a 4:
+If none works in one snapshot, you may have mistyped its address. If at least two different chains end
+at one address, its line then says where the most chains end, taking the lowest address on a tie. Here
+the last digit should have been a 4:
 
     $ ./stable-paths check saved.txt -s 2.snap 0x7e0233249444 -s 3.snap 0x7edd5c79c390
     snapshot 1 (2.snap): 2 of 3 chains work
     snapshot 2 (3.snap): 0 of 3 chains work; the commonest end is 0x7edd5c79c394, for 2
+
+That's only a hint, since chains can agree by luck. To see where a lone chain ends, use `--explain`.
 
 `--explain` adds a comment for each rejected chain, with the first snapshot that it fails in and the
 first thing that goes wrong there. Comments are never folded, and without `--fold` the output is still
@@ -214,7 +217,8 @@ src/main.stet.
   lost. Nothing is printed on standard output until the list and all the snapshots have been accepted.
 - For each rejected chain, it finds the first snapshot that it fails in, and the first thing that goes
   wrong there. That `--explain` prints one comment for each, which says so, is only tested.
-- For each snapshot, it gets the count of working chains and the commonest end right.
+- For each snapshot, it gets the count of working chains right. It picks a commonest end just when
+  none works and two or more end at one address, and gets that right too.
 - Checking the chains of a complete `find` against more snapshots keeps exactly those that a complete
   `find` on all of them would, with the same limits and in the same order.
 - No list or snapshot crashes it, short of running out of memory.

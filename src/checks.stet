@@ -10,7 +10,7 @@ pub data Rejection { snapshot: Int, outcome: Outcome }
 // An address, and how many chains end there.
 pub data End { address: u64, count: Int }
 
-// How the whole list fared in one snapshot. If no chain works, the commonest end is a good guess at
+// How the whole list fared in one snapshot. If no chain works, the commonest end is a hint at
 // the address that the user meant.
 pub data Tally { working: Int, commonest_end: End? }
 
@@ -138,14 +138,14 @@ spec fn count_at(outcomes: [Outcome], address: u64) -> Int {
   outcomes.count(outcome => outcome == :ends_at(address))
 }
 
-// A tie goes to the lowest address.
+// Returns none unless two chains agree. A tie goes to the lowest address.
 fn commonest_end(outcomes: [Outcome]) -> End? {
   claim if result is none {
-    every address: u64 { count_at(outcomes, address) == 0 }
+    every address: u64 { count_at(outcomes, address) <= 1 }
   }
 
   claim if result is some(end) {
-    end.count > 0 and end.count == count_at(outcomes, end.address) and every other: u64 {
+    end.count >= 2 and end.count == count_at(outcomes, end.address) and every other: u64 {
       count_at(outcomes, other) < end.count
         or (count_at(outcomes, other) == end.count and other >= end.address)
     }
@@ -160,5 +160,6 @@ fn commonest_end(outcomes: [Outcome]) -> End? {
   }
 
   commonest = try counts.entry_list().min_by(entry => (-i128(entry.value), entry.key))
+  if commonest.value < 2 { return none }
   End { address: commonest.key, count: commonest.value }
 }

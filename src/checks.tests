@@ -35,12 +35,14 @@ test "a chain is rejected by the first snapshot that it fails in, and each is ta
 
 fn end_given(globals: [u64]) -> End? { judged_by([run_with(globals)]).tallies[0].commonest_end }
 
-test "the commonest end is given if no chain works, and a tie goes to the lowest" {
+test "the commonest end is given if no chain works and two agree, and a tie goes to the lowest" {
   expect end_given([0x1010, 0x1020, 0x1030, 0x1020]) == End { address: 0x1024, count: 2 }
   expect end_given([0x1020, 0x1010, 0x1010, 0x1020]) == End { address: 0x1014, count: 2 }
   expect end_given([0x1010, 0x1020, 0x1020, 0x1010]) == End { address: 0x1014, count: 2 }
-  expect end_given([0, 0, 0x1fff, 0]) == End { address: 0x2003, count: 1 }
+  expect end_given([0, 0x1fff, 0x1fff, 0]) == End { address: 0x2003, count: 2 }
 
+  expect end_given([0, 0, 0x1fff, 0]) is none
+  expect end_given([0x1010, 0x1020, 0x1030, 0x1040]) is none
   expect end_given([0x1010, 0x1010, 0x1010, 0x1000]) is none
   expect end_given([0, 0, 0x9000, 0x9000]) is none
 }
