@@ -487,6 +487,35 @@ test "a snapshot with a damaged header is searched, or refused with a reason" wi
   })
 }
 
+const utf16_reason = "it's in UTF-16. Save it as UTF-8"
+const mark_reason = "it begins with a byte-order mark. Save it without one"
+const crlf_reason = "it ends in a carriage return. Use LF line ends"
+
+test "Windows text is refused with a reason that names it" with scenarios {
+  with_snapshots(() => {
+    regions = "region 0x100 0x8 game.exe\nregion 0x200 0x8 ntdll.dll\nregion 0x2000 0x10\n"
+    header = "snapshot 1\npointer-size 4\n{regions}\n"
+    memory = concat([[0, 0x20], List.filled(30, u8(0))])
+    find = "find -s a.snap 0x2004"
+    check = "check - -s a.snap 0x2004"
+
+    write_file("a.snap", concat([header.replace("\n", "\r\n"), memory]))
+    expect run_command(find) == refusal("a.snap: line 1: {crlf_reason}")
+
+    write_file("a.snap", concat([header.replace("dll\n", "dll\r\n"), memory]))
+    expect run_command(check, "\"game.exe\", 0x0, 0x4\r\n")
+      == refusal("a.snap: line 4: {crlf_reason}")
+
+    write_file("a.snap", concat(["\u{feff}", header.replace("\n", "\r\n"), memory]))
+    expect run_command(find) == refusal("a.snap: line 1: {mark_reason}")
+
+    write_file("a.snap", concat([[0xff, 0xfe], header.bytes.flat_map(byte => [byte, 0]), memory]))
+    expect run_command(find) == refusal("a.snap: line 1: {utf16_reason}")
+    expect run_command(check, [0xfe, 0xff, 0, '#', 0, '\n'])
+      == refusal("standard input: line 1: {utf16_reason}")
+  })
+}
+
 test "a bad command line is refused" with scenarios {
   with_snapshots(() => {
     expect run_command("find") == refusal("--snapshot: at least one is needed (see --help)")
