@@ -29,6 +29,18 @@ test "any other byte-order mark is a stray character" {
   expect parse("# \u{feff}") == []
 }
 
+fn refusal_of(list: [u8]) -> (Int, Text)? {
+  _ = parse(list) catch bad { return (bad.number, bad.problem.message) }
+  none
+}
+
+test "a list that begins as UTF-16 does is refused for that, whatever follows" (rest: List<u8>) {
+  mark: [u8; 2] = each([0xff, 0xfe], [0xfe, 0xff])
+  expect refusal_of(concat([mark, rest])) == (1, "it's in UTF-16. Save it as UTF-8")
+  (start, number) = each(("\u{feff}", 1), (" ", 1), ("\n", 2))
+  expect parse(concat([start, mark, rest])) fails BadLine { number, problem: :not_a_chain }
+}
+
 test "the limits on the numbers are inclusive" {
   expect parse(`"a", 0xffffffffffff, 0x000000000000000000ffffffff`)
     == [Chain { base: "a", root: 0xffff_ffff_ffff, offsets: [0xffff_ffff] }]

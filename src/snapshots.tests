@@ -95,6 +95,56 @@ test "a header's first wrong line is the one that's blamed, whatever the memory 
   expect parse(file) fails Damaged { line: wrong + 1, problem }
 }
 
+fn refusal_of(file: [u8]) -> (Int, Text)? {
+  _ = parse(file) catch damaged { return (damaged.line, damaged.problem.message) }
+  none
+}
+
+test "what an editor hides on the first wrong line is the reason that's given" (seed: Int) {
+  var rng = random.new(seed)
+  lines = [
+    "snapshot 1",
+    "pointer-size 8",
+    "module 0x0 game",
+    "region 0x0 0x8 game",
+    "region 0x8 0x8",
+    "",
+  ]
+  typos = lines.map(_ => if rng.chance(0.1) { "?" } else { "" })
+  returns = lines.map(_ => if rng.chance(0.2) { "\r" } else { "" })
+  memory = List.filled_by(16, _ => "\r\nx".bytes[rng.below(3)])
+  plain = concat([List.filled_by(lines.size, i => "{typos[i]}{lines[i]}\n").join(""), memory])
+  file =
+    concat([List.filled_by(lines.size, i => "{typos[i]}{lines[i]}{returns[i]}\n").join(""), memory])
+
+  if returns.find("\r") is some(index) and not typos[..index].has("?") {
+    expect refusal_of(file) == (index + 1, "it ends in a carriage return. Use LF line ends")
+  } else {
+    expect refusal_of(file) == refusal_of(plain)
+      and (refusal_of(file) is none) == not typos.has("?")
+  }
+
+  expect refusal_of(concat(["\u{feff}", file]))
+    == (1, "it begins with a byte-order mark. Save it without one")
+  utf16_mark: [u8; 2] = each([0xff, 0xfe], [0xfe, 0xff])
+  expect refusal_of(concat([utf16_mark, file])) == (1, "it's in UTF-16. Save it as UTF-8")
+}
+
+test "a carriage return without a line feed, or a mark after the start, is a stray character" {
+  expect parse(
+    each("snapshot 1\r", "snapshot 1\r \n", " \u{feff}snapshot 1\n").bytes
+  ) fails Damaged { line: 1, problem: :not_a_snapshot }
+  expect parse("snapshot 1\n\u{feff}pointer-size 8\n\n".bytes) fails Damaged {
+    line: 2,
+    problem: :bad_pointer_size,
+  }
+
+  expect parse("snapshot 1\npointer-size 8\n\r".bytes) fails Damaged {
+    line: 3,
+    problem: :bad_region,
+  }
+}
+
 fn problem_after_first_region(line: Str) -> Problem? {
   _ = parse(with_regions("region 0x100 0x10 game\n{line}", 24)) catch damaged {
     expect damaged.line == 4
