@@ -36,6 +36,8 @@ SPEC.md and the tickets leave these open. Each has the answer that the program g
 12. A faster way to search never cuts short a search that the plain walk would finish with the same
     `--max-steps`, and never changes its chains or its exit code.
 13. `find` never leaves a name out of its search without saying so.
+14. A clearer reason for a refusal changes neither which snapshots and lists are accepted, nor the line
+    that's blamed.
 
 ## Other rules
 The owner has settled these four:
@@ -52,6 +54,9 @@ And the rest:
   ends more than 0x100000000 above the base that a module line gives it.
 - If a header has several mistakes, the first line that can't be read is blamed, then a module that has
   no region, and then the first region that doesn't fit its base, the other regions or the file.
+- The line that's blamed gets the first of these reasons that applies, in place of any other: the
+  snapshot or list begins with FF FE or FE FF, the snapshot begins with a UTF-8 byte-order mark, or the
+  header line ends in CRLF. A carriage return with no line feed after it is just a stray character.
 - Modules may share a base, and their regions may alternate.
 - The gaps between a module's regions cost no steps, whatever was captured in them.
 - Zero is never a pointer, even if address 0 was captured.

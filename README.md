@@ -110,8 +110,8 @@ The list is a file, or `-` for standard input, with a chain on each line. The fi
 0xffffffffffff, and up to 255 offsets follow, each at most 0xffffffff. The limits of `find`'s options
 don't apply. Spaces and tabs around the name and the numbers are ignored, and so are a carriage return
 that ends a line, empty lines and lines that begin with `#`, as well as one UTF-8 byte-order mark at the
-very start of the list. Any other line is refused by its number. A repeated chain counts once. Snapshots
-are refused as by `find`, except that they needn't share a name.
+very start of the list. Any other line is refused by its number, and so is a list in UTF-16. A repeated
+chain counts once. Snapshots are refused as by `find`, except that they needn't share a name.
 
 | Exit code of `check` | |
 |-|-|
@@ -126,6 +126,9 @@ if you've dumped two regions to data.bin and heap.bin, this makes one:
 
     printf 'snapshot 1\npointer-size 8\nregion 0x400000 0x2000 game.exe\nregion 0x7f0000 0x10000\n\n' |
       cat - data.bin heap.bin > mine.snap
+
+The text is UTF-8, with LF line ends and no byte-order mark. A snapshot in UTF-16, or with a mark or
+CRLF, is refused with a reason that says so.
 
 Pointers are little-endian, and have 4 or 8 bytes. Each region has a start and a size, which are
 multiples of the pointer size, and the regions are listed in ascending order. Give a name to each

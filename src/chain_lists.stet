@@ -11,6 +11,7 @@ const blanks = ascii_set(" \t")
 const byte_order_mark = "\u{feff}"
 
 pub table Problem  | message: Str {
+  utf16            | snapshots.Problem.utf16.message
   not_a_chain      | "expected a name in quotes, and then numbers with a comma before each"
   bad_name         | snapshots.Problem.bad_name.message
   bad_root         | "the first number must be hexadecimal, from 0x0 to 0xffffffffffff"
@@ -30,6 +31,8 @@ pub fn parse(list: [u8]) -> List<Chain> fails BadLine {
       }
     }
   }
+
+  if snapshots.is_utf16(list) { fail BadLine { number: 1, problem: :utf16 } }
 
   var listed = List<Chain>()
   for index, line in without_mark(list).split('\n') {

@@ -100,6 +100,9 @@ spec fn fits(region: Region, pointer_size: PointerSize, memory_size: Int) -> Boo
 }
 
 pub table Problem  | message: Str {
+  utf16            | "it's in UTF-16. Save it as UTF-8"
+  byte_order_mark  | "it begins with a byte-order mark. Save it without one"
+  carriage_return  | "it ends in a carriage return. Use LF line ends"
   not_a_snapshot   | "expected \"snapshot 1\""
   bad_pointer_size | "expected \"pointer-size 4\" or \"pointer-size 8\""
   bad_module       | "expected \"module 0xBASE NAME\""
@@ -130,17 +133,16 @@ pub spec fn Snapshot.is_read_from(self, file: [u8]) -> Bool {
 pub fn parse(take file: List<u8>) -> Snapshot fails Damaged {
   claim if succeeds { result.is_read_from(old file) }
 
-  if not file.starts_with("snapshot 1\n") { fail Damaged { line: 1, problem: :not_a_snapshot } }
+  // If the empty line is missing, the header's lines run on into the memory. So they're all read
+  // before any is measured against what follows them.
   (header, after_header) = file.cut_bytes("\n\n")
-  lines = header.split('\n').list()
-  pointer_size = parse_pointer_size(lines.get(1) else "")
-    else fail Damaged { line: 2, problem: :bad_pointer_size }
+  Header { pointer_size, module_lines, region_lines, last_line } = parse_header(
+    file, header,
+  ) catch damaged {
+    fail Damaged { ..damaged, problem: hidden_problem(file, damaged.line) else damaged.problem }
+  }
 
-  // If the empty line is missing, these lines run on into the memory. So they're all read before
-  // any is measured against what follows them.
-  module_lines = parse_module_lines(lines, pointer_size)
-  region_lines = parse_region_lines(lines, 2 + module_lines.size, pointer_size)
-  memory = after_header else fail Damaged { line: lines.size, problem: :bad_region }
+  memory = after_header else fail Damaged { line: last_line, problem: :bad_region }
   if first_without_region(module_lines, region_lines) is some(line) {
     fail Damaged { line, problem: :empty_module }
   }
@@ -186,9 +188,41 @@ pub fn parse(take file: List<u8>) -> Snapshot fails Damaged {
     regions.push(region)
   }
 
-  if position < memory.size { fail Damaged { line: lines.size, problem: :extra_bytes } }
+  if position < memory.size { fail Damaged { line: last_line, problem: :extra_bytes } }
   header_size = file.size - memory.size
   Snapshot { pointer_size, regions, modules, file, header_size }
+}
+
+type Header {
+  pointer_size: PointerSize,
+  module_lines: Map<Text, ModuleLine>,
+  region_lines: List<RegionLine>,
+  last_line: Int,
+}
+
+// `header` is the start of the file, up to its first empty line.
+fn parse_header(file: [u8], header: [u8]) -> Header fails Damaged {
+  if not file.starts_with("snapshot 1\n") { fail Damaged { line: 1, problem: :not_a_snapshot } }
+  lines = header.split('\n').list()
+  pointer_size = parse_pointer_size(lines.get(1) else "")
+    else fail Damaged { line: 2, problem: :bad_pointer_size }
+  module_lines = parse_module_lines(lines, pointer_size)
+  region_lines = parse_region_lines(lines, 2 + module_lines.size, pointer_size)
+  Header { pointer_size, module_lines, region_lines, last_line: lines.size }
+}
+
+// Returns what's wrong with a line that couldn't be read, if it's something that an editor hides.
+fn hidden_problem(file: [u8], line: Int) -> Problem? {
+  if is_utf16(file) { return :utf16 }
+  if file.starts_with("\u{feff}") { return :byte_order_mark }
+
+  var rest = file
+  for _ in 1..line { rest = try rest.cut('\n').1 }
+  if rest.cut('\n') is (text, some(_)) and text.ends_with("\r") { :carriage_return } else { none }
+}
+
+pub fn is_utf16(file: [u8]) -> Bool {
+  file.starts_with([0xff, 0xfe]) or file.starts_with([0xfe, 0xff])
 }
 
 // `given_base` is from the name's module line, if it has one.

@@ -162,8 +162,9 @@ test "each mistake in a region is named" {
   expect problem_after_first_region(each("region 0x114 0x8", "region 0x110 0x4")) == :unaligned
   expect problem_after_first_region("region 0xfffffffffffffff8 0x10") == :out_of_range
   expect problem_after_first_region(each("region 0x108 0x8", "region 0x0 0x8")) == :out_of_order
-  expect problem_after_first_region("region 0x110 0x8 {each("", "a\"b", "a\\", "a\r")}")
+  expect problem_after_first_region("region 0x110 0x8 {each("", "a\"b", "a\\", "a\rb")}")
     == :bad_name
+  expect problem_after_first_region("region 0x110 0x8 a\r") == :carriage_return
   expect problem_after_first_region("region 0x110 0x8 game") == :repeated_name
   expect problem_after_first_region("region 0x110 0x7000000000000000") == :missing_bytes
 }
@@ -226,8 +227,9 @@ test "each mistake in a module is named, at its line" {
   expect damage_from_module(each("module  0x200 game", "module 0x10000000000000000 game"))
     == (4, :bad_module)
   expect damage_from_module(concat(["module 0x200 game", [0xff]])) == (4, :bad_module)
-  expect damage_from_module("module 0x200 {each("", "a\"b", "a\\", "game\r", "ga\u{9b}me")}")
+  expect damage_from_module("module 0x200 {each("", "a\"b", "a\\", "ga\rme", "ga\u{9b}me")}")
     == (4, :bad_name)
+  expect damage_from_module("module 0x200 game\r") == (4, :carriage_return)
   expect damage_from_module("module 0x1fc game") == (4, :unaligned_base)
   expect damage_from_module("module {each("0x0", "0x8")} engine") == (4, :repeated_module)
   expect damage_from_module("module 0x200 {each("Game", "game ")}") == (4, :empty_module)
