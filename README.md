@@ -32,7 +32,7 @@ negative. So a path through a packed structure, or one that steps backward, isn'
 | `-d`, `--max-depth N` | 5 | The most pointers in a chain, up to 255 |
 | `-o`, `--max-offset HEX` | 0x1000 | The most that's added to a pointer, up to 0xffffffff |
 | `-n`, `--max-chains N` | 20 | Stop at this many of the best chains, and say that there may be more |
-| `--max-steps N` | 500000000 | Give up after this much work on comparing the snapshots, which takes 10 to 40 seconds. The backward search isn't counted |
+| `--max-steps N` | 500000000 | Give up after this much work on comparing the snapshots. [How long that takes](#how-long-a-search-takes) varies |
 | `--fold` | | Print copies from adjacent pointers as one line, as described below |
 
 | Exit code of `find` | |
@@ -43,6 +43,26 @@ negative. So a path through a packed structure, or one that steps backward, isn'
 | 3 | The search was cut short, and standard error says at what depth. What's printed is valid, and no chain below that depth is missing |
 | 101 | It stopped at a bug of its own |
 | 102 | It ran out of memory |
+
+## How long a search takes
+`--max-steps` limits work and not time. A step tests 64 words, or follows one pointer, in all the
+snapshots. So a step takes longer with each snapshot that you add, and following a pointer takes longer
+than passing over words that lead nowhere. Here's how long the default took to run out on a four-core
+machine, with snapshots from `simulate`:
+
+| Seeds | Options | Gave up after |
+|-|-|-|
+| 1 and 2 | `-o 0x100000 -n 1000000` | 7 seconds |
+| 1 to 10 | `-d 12 -n 100000` | 33 seconds |
+| 1 to 20 | `-d 12 -n 100000` | 41 seconds |
+| 1 to 40 | `-d 12 -n 100000` | about 70 seconds |
+
+Reading the snapshots and searching backward in them aren't counted, and grow with their size and with
+`--max-depth`. A search that keeps meeting better chains may start over, and take up to twice its steps.
+
+Saving a million chains usually takes 2 to 3 seconds, in whichever order a table of globals lists its
+pointers. A long table deep in the chains can cost a step for each pointer every time that the search
+comes to it, so with thousands of pointers and a large `--max-offset`, the steps may run out.
 
 ## Fold the copies of a route
 Chains with the same name, and the same offsets after the first number, are copies. An array of globals
