@@ -3,11 +3,6 @@
 ## Open questions
 SPEC.md and the tickets leave these open. Each has the answer that the program gives today.
 
-- **Should `--fold` join copies that have a gap between them?** The ticket joins all the copies of a
-  route, and also says that any pointer in the range will do. With copies at 0x100 and 0x110 and a null
-  at 0x108, `0x100..0x110` would offer a chain that doesn't work, against rule 1. So a range ends at a
-  gap, and the next copy starts a new line. Pointers that are evenly spaced but not adjacent, as in an
-  array of structures, therefore don't fold. That would need a notation that gives the stride.
 - **What does a snapshot look like?** No format is given, so the program has its own: a few lines of
   text that list the regions of memory, and then their raw bytes.
 - **What's a fixed global?** Anything in a region that the snapshot gives a name. The region may
@@ -40,13 +35,14 @@ SPEC.md and the tickets leave these open. Each has the answer that the program g
     that's blamed.
 
 ## Other rules
-The owner has settled these four:
+The owner has settled these five:
 - `--max-steps` counts only the work of comparing the snapshots, and not that of indexing each one and
   searching backward in it. Only `--max-depth` limits that.
 - A pointer is stored at a multiple of its size, and an offset is never negative. A pointer may point
   at any byte, and the marked value may be at any byte.
 - A chain may loop, by passing through the same object twice.
 - A region can't include the very last byte of the 64-bit address space.
+- A folded range ends at a gap, and there's no notation for a stride.
 
 And the rest:
 - A module line is refused if it's malformed, comes after a region, repeats a name, has no region, or
