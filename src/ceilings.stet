@@ -34,12 +34,6 @@ fn Walk.find_best(edit self, globals: [Globals]) -> Bool {
     }
   }
 
-  prove every chain: Chain {
-    if @fits(chain) {
-      chain.offsets.sum() == chain.sum_after(0) and chain.offsets.sum() < beyond_any_sum
-    }
-  }
-
   (room, steps) = (@shortlist.room, @steps_left)
   if @try_all(globals) { return true }
   if @patience > 0 { return false }

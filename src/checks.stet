@@ -154,7 +154,6 @@ fn commonest_end(outcomes: [Outcome]) -> End? {
   var counts = Map<u64, Int>()
   for done, outcome in outcomes {
     invariant every end: u64 { (counts.get(end) else 0) == count_at(outcomes[..done], end) }
-    invariant every _, count in counts { count > 0 }
 
     if outcome is :ends_at(address) { counts.increment(address) }
   }

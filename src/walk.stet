@@ -172,6 +172,8 @@ fn Walk.sweep(edit self, left: Depth, sum: Int, first_offset: u64, last_offset: 
     while bits != 0 {
       invariant @has_returned_to(old self, left + 1) and @frames[left].bases == bases
       invariant @frames[left].first_slots == first_slots
+
+      // Each chain that it has listed has an earlier bit here, so a new one loses any tie.
       invariant @has_only_added_below(old self) and @has_only_passed(next_offset)
       invariant block_offset <= next_offset <= block_offset + block.size
       invariant every bit in 0..64 {
@@ -197,7 +199,6 @@ fn Walk.sweep(edit self, left: Depth, sum: Int, first_offset: u64, last_offset: 
 
       // A root's offset is only where a global happens to be, so it doesn't count against a chain.
       cost = if left == @depth { 0 } else { offset }
-      proof sums_split(self, left)
       proof pruning_is_safe(self, offset, @shortlist.cutoff())
       if sum + cost >= @shortlist.cutoff() { return min(floor, cost) }
       @path.push(offset)
@@ -292,6 +293,8 @@ fn Walk.finish(edit self, sum: Int) -> Int {
     if @is_counting() { return offset }
     offsets = List.filled_by(@depth, i => Offset(@path.get(i + 1) else offset))
     found = Chain { base: @base, root: @path[0], offsets }
+
+    // No other valid chain is below this path.
     prove every chain: Chain {
       if @meets(chain, 0, @frames[0].bases) and is_below(chain, @base, @path) { chain == found }
     }

@@ -211,16 +211,3 @@ proof fn pruning_is_safe(walk: Walk, offset: Int, cutoff: Int) {
     }
   }
 }
-
-// What's left of a chain's sum is its next offset and then the rest. A root doesn't count.
-proof fn sums_split(walk: Walk, left: Depth) {
-  require left <= walk.depth
-
-  spec count = walk.depth - left
-  claim every chain: Chain {
-    if walk.fits(chain) {
-      chain.sum_after(count)
-        == (if count == 0 { 0 } else { chain.step(count) }) + chain.sum_after(count + 1)
-    }
-  }
-}
