@@ -29,7 +29,7 @@ SPEC.md and the tickets leave these open. Each has the answer that the program g
 10. No list crashes the command, and every reason that's given for a rejected chain is true.
 11. Folding loses no chain, and changes neither the exit code nor standard error.
 12. A faster way to search never cuts short a search that the plain walk would finish with the same
-    `--max-steps`, and never changes its chains or its exit code.
+    `--max-steps`, never changes its chains or its exit code, and slows no ordinary search.
 13. `find` never leaves a name out of its search without saying so.
 14. A clearer reason for a refusal changes neither which snapshots and lists are accepted, nor the line
     that's blamed.
