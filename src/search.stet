@@ -195,6 +195,9 @@ fn propose(runs: [Run], limits: Limits, patience: Count) -> Findings {
 
     if chains.size >= limits.max_chains { break }
     trails.parallel_each((i, edit trail) => trail.deepen(runs[i]))
+
+    // Each trail has gained a whole level. Without this step, the proof needs a long search.
+    prove are_whole(trails, runs, limits.max_offset, depth)
     if trails.any(trail => trail.level(depth).is_empty()) {
       // A deeper chain would need a slot in that level, so none is missed.
       proof none_is_this_deep(trails, runs, limits.max_offset, depth)
