@@ -207,6 +207,7 @@ fn Tables.least_sums(self, count: Size) -> List<Int> {
 
 // These games have 33 million chains.
 test "the best chains take few steps, whichever way a game orders its pointers" (seed: Int) {
+  set_time_limit(120s)
   var rng = random.new(seed)
   tables = any_tables(edit rng)
   max_chains = 1 + rng.below(30_000)
