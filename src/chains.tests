@@ -1,4 +1,4 @@
-import ./sketches { Area, Sketch, small_game }
+import ./sketches { Sketch, small_game }
 
 fn from_game(root: Size, offsets: [Offset]) -> Chain { Chain { base: "game", root, offsets } }
 
@@ -23,16 +23,13 @@ test "a chain starts inside globals that the snapshot has" {
 }
 
 test "a chain counts from its module's base, and starts inside one of that module's regions" {
-  snapshot = Sketch {
-    bases: Map.of_pairs([("game", u64(0x100))]),
-    areas: [
-      Area { start: 0x110, size: 8, name: "game" },
-      Area { start: 0x118, size: 8 },
-      Area { start: 0x120, size: 8, name: "other" },
-      Area { start: 0x130, size: 8, name: "game" },
-    ],
-    words: Map(),
-  }.snapshot()
+  snapshot = Sketch(8)
+    .module(0x100, "game")
+    .region(0x110, 8, "game")
+    .region(0x118, 8)
+    .region(0x120, 8, "other")
+    .region(0x130, 8, "game")
+    .snapshot()
 
   for root in 0..0x40 {
     is_inside = 0x10 <= root < 0x18 or 0x30 <= root < 0x38
@@ -55,11 +52,7 @@ test "an unaligned word isn't a pointer" {
 
 test "null isn't a pointer, and an address doesn't wrap around" {
   top: u64 = 0xffff_ffff_ffff_ff00
-  sketch = Sketch {
-    areas: [Area { start: 0, size: 0x100, name: "game" }, Area { start: top, size: 8 }],
-    words: Map.of_pairs([(u64(8), top)]),
-  }
-
+  sketch = Sketch(8).region(0, 0x100, "game", words: [0, top]).region(top, 8)
   expect from_game(0, [8]).follow(sketch.snapshot()) == :bad_pointer(1, 0, :null)
   expect from_game(8, [0]).follow(sketch.snapshot()) == :ends_at(top)
   expect from_game(8, [0xff]).follow(sketch.snapshot()) == :ends_at(0xffff_ffff_ffff_ffff)
@@ -68,11 +61,7 @@ test "null isn't a pointer, and an address doesn't wrap around" {
 
 test "the first thing that goes wrong is the outcome" {
   top: u64 = 0xffff_ffff_ffff_ff00
-  snapshot = Sketch {
-    areas: [Area { start: top, size: 0x10, name: "game" }],
-    words: Map.of_pairs([(top, top)]),
-  }.snapshot()
-
+  snapshot = Sketch(8).region(top, 0x10, "game", words: [top]).snapshot()
   expect from_game(0xffff_ffff_ffff, [0]).follow(snapshot) == :outside_module
   expect from_game(0, [0x11, 0]).follow(snapshot) == :bad_pointer(2, top + 0x11, :unaligned)
   expect from_game(0, [0, 0x100, 0]).follow(snapshot) == :overflow(2)

@@ -1,17 +1,19 @@
 // These tests run the real main on a simulated machine.
 import random
-import server/scenarios { CommandResult, run_command, start_command, write_file }
+import server/scenarios { CommandResult, read_file_bytes, run_command, start_command, write_file }
 import ./model
-import ./sketches { Area, Sketch, small_game }
+import ./sketches { Sketch, small_game }
 
 // In the snapshot `a` the value is at 0x1804, and in `b` it's at 0x1404.
 fn with_snapshots(scene: fn()) {
   scenarios.run(main, autostart: false, () => {
-    write_file("a", small_game([(0x100, 0x1000), (0x1010, 0x1800), (0x108, 0x17f0)]).file())
-    write_file("b", small_game([(0x100, 0x1c00), (0x1c10, 0x1400), (0x108, 0x13e0)]).file())
+    write_game("a", small_game([(0x100, 0x1000), (0x1010, 0x1800), (0x108, 0x17f0)]))
+    write_game("b", small_game([(0x100, 0x1c00), (0x1c10, 0x1400), (0x108, 0x13e0)]))
     scene()
   })
 }
+
+fn write_game(file: Str, game: Sketch) { write_file(file, game.file()) }
 
 const lucky_line = "\"game\", 0x8, 0x14\n"
 const stable_line = "\"game\", 0x0, 0x10, 0x4\n"
@@ -40,7 +42,7 @@ test "every snapshot counts, however many there are" with scenarios {
         (u64(0x100 + global * 8), if global == number { object + 8 } else { object })
       })
 
-      write_file("{number}.snap", small_game(words).file())
+      write_game("{number}.snap", small_game(words))
       command.add(" -s {number}.snap {hex.format(object + 4)}")
     }
 
@@ -65,7 +67,7 @@ test "it prints just what a slow model finds in random games" (seed: Int) with s
     if each(false, true) { samples = model.cut_up(samples, edit rng) }
     var command = "find -n 1000000 -d {max_depth} -o {hex.format(u64(max_offset))}"
     for number, sample in samples {
-      write_file("{number}.snap", sample.sketch.file())
+      write_game("{number}.snap", sample.sketch)
       command.add(" -s {number}.snap {hex.format(sample.marked)}")
     }
 
@@ -93,10 +95,7 @@ test "the limits are those in README.md, unless others are given" with scenarios
     expect run_command("find -s a 0x1000 -s a 0x1001 -d 255 -o 0xffffffff").stderr
       == "{none_exist} 255 and offset 0xffffffff\n"
 
-    write_file(
-      "many",
-      small_game(List.filled_by(32, i => (u64(0x100 + i * 8), u64(0x1000)))).file(),
-    )
+    write_game("many", small_game(List.filled_by(32, i => (u64(0x100 + i * 8), u64(0x1000)))))
     expect run_command("find -s many 0x1000").stdout.lines().size == 20
   })
 }
@@ -146,10 +145,9 @@ test "it says that it was cut short, even if the chains couldn't all be written"
 
 test "a snapshot that can't be used is refused by name" with scenarios {
   with_snapshots(() => {
-    globals = Area { start: 0, size: 8, name: "game" }
     write_file("short", "snapshot 1\npointer-size 8\nregion 0x0 0x8\n\n1234567")
-    write_file("narrow", Sketch { areas: [globals], words: Map(), pointer_bytes: 4 }.file())
-    write_file("unnamed", Sketch { areas: [Area { ..globals, name: "" }], words: Map() }.file())
+    write_game("narrow", Sketch(4).region(0, 8, "game"))
+    write_game("unnamed", Sketch(8).region(0, 8))
 
     expect run_command("find -s x 0x0") == refusal("x: no such file or folder")
     expect run_command("find -s short 0x0")
@@ -164,23 +162,18 @@ test "a snapshot that can't be used is refused by name" with scenarios {
 }
 
 // Each name has one global, which points 4 bytes below the value at 0x2004.
-fn write_globals(file: Str, names: [Str]) {
-  globals = List.filled_by(names.size, i => {
-    Area { start: u64(0x100 + i * 0x10), size: 4, name: names[i] }
-  })
-
-  sketch = Sketch {
-    areas: globals + [Area { start: 0x2000, size: 8 }],
-    words: Map.of(globals, area => (area.start, u64(0x2000))),
-    pointer_bytes: 4,
+fn game_with_names(names: [Text]) -> Sketch {
+  var game = Sketch(4)
+  for i, name in names {
+    game = game.region(u64(0x100 + i * 0x10), 4, name, words: [0x2000])
   }
 
-  write_file(file, sketch.file())
+  game.region(0x2000, 8)
 }
 
 test "a name with a control character never gets to the terminal" with scenarios {
   with_snapshots(() => {
-    write_globals("a.snap", ["ga\u{9b}me"])
+    write_game("a.snap", game_with_names(["ga\u{9b}me"]))
     expect run_command("find -s a.snap 0x2004") == refusal(
       "a.snap: line 3: a name can't be empty, or have a quote, a backslash or a control character"
     )
@@ -189,7 +182,7 @@ test "a name with a control character never gets to the terminal" with scenarios
 
 test "a name needn't be ASCII" with scenarios {
   with_snapshots(() => {
-    write_globals("a.snap", ["ゲーム.exe"])
+    write_game("a.snap", game_with_names(["ゲーム.exe"]))
     expect run_command("find -s a.snap 0x2004")
       == CommandResult { stdout: "\"ゲーム.exe\", 0x0, 0x4\n" }
   })
@@ -203,9 +196,9 @@ fn no_name_in_common(file: Str) -> CommandResult {
 
 test "the first file that leaves no name in common is refused" with scenarios {
   with_snapshots(() => {
-    write_globals("a.snap", ["game.exe", "engine.dll"])
-    write_globals("b.snap", ["game.exe"])
-    write_globals("c.snap", ["Game.exe", "engine.dll"])
+    write_game("a.snap", game_with_names(["game.exe", "engine.dll"]))
+    write_game("b.snap", game_with_names(["game.exe"]))
+    write_game("c.snap", game_with_names(["Game.exe", "engine.dll"]))
     (a, b, c) = ("-s a.snap 0x2004", "-s b.snap 0x2004", "-s c.snap 0x2004")
 
     expect run_command("find {a} {b} {c}") == no_name_in_common("c.snap")
@@ -222,9 +215,9 @@ test "the first file that leaves no name in common is refused" with scenarios {
 
 test "any other refusal comes before that of having no name in common" with scenarios {
   with_snapshots(() => {
-    write_globals("misspelled", ["Game"])
-    write_globals("right", ["game"])
-    write_globals("unnamed", [])
+    write_game("misspelled", game_with_names(["Game"]))
+    write_game("right", game_with_names(["game"]))
+    write_game("unnamed", Sketch(4).region(0x2000, 8))
     find = "find -s right 0x2004 -s misspelled 0x2004"
 
     expect run_command(find) == no_name_in_common("misspelled")
@@ -248,8 +241,8 @@ test "a misspelled module is pointed out, before any other notice" with scenario
       ("a.snap", "game.exe", u64(0x2000)),
       ("b.snap", "Game.exe", 0x3000),
     ] {
-      areas: List<(u64, u64, Str)> = [(0x100, 8, name), (0x200, 8, "ntdll.dll"), (heap, 0x10, "")]
-      write_file(file, narrow_game(none, areas, [(0x100, heap)]))
+      globals = Sketch(4).region(0x100, 8, name, words: [heap]).region(0x200, 8, "ntdll.dll")
+      write_game(file, globals.region(heap, 0x10))
     }
 
     expect run_command("find -s a.snap 0x2004 -s b.snap 0x3004") == CommandResult {
@@ -263,35 +256,24 @@ test "a misspelled module is pointed out, before any other notice" with scenario
 test "a name that isn't searched is listed once, however many regions and snapshots have it"
     with scenarios {
   with_snapshots(() => {
-    a = Sketch {
-      bases: Map.of_pairs([("z.dll", u64(0x200))]),
-      areas: [
-        Area { start: 0x100, size: 8, name: "game" },
-        Area { start: 0x200, size: 4, name: "z.dll" },
-        Area { start: 0x300, size: 4, name: "z.dll" },
-        Area { start: 0x2000, size: 0x10 },
-      ],
-      words: Map.of([u64(0x100), 0x104, 0x200], at => (at, u64(0x2000))),
-      pointer_bytes: 4,
-    }
+    a = Sketch(4)
+      .module(0x200, "z.dll")
+      .region(0x100, 8, "game", words: [0x2000, 0x2000])
+      .region(0x200, 4, "z.dll", words: [0x2000])
+      .region(0x300, 4, "z.dll")
+      .region(0x2000, 0x10)
+    b = Sketch(4)
+      .region(0x100, 8, "game", words: [0x3000, 0x3000])
+      .region(0x200, 4, "z.dll", words: [0x3000])
+      .region(0x3000, 0x10)
+    c = Sketch(4)
+      .region(0x100, 8, "game", words: [0x4000, 0x4000])
+      .region(0x200, 4, "overlay.dll")
+      .region(0x4000, 0x10)
 
-    write_file("a.snap", a.file())
-    write_file(
-      "b.snap",
-      narrow_game(
-        none,
-        [(0x100, 8, "game"), (0x200, 4, "z.dll"), (0x3000, 0x10, "")],
-        [(0x100, 0x3000), (0x104, 0x3000), (0x200, 0x3000)],
-      ),
-    )
-    write_file(
-      "c.snap",
-      narrow_game(
-        none,
-        [(0x100, 8, "game"), (0x200, 4, "overlay.dll"), (0x4000, 0x10, "")],
-        [(0x100, 0x4000), (0x104, 0x4000)],
-      ),
-    )
+    write_game("a.snap", a)
+    write_game("b.snap", b)
+    write_game("c.snap", c)
     expect run_command("find -s a.snap 0x2004 -s b.snap 0x3004 -s c.snap 0x4004 --fold")
       == CommandResult {
         stdout: "\"game\", 0x0..0x4, 0x4\n",
@@ -314,7 +296,7 @@ test "each name is either searched or listed, however the search ends" (seed: In
     games = List.filled_by(1 + rng.below(4), _ => any_names(edit rng))
     var marks = ""
     for number, names in games {
-      write_globals("{number}.snap", names.map(name => name[..]))
+      write_game("{number}.snap", game_with_names(names))
       marks.add(" -s {number}.snap 0x2004")
     }
 
@@ -324,10 +306,7 @@ test "each name is either searched or listed, however the search ends" (seed: In
     notice = if skipped.is_empty() { "" } else { not_searched(listed) }
 
     // The same search, of just the first snapshot's shared names, has only the other notices.
-    write_globals(
-      "shared.snap",
-      games[0].filter(name => not skipped.has(name)).map(name => name[..]),
-    )
+    write_game("shared.snap", game_with_names(games[0].filter(name => not skipped.has(name))))
     limits = each("", "-n 1", "-o 0x0", "--max-steps 1")
     is_output_lost = each(false, true)
     expect errors_of("find{marks} {limits}", is_output_lost)
@@ -347,67 +326,42 @@ fn errors_of(command: Str, is_output_lost: Bool) -> Text {
 
 test "the first number counts from the module's base" with scenarios {
   with_snapshots(() => {
-    a = Sketch {
-      bases: Map.of_pairs([("game", u64(0x10000))]),
-      areas: [
-        Area { start: 0x14000, size: 0x10, name: "game" },
-        Area { start: 0x20000, size: 0x10 },
-      ],
-      words: Map.of_pairs([(u64(0x14008), u64(0x20000))]),
-    }
+    a = Sketch(8)
+      .module(0x10000, "game")
+      .region(0x14000, 0x10, "game", words: [0, 0x20000])
+      .region(0x20000, 0x10)
+    b = Sketch(8)
+      .module(0x30000, "game")
+      .region(0x1000, 0x10)
+      .region(0x34000, 0x10, "game", words: [0, 0x1000])
 
-    b = Sketch {
-      bases: Map.of_pairs([("game", u64(0x30000))]),
-      areas: [
-        Area { start: 0x1000, size: 0x10 },
-        Area { start: 0x34000, size: 0x10, name: "game" },
-      ],
-      words: Map.of_pairs([(u64(0x34008), u64(0x1000))]),
-    }
-
-    write_file("a.snap", a.file())
-    write_file("b.snap", b.file())
+    write_game("a.snap", a)
+    write_game("b.snap", b)
     expect run_command("find -s a.snap 0x20004 -s b.snap 0x1004")
       == CommandResult { stdout: "\"game\", 0x4008, 0x4\n" }
   })
-}
-
-// A sketch with 4-byte pointers. Each area is a start, a size and a name.
-fn narrow_game(base: u64?, areas: [(u64, u64, Str)], words: [(u64, u64)]) -> List<u8> {
-  var sketch = Sketch {
-    areas: areas.map(((start, size, name)) => Area { start, size, name }),
-    words: Map.of_pairs(words),
-    pointer_bytes: 4,
-  }
-
-  if base is some(address) { sketch.bases["game"] = address }
-  sketch.file()
 }
 
 // The pointer at 0x200 above the base works in both, but in `a` it isn't in one of the game's
 // regions.
 test "snapshots may cut a module into different regions" with scenarios {
   with_snapshots(() => {
-    a = narrow_game(
-      0x1000,
-      [
-        (0x1100, 8, "game"),
-        (0x1108, 8, "game"),
-        (0x1200, 4, ""),
-        (0x2000, 0x10, ""),
-        (0x7000_1000, 4, "game"),
-      ],
-      [(0x1104, 0x2000), (0x1108, 0x2000), (0x1200, 0x2000), (0x7000_1000, 0x2000)],
-    )
+    a = Sketch(4)
+      .module(0x1000, "game")
+      .region(0x1100, 8, "game", words: [0, 0x2000])
+      .region(0x1108, 8, "game", words: [0x2000])
+      .region(0x1200, 4, words: [0x2000])
+      .region(0x2000, 0x10)
+      .region(0x7000_1000, 4, "game", words: [0x2000])
+    b = Sketch(4)
+      .module(0x3000, "game")
+      .region(0x100, 0x10)
+      .region(0x3100, 0x10, "game", words: [0, 0x100, 0x100])
+      .region(0x3200, 4, "game", words: [0x100])
+      .region(0x7000_3000, 4, "game", words: [0x100])
 
-    b = narrow_game(
-      0x3000,
-      [(0x100, 0x10, ""), (0x3100, 0x10, "game"), (0x3200, 4, "game"), (0x7000_3000, 4, "game")],
-      [(0x3104, 0x100), (0x3108, 0x100), (0x3200, 0x100), (0x7000_3000, 0x100)],
-    )
-
-    write_file("a.snap", a)
-    write_file("b.snap", b)
+    write_game("a.snap", a)
+    write_game("b.snap", b)
     marks = each("-s a.snap 0x2008 -s b.snap 0x108", "-s b.snap 0x108 -s a.snap 0x2008")
     expect run_command("find {marks}") == CommandResult {
       stdout: "\"game\", 0x104, 0x8\n\"game\", 0x108, 0x8\n\"game\", 0x70000000, 0x8\n",
@@ -417,11 +371,10 @@ test "snapshots may cut a module into different regions" with scenarios {
 
 test "a snapshot with a module line can be compared with one without" with scenarios {
   with_snapshots(() => {
-    write_file("a.snap", narrow_game(0x1000, [(0x1010, 8, "game")], [(0x1010, 0x1010)]))
-    write_file(
-      "b.snap",
-      narrow_game(none, [(0x5000, 0x18, "game")], [(0x5000, 0x5010), (0x5010, 0x5010)]),
-    )
+    write_game("a.snap", Sketch(4)
+      .module(0x1000, "game")
+      .region(0x1010, 8, "game", words: [0x1010]))
+    write_game("b.snap", Sketch(4).region(0x5000, 0x18, "game", words: [0x5010, 0, 0, 0, 0x5010]))
     marks = each("-s a.snap 0x1014 -s b.snap 0x5014", "-s b.snap 0x5014 -s a.snap 0x1014")
     expect run_command("find {marks} -d 1")
       == CommandResult { stdout: "\"game\", 0x14\n\"game\", 0x10, 0x4\n" }
@@ -430,18 +383,13 @@ test "a snapshot with a module line can be compared with one without" with scena
 
 test "the best chains may start at the end of a table" with scenarios {
   with_snapshots(() => {
-    areas: List<(u64, u64, Str)> = [
-      (0x100, 0x10, "game"),
-      (0x10000, 0x2c, ""),
-      (0x20000, 0xc, ""),
-      (0x30000, 8, ""),
-    ]
-    var words = List.filled_by(4, i => (u64(0x100 + i * 4), u64(0x10000 + i * 8)))
-    for i in 0..3 {
-      words.extend([(u64(0x10020 + i * 4), 0x20000), (u64(0x20000 + i * 4), 0x30000)])
-    }
+    game = Sketch(4)
+      .region(0x100, 0x10, "game", words: [0x10000, 0x10008, 0x10010, 0x10018])
+      .region(0x10000, 0x2c, words: List.filled(8, u64(0)) + List.filled(3, u64(0x20000)))
+      .region(0x20000, 0xc, words: [0x30000, 0x30000, 0x30000])
+      .region(0x30000, 8)
 
-    write_file("a.snap", narrow_game(none, areas, words))
+    write_game("a.snap", game)
     expect run_command("find -s a.snap 0x30004 -n 5") == CommandResult {
       stdout: text_of([
         `"game", 0xc, 0x8, 0x0, 0x4`,
@@ -457,10 +405,10 @@ test "the best chains may start at the end of a table" with scenarios {
 
 test "a region below its base is refused at its line" with scenarios {
   with_snapshots(() => {
-    write_file(
-      "a.snap",
-      narrow_game(0x104, [(0x100, 8, "game"), (0x2000, 8, "")], [(0x104, 0x2000)]),
-    )
+    game =
+      Sketch(4).module(0x104, "game").region(0x100, 8, "game", words: [0, 0x2000]).region(0x2000, 8)
+
+    write_game("a.snap", game)
     expect run_command("find -s a.snap 0x2004")
       == refusal("a.snap: line 4: the region starts below its module's base")
   })
@@ -470,7 +418,7 @@ test "a region below its base is refused at its line" with scenarios {
 test "a snapshot with a damaged header is searched, or refused with a reason" with scenarios {
   with_snapshots(() => {
     var sketch = small_game([(0x100, 0x1000), (0x1010, 0x1800)])
-    if each(false, true) { sketch.bases["game"] = 0x100 }
+    if each(false, true) { sketch = sketch.module(0x100, "game") }
     file = sketch.file()
     header_size = file.size - 0x1100
     byte = each(u8('0'), '4', 'f', ' ', '\n', 0xff)
@@ -537,14 +485,17 @@ fn text_of(lines: [Str]) -> Text { lines.map(line => "{line}\n").join("") }
 // The value is at 0x2014 in a.snap, and at 0x3004 in b.snap. Each has a module line.
 fn with_saved_chains(scene: fn()) {
   with_snapshots(() => {
-    a = narrow_game(
-      0x1000,
-      [(0x1100, 0x10, "game"), (0x2000, 0x20, "")],
-      [(0x1100, 0x2000), (0x1104, 0x2010), (0x1108, 0x2010), (0x110c, 0x7000), (0x2004, 0x2010)],
-    )
+    a = Sketch(4)
+      .module(0x1000, "game")
+      .region(0x1100, 0x10, "game", words: [0x2000, 0x2010, 0x2010, 0x7000])
+      .region(0x2000, 0x20, words: [0, 0x2010])
+    b = Sketch(4)
+      .module(0x5000, "game")
+      .region(0x3000, 0x20, words: [0, 0, 0, 0, 0, 0x3000])
+      .region(0x5100, 0x10, "game", words: [0x3010, 0x3000, 0x3010])
 
-    write_file("a.snap", a)
-    write_file("b.snap", later_game("game").file())
+    write_game("a.snap", a)
+    write_game("b.snap", b)
     saved = [
       `"game", 0x104, 0x4`,
       `"game", 0x108, 0x4`,
@@ -557,14 +508,10 @@ fn with_saved_chains(scene: fn()) {
   })
 }
 
-fn later_game(name: Text) -> Sketch {
-  words: List<(u64, u64)> = [(0x3014, 0x3000), (0x5100, 0x3010), (0x5104, 0x3000), (0x5108, 0x3010)]
-  Sketch {
-    bases: Map.of_pairs([(name, u64(0x5000))]),
-    areas: [Area { start: 0x3000, size: 0x20 }, Area { start: 0x5100, size: 0x10, name }],
-    words: Map.of_pairs(words),
-    pointer_bytes: 4,
-  }
+// The file without its last word.
+fn truncated(file: Str) -> List<u8> {
+  bytes = read_file_bytes(file) else panic("there's no such file")
+  bytes[..bytes.size - 4]
 }
 
 test "check prints the saved chains that still work" with scenarios {
@@ -578,16 +525,12 @@ test "check prints the saved chains that still work" with scenarios {
 
 test "check reads standard input, and prints each chain once, as find would" with scenarios {
   with_snapshots(() => {
-    sketch = Sketch {
-      areas: [
-        Area { start: 0x100, size: 0x10, name: "a, #b" },
-        Area { start: 0x200, size: 0x10, name: "Z" },
-        Area { start: 0x2000, size: 0x10 },
-      ],
-      words: Map.of_pairs([(u64(0x100), u64(0x2008)), (0x108, 0x2000), (0x208, 0x2000)]),
-    }
+    game = Sketch(8)
+      .region(0x100, 0x10, "a, #b", words: [0x2008, 0x2000])
+      .region(0x200, 0x10, "Z", words: [0, 0x2000])
+      .region(0x2000, 0x10)
 
-    write_file("a.snap", sketch.file())
+    write_game("a.snap", game)
     input = "# my timer\r\n\r\n  \"a, #b\",0x08 ,\t0xC \r\n\"Z\", 0x8, 0xc\n\t# \"Z\", 0x0\n"
       + "\"a, #b\", 0x8, 0xc\n\"a, #b\", 0x0, 0x4"
     expect run_command("check - -s a.snap 0x200c", input) == CommandResult {
@@ -612,10 +555,10 @@ test "check points out a mistyped address" with scenarios {
 // The first two globals point to different objects in a.snap, and to the same one in b.snap.
 fn with_scattered_ends(scene: fn()) {
   with_snapshots(() => {
-    a_words: List<(u64, u64)> = [(0x100, 0x2000), (0x104, 0x2010)]
-    b_words: List<(u64, u64)> = [(0x100, 0x3010), (0x104, 0x3010), (0x108, 0x3000)]
-    write_file("a.snap", narrow_game(none, [(0x100, 0xc, "game"), (0x2000, 0x20, "")], a_words))
-    write_file("b.snap", narrow_game(none, [(0x100, 0xc, "game"), (0x3000, 0x20, "")], b_words))
+    a = Sketch(4).region(0x100, 0xc, "game", words: [0x2000, 0x2010]).region(0x2000, 0x20)
+    b = Sketch(4).region(0x100, 0xc, "game", words: [0x3010, 0x3010, 0x3000]).region(0x3000, 0x20)
+    write_game("a.snap", a)
+    write_game("b.snap", b)
     scene()
   })
 }
@@ -646,8 +589,12 @@ test "the commonest end is only given where two chains agree" with scenarios {
 
 test "the limits of find don't apply to check" with scenarios {
   with_snapshots(() => {
-    areas: List<(u64, u64, Str)> = [(0x100, 4, "game"), (0x2000, 4, ""), (0x4000, 8, "lib")]
-    write_file("a.snap", narrow_game(none, areas, [(0x100, 0x2000), (0x2000, 0x2000)]))
+    game = Sketch(4)
+      .region(0x100, 4, "game", words: [0x2000])
+      .region(0x2000, 4, words: [0x2000])
+      .region(0x4000, 8, "lib")
+
+    write_game("a.snap", game)
     deepest = `"game", 0x0` + ", 0x0".repeat(254) + ", 0x2005"
     write_file("saved.txt", text_of([deepest, `"game", 0x0, 0x2005`, `"lib", 0x5`]))
     expect run_command("check saved.txt -s a.snap 0x4005") == CommandResult {
@@ -678,9 +625,8 @@ test "a list is refused by its name and line, before any snapshot is" with scena
 
 test "check refuses a snapshot as find does, even if no chain is left" with scenarios {
   with_saved_chains(() => {
-    file = later_game("game").file()
-    write_file("short", file[..file.size - 4])
-    write_globals("unnamed", [])
+    write_file("short", truncated("b.snap"))
+    write_game("unnamed", Sketch(4).region(0x2000, 8))
     list = each("", `"game", 0x10c, 0x4`, `"game", 0x104, 0x4`)
     for bad in ["x 0x0", "short 0x3004", "b.snap 0x2014", "unnamed 0x2004", "a 0x1804"] {
       marks = "-s a.snap 0x2014 -s b.snap 0x3004 -s {bad} -s y 0x0"
@@ -743,7 +689,12 @@ test "--explain says why each chain fails, and prints a valid list" with scenari
 test "snapshots needn't share a name to be checked, and comments don't count as chains"
     with scenarios {
   with_saved_chains(() => {
-    write_file("b.snap", later_game("Game").file())
+    misspelled = Sketch(4)
+      .module(0x5000, "Game")
+      .region(0x3000, 0x20, words: [0, 0, 0, 0, 0, 0x3000])
+      .region(0x5100, 0x10, "Game", words: [0x3010, 0x3000, 0x3010])
+
+    write_game("b.snap", misspelled)
     command = "check - -s b.snap 0x3004 -s a.snap 0x2014 --explain"
     expect run_command(command, `"game", 0x104, 0x4`) == CommandResult {
       exit_code: 1,
@@ -756,8 +707,7 @@ test "snapshots needn't share a name to be checked, and comments don't count as 
 test "--explain names the offset that overflows" with scenarios {
   with_snapshots(() => {
     top: u64 = 0xffff_ffff_ffff_ff00
-    areas: List<Area> = [Area { start: top, size: 8, name: "game" }]
-    write_file("top", Sketch { areas, words: Map.of_pairs([(top, top)]) }.file())
+    write_game("top", Sketch(8).region(top, 8, "game", words: [top]))
     list = text_of([`"game", 0x0, 0x0, 0x100, 0x0`, `"game", 0x0, 0xff`])
     expect run_command("check - -s top {hex.format(top)} --explain", list).stdout == text_of([
       `# "game", 0x0, 0xff fails in snapshot 1: it ends at 0xffffffffffffffff`,
@@ -768,8 +718,7 @@ test "--explain names the offset that overflows" with scenarios {
 
 test "a refusal comes with no explanations" with scenarios {
   with_saved_chains(() => {
-    file = later_game("game").file()
-    write_file("b.snap", file[..file.size - 4])
+    write_file("b.snap", truncated("b.snap"))
     command = "check - -s a.snap 0x2014 -s b.snap 0x3004 --explain"
     expect run_command(command, `"game", 0x10c, 0x4`)
       == refusal("b.snap: line 5: the file ends before this region does")
@@ -780,7 +729,7 @@ test "a refusal comes with no explanations" with scenarios {
 fn write_samples(samples: [model.Sample]) -> List<Text> {
   var marks = List<Text>()
   for number, sample in samples {
-    write_file("{number}.snap", sample.sketch.file())
+    write_game("{number}.snap", sample.sketch)
     marks.push("-s {number}.snap {hex.format(sample.marked)}")
   }
 
@@ -866,25 +815,30 @@ test "a damaged list is checked, or refused at the damaged line" with scenarios 
 // another. It's at 0x3014 in b.snap, and at 0x4014 in c.snap, where the outer two are null.
 fn with_copies(scene: fn()) {
   with_snapshots(() => {
-    write_file("a.snap", game_with_globals(0x1000, 0x2000, [0x2010, 0x2010, 0x2010, 0x2000]))
-    write_file("b.snap", game_with_globals(0x5000, 0x3000, [0x3010, 0x3010, 0x3010, 0x3000]))
-    write_file("c.snap", game_with_globals(0x6000, 0x4000, [0, 0x4010, 0x4010, 0]))
+    a = Sketch(8)
+      .module(0x1000, "game")
+      .region(0x1100, 0x20, "game", words: [0x2010, 0x2010, 0x2010, 0x2000])
+      .region(0x2000, 0x20)
+    b = Sketch(8)
+      .module(0x5000, "game")
+      .region(0x3000, 0x20)
+      .region(0x5100, 0x20, "game", words: [0x3010, 0x3010, 0x3010, 0x3000])
+
+    write_game("a.snap", a)
+    write_game("b.snap", b)
+    write_third_run([0, 0x4010, 0x4010, 0])
     scene()
   })
 }
 
-// The globals have 8 bytes each, and start 0x100 above the base.
-fn game_with_globals(base: u64, heap: u64, globals: [u64]) -> List<u8> {
-  areas: List<Area> = [
-    Area { start: base + 0x100, size: u64(globals.size * 8), name: "game" },
-    Area { start: heap, size: 0x20 },
-  ]
+// Writes c.snap, whose globals hold these words.
+fn write_third_run(globals: [u64]) {
+  game = Sketch(8)
+    .module(0x6000, "game")
+    .region(0x4000, 0x20)
+    .region(0x6100, u64(globals.size * 8), "game", words: globals)
 
-  Sketch {
-    bases: Map.of_pairs([("game", base)]),
-    areas: areas.sorted_by(area => area.start),
-    words: Map.of_pairs(List.filled_by(globals.size, i => (base + 0x100 + u64(i * 8), globals[i]))),
-  }.file()
+  write_game("c.snap", game)
 }
 
 test "a list may begin with a byte-order mark, in a file or on standard input" with scenarios {
@@ -919,9 +873,12 @@ test "--fold prints the copies of a route as one line" with scenarios {
 
 test "copies fold even if other chains stand between them" with scenarios {
   with_snapshots(() => {
-    areas: List<(u64, u64, Str)> = [(0x100, 8, "game"), (0x2000, 8, ""), (0x3000, 0x10, "")]
-    words: List<(u64, u64)> = [(0x100, 0x2000), (0x104, 0x2000), (0x2000, 0x3000), (0x2004, 0x3004)]
-    write_file("a.snap", narrow_game(none, areas, words))
+    game = Sketch(4)
+      .region(0x100, 8, "game", words: [0x2000, 0x2000])
+      .region(0x2000, 8, words: [0x3000, 0x3004])
+      .region(0x3000, 0x10)
+
+    write_game("a.snap", game)
     expect run_command("find --fold -s a.snap 0x3008 -o 0x40") == CommandResult {
       stdout: text_of([`"game", 0x0..0x4, 0x0, 0x8`, `"game", 0x0..0x4, 0x4, 0x4`]),
     }
@@ -930,8 +887,11 @@ test "copies fold even if other chains stand between them" with scenarios {
 
 test "a chain with no copy under its own name is printed as it is" with scenarios {
   with_snapshots(() => {
-    areas: List<(u64, u64, Str)> = [(0x100, 8, "a.dll"), (0x200, 0x10, "game")]
-    write_file("a.snap", narrow_game(none, areas, [(0x100, 0x208), (0x104, 0x208), (0x200, 0x208)]))
+    game = Sketch(4)
+      .region(0x100, 8, "a.dll", words: [0x208, 0x208])
+      .region(0x200, 0x10, "game", words: [0x208])
+
+    write_game("a.snap", game)
     expect run_command("find -s a.snap 0x20c -o 0x40 --fold") == CommandResult {
       stdout: text_of([`"game", 0xc`, `"a.dll", 0x0..0x4, 0x4`, `"game", 0x0, 0x4`]),
     }
@@ -950,7 +910,7 @@ test "--max-chains counts chains, and not folded lines" with scenarios {
 test "a range never spans a pointer that fails in one of the snapshots" with scenarios {
   with_copies(() => {
     spoiled = each(u64(0), 0x4018, 0x9000)
-    write_file("c.snap", game_with_globals(0x6000, 0x4000, [0x4010, spoiled, 0x4010]))
+    write_third_run([0x4010, spoiled, 0x4010])
     expect run_command("find -s a.snap 0x2014 -s c.snap 0x4014 --fold")
       == CommandResult { stdout: text_of([`"game", 0x100, 0x4`, `"game", 0x110, 0x4`]) }
   })
@@ -959,16 +919,15 @@ test "a range never spans a pointer that fails in one of the snapshots" with sce
 test "a range may cross from one of a module's regions to the next, but not over a gap"
     with scenarios {
   with_snapshots(() => {
-    areas: List<(u64, u64, Str)> = [
-      (0x100, 4, "game"),
-      (0x104, 4, "game"),
-      (0x108, 4, ""),
-      (0x10c, 4, "game"),
-      (0x2000, 8, ""),
-    ]
+    game = Sketch(4)
+      .module(0x100, "game")
+      .region(0x100, 4, "game", words: [0x2000])
+      .region(0x104, 4, "game", words: [0x2000])
+      .region(0x108, 4, words: [0x2000])
+      .region(0x10c, 4, "game", words: [0x2000])
+      .region(0x2000, 8)
 
-    words = List.filled_by(4, i => (u64(0x100 + i * 4), u64(0x2000)))
-    write_file("a.snap", narrow_game(0x100, areas, words))
+    write_game("a.snap", game)
     expect run_command("find -s a.snap 0x2004 --fold")
       == CommandResult { stdout: text_of([`"game", 0x0..0x4, 0x4`, `"game", 0xc, 0x4`]) }
   })
@@ -1003,7 +962,7 @@ test "check folds the chains that work, and still explains and counts each one" 
 
 test "check's range never spans a chain that was rejected, or wasn't listed" with scenarios {
   with_copies(() => {
-    write_file("c.snap", game_with_globals(0x6000, 0x4000, [0x4010, 0, 0x4010]))
+    write_third_run([0x4010, 0, 0x4010])
     outer = text_of([`"game", 0x100, 0x4`, `"game", 0x110, 0x4`])
     expect run_command("check - -s c.snap 0x4014 --fold", outer + `"game", 0x108, 0x4`).stdout
       == outer

@@ -1,4 +1,4 @@
-import ./sketches { Area, Sketch, slots_in, small_game }
+import ./sketches { Sketch, slots_in, small_game }
 
 // Returns the slots that point into the range, in the order that the index has them.
 fn ReverseIndex.slots(self, low: Size, high: Size) -> List<Int> {
@@ -24,19 +24,14 @@ test "only words that point into captured memory are indexed" {
 }
 
 test "a snapshot with no regions has an empty index" {
-  expect ReverseIndex(Sketch { areas: [], words: Map() }.snapshot()).buckets.is_empty()
+  expect ReverseIndex(Sketch(8).snapshot()).buckets.is_empty()
 }
 
 test "a range may cross buckets" {
   // The one region starts at 0, so its positions are its addresses.
   edge = u64(bucket_size)
   targets = [2 * edge, edge, 1, edge - 1, edge + 1, edge]
-  sketch = Sketch {
-    areas: [Area { start: 0, size: 2 * edge + 8 }],
-    words: Map.of_pairs(List.filled_by(6, slot => (u64(slot * 8), targets[slot]))),
-  }
-
-  index = ReverseIndex(sketch.snapshot())
+  index = ReverseIndex(Sketch(8).region(0, 2 * edge + 8, words: targets).snapshot())
   expect index.slots(0, 2 * bucket_size) == [2, 3, 1, 5, 4, 0]
   expect index.slots(bucket_size - 1, bucket_size) == [3, 1, 5]
   expect index.slots(bucket_size + 2, 2 * bucket_size - 1) == []
@@ -44,12 +39,8 @@ test "a range may cross buckets" {
 
 test "the index agrees with a plain scan" (values: List<u8>, low: u8, high: u8, is_wide: Bool) {
   size = if is_wide { 8 } else { 4 }
-  sketch = Sketch {
-    areas: [Area { start: 0, size: u64(256 + size * values.size) }],
-    words: Map.of_pairs(List.filled_by(values.size, i => (u64(i * size), u64(values[i])))),
-    pointer_bytes: u64(size),
-  }
-
+  words = values.map(value => u64(value))
+  sketch = Sketch(u64(size)).region(0, u64(256 + size * values.size), words: words)
   expected = List
     .filled_by(values.size, slot => slot)
     .filter(slot => values[slot] != 0 and low <= values[slot] <= high)

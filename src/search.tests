@@ -60,14 +60,10 @@ test "the depths share one allowance of steps, and its last step may be used" {
 test "an offset can cross a wide gap, and stops at the top of the address space" {
   top: u64 = 0xffff_ffff_ffff_ff00
   below = top - 0xffff_ffff
-  sketch = Sketch {
-    areas: [
-      Area { start: 8, size: 8, name: "game" },
-      Area { start: below - 1, size: 8 },
-      Area { start: top, size: 0xf8 },
-    ],
-    words: Map.of_pairs([(u64(8), below), (top, top + 8)]),
-  }
+  sketch = Sketch(8)
+    .region(8, 8, "game", words: [below])
+    .region(below - 1, 8)
+    .region(top, 0xf8, words: [top + 8])
 
   expect lines_found([sketch.run(top + 9)], Limits { ..usual, max_offset: 0xffff_ffff })
     == [`"game", 0x0, 0xffffffff, 0x1`]
@@ -77,20 +73,13 @@ test "an offset can cross a wide gap, and stops at the top of the address space"
 // every word points to the value as well.
 fn far_apart(name_between: Str) -> Run {
   first: u64 = 0x1_0000_0000
-  between = Area { start: first + 0x1000, size: 0x10_0000, name: name_between }
-  last = first + 0xffff_fff8
-  var words = Map.of_pairs([(first, u64(0x1000)), (last, u64(0x1000))])
-  for offset in 0..Int(between.size) by 8 { words[between.start + u64(offset)] = 0x1000 }
-  Sketch {
-    bases: Map.of_pairs([("game", first)]),
-    areas: [
-      Area { start: 0x1000, size: 8 },
-      Area { start: first, size: 8, name: "game" },
-      between,
-      Area { start: last, size: 8, name: "game" },
-    ],
-    words,
-  }.run(0x1004)
+  Sketch(8)
+    .module(first, "game")
+    .region(0x1000, 8)
+    .region(first, 8, "game", words: [0x1000])
+    .region(first + 0x1000, 0x10_0000, name_between, words: List.filled(0x2_0000, u64(0x1000)))
+    .region(first + 0xffff_fff8, 8, "game", words: [0x1000])
+    .run(0x1004)
 }
 
 // Each global takes one step to find, and one to follow.
@@ -168,7 +157,7 @@ fn any_tables(edit rng: random.Rng) -> Tables {
 }
 
 fn Tables.run(self) -> Run {
-  var sketch = Sketch { areas: [], words: Map(), pointer_bytes: 4 }
+  var sketch = Sketch(4)
   var start: u64 = 0x10_0000, below: u64 = 0
   for table, distances in @distances {
     name = if table == 0 { "game" } else { "" }
@@ -321,12 +310,8 @@ test "no slot of a large snapshot is overlooked" {
   pointer_bytes = each(u64(4), 8)
   slot_count = 100_003
   start = u64(0x40_0000)
-  sketch = Sketch {
-    areas: [Area { start, size: u64(slot_count) * pointer_bytes, name: "game" }],
-    words: Map.of_pairs(List.filled_by(slot_count, i => (start + u64(i) * pointer_bytes, start))),
-    pointer_bytes,
-  }
-
+  size = u64(slot_count) * pointer_bytes
+  sketch = Sketch(pointer_bytes).region(start, size, "game", words: List.filled(slot_count, start))
   limits = Limits { max_depth: 1, max_offset: 4, max_chains: 1_000_000, max_steps: 1_000_000 }
   chains = find([sketch.run(start + 4)], limits).chains
   expect chains.size == 1 + slot_count  // The first needs no pointer.

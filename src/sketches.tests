@@ -13,6 +13,35 @@ pub data Sketch {
   bases: Map<Text, u64> = Map(),
 }
 
+// A test builds a game as its header would list it, with a call for each line:
+//
+//   Sketch(4).module(0x1000, "game").region(0x1100, 4, "game", words: [0x2000]).region(0x2000, 8)
+pub fn Sketch.new(pointer_bytes: u64) -> Sketch {
+  Sketch { areas: [], words: Map(), pointer_bytes }
+}
+
+pub fn Sketch.module(take self, base: u64, name: Text) -> Sketch {
+  var sketch = self
+  sketch.bases[name] = base
+  sketch
+}
+
+// The region begins with `words`, and the rest of it is zero.
+pub fn Sketch.region(
+  take self,
+  start: u64,
+  size: u64,
+  name: Text = "",
+  words: [u64] = [],
+) -> Sketch {
+  require u64(words.size) * @pointer_bytes <= size
+
+  var sketch = self
+  sketch.areas.push(Area { start, size, name })
+  for i, word in words { sketch.words[start + u64(i) * sketch.pointer_bytes] = word }
+  sketch
+}
+
 pub fn Sketch.file(self) -> List<u8> {
   var header = "snapshot 1\npointer-size {@pointer_bytes}\n", memory = List<u8>()
   for name, base in @bases { header.add("module 0x{base.hex(1)} {name}\n") }
@@ -42,7 +71,7 @@ pub fn Sketch.run(self, marked: u64) -> Run { Run { snapshot: @snapshot(), marke
 // The globals, called "game", are at 0x100..0x200, and the heap is at 0x1000..0x2000.
 pub fn small_game(words: [(u64, u64)]) -> Sketch {
   Sketch {
-    areas: [Area { start: 0x100, size: 0x100, name: "game" }, Area { start: 0x1000, size: 0x1000 }],
+    ..Sketch(8).region(0x100, 0x100, "game").region(0x1000, 0x1000),
     words: Map.of_pairs(words),
   }
 }
