@@ -4,13 +4,13 @@ import server/scenarios { CommandResult, read_file_bytes, run_command, start_com
 import ./model
 import ./sketches { Sketch, small_game }
 
+// Runs the scene on a machine that has the program, and no files.
+fn with_program(scene: fn()) { scenarios.run(main, autostart: false, scene) }
+
 // In the snapshot `a` the value is at 0x1804, and in `b` it's at 0x1404.
-fn with_snapshots(scene: fn()) {
-  scenarios.run(main, autostart: false, () => {
-    write_game("a", small_game([(0x100, 0x1000), (0x1010, 0x1800), (0x108, 0x17f0)]))
-    write_game("b", small_game([(0x100, 0x1c00), (0x1c10, 0x1400), (0x108, 0x13e0)]))
-    scene()
-  })
+fn write_two_runs() {
+  write_game("a", small_game([(0x100, 0x1000), (0x1010, 0x1800), (0x108, 0x17f0)]))
+  write_game("b", small_game([(0x100, 0x1c00), (0x1c10, 0x1400), (0x108, 0x13e0)]))
 }
 
 fn write_game(file: Str, game: Sketch) { write_file(file, game.file()) }
@@ -23,7 +23,8 @@ fn refusal(message: Str) -> CommandResult {
 }
 
 test "it prints the chains that work in all the snapshots" with scenarios {
-  with_snapshots(() => {
+  with_program(() => {
+    write_two_runs()
     expect run_command("find -s a 0x1804 -o 0x100")
       == CommandResult { stdout: lucky_line + stable_line }
     expect run_command("find -s a 0x1804 -s b 0x1404") == CommandResult { stdout: stable_line }
@@ -33,7 +34,7 @@ test "it prints the chains that work in all the snapshots" with scenarios {
 // Each snapshot spoils one global that works in all the others. Only the last global is never
 // spoiled.
 test "every snapshot counts, however many there are" with scenarios {
-  scenarios.run(main, autostart: false, () => {
+  with_program(() => {
     count = each(1, 2, 3, 4, 31)
     var command = "find -o 0x4"
     for number in 0..count {
@@ -52,24 +53,22 @@ test "every snapshot counts, however many there are" with scenarios {
 }
 
 test "one file may be given twice, and both of its addresses count" with scenarios {
-  with_snapshots(() => {
+  with_program(() => {
+    write_two_runs()
     expect run_command("find -s a 0x1804 -s a 0x1804 -o 0x10").stdout == stable_line
     expect run_command("find -s a 0x1804 -s a 0x1800 -o 0x10").exit_code == 1
   })
 }
 
 test "it prints just what a slow model finds in random games" (seed: Int) with scenarios {
-  scenarios.run(main, autostart: false, () => {
+  with_program(() => {
     var rng = random.new(seed)
     var samples = model.any_samples(edit rng, 1 + rng.below(5))
     max_depth = rng.below(5)
     max_offset = rng.below(400)
     if each(false, true) { samples = model.cut_up(samples, edit rng) }
-    var command = "find -n 1000000 -d {max_depth} -o {hex.format(u64(max_offset))}"
-    for number, sample in samples {
-      write_game("{number}.snap", sample.sketch)
-      command.add(" -s {number}.snap {hex.format(sample.marked)}")
-    }
+    marks = write_samples(samples).join(" ")
+    command = "find -n 1000000 -d {max_depth} -o {hex.format(u64(max_offset))} {marks}"
 
     expected = model.all_chains(samples, max_depth, max_offset)
     outcome = run_command(command)
@@ -79,7 +78,8 @@ test "it prints just what a slow model finds in random games" (seed: Int) with s
 }
 
 test "it says when no chain exists" with scenarios {
-  with_snapshots(() => {
+  with_program(() => {
+    write_two_runs()
     expect run_command("find -s a 0x1804 -d 3 -o 0xf") == CommandResult {
       exit_code: 1,
       stderr: "stable-paths: no chain works in every snapshot, up to depth 3 and offset 0xf\n",
@@ -88,7 +88,8 @@ test "it says when no chain exists" with scenarios {
 }
 
 test "the limits are those in README.md, unless others are given" with scenarios {
-  with_snapshots(() => {
+  with_program(() => {
+    write_two_runs()
     none_exist = "stable-paths: no chain works in every snapshot, up to depth"
     expect run_command("find -s a 0x1000 -s a 0x1001").stderr
       == "{none_exist} 5 and offset 0x1000\n"
@@ -102,7 +103,7 @@ test "the limits are those in README.md, unless others are given" with scenarios
 
 // It would take too long to use them up here. test/steps.sh uses some of them.
 test "a search gets 500,000,000 steps, unless another number is given" with scenarios {
-  with_snapshots(() => {
+  with_program(() => {
     help = run_command("find --help").stdout
     expect help.lines().any(line => {
       line.contains("--max-steps ") and line.ends_with(" (500000000 by default)")
@@ -111,7 +112,8 @@ test "a search gets 500,000,000 steps, unless another number is given" with scen
 }
 
 test "it says when it stopped at the best few" with scenarios {
-  with_snapshots(() => {
+  with_program(() => {
+    write_two_runs()
     expect run_command("find -s a 0x1804 -n 1") == CommandResult {
       stdout: lucky_line,
       stderr: "stable-paths: stopped at the best 1, and there may be more. Raise --max-chains to look\n",
@@ -120,7 +122,8 @@ test "it says when it stopped at the best few" with scenarios {
 }
 
 test "it says when it was cut short, even if it had found nothing" with scenarios {
-  with_snapshots(() => {
+  with_program(() => {
+    write_two_runs()
     (steps, depth, stdout) = each((1, 1, ""), (3, 2, lucky_line))
     expect run_command("find -s a 0x1804 -o 0x100 --max-steps {steps}") == CommandResult {
       exit_code: 3,
@@ -132,7 +135,8 @@ test "it says when it was cut short, even if it had found nothing" with scenario
 
 // `find … | head` closes the pipe, and the user has still seen the first chains.
 test "it says that it was cut short, even if the chains couldn't all be written" with scenarios {
-  with_snapshots(() => {
+  with_program(() => {
+    write_two_runs()
     process = start_command("find -s a 0x1804 -o 0x100 --max-steps 3")
     process.close_output()
     expect process.wait_for_exit(1s) == 2
@@ -144,7 +148,8 @@ test "it says that it was cut short, even if the chains couldn't all be written"
 }
 
 test "a snapshot that can't be used is refused by name" with scenarios {
-  with_snapshots(() => {
+  with_program(() => {
+    write_two_runs()
     write_file("short", "snapshot 1\npointer-size 8\nregion 0x0 0x8\n\n1234567")
     write_game("narrow", Sketch(4).region(0, 8, "game"))
     write_game("unnamed", Sketch(8).region(0, 8))
@@ -172,7 +177,7 @@ fn game_with_names(names: [Text]) -> Sketch {
 }
 
 test "a name with a control character never gets to the terminal" with scenarios {
-  with_snapshots(() => {
+  with_program(() => {
     write_game("a.snap", game_with_names(["ga\u{9b}me"]))
     expect run_command("find -s a.snap 0x2004") == refusal(
       "a.snap: line 3: a name can't be empty, or have a quote, a backslash or a control character"
@@ -181,7 +186,7 @@ test "a name with a control character never gets to the terminal" with scenarios
 }
 
 test "a name needn't be ASCII" with scenarios {
-  with_snapshots(() => {
+  with_program(() => {
     write_game("a.snap", game_with_names(["ゲーム.exe"]))
     expect run_command("find -s a.snap 0x2004")
       == CommandResult { stdout: "\"ゲーム.exe\", 0x0, 0x4\n" }
@@ -195,7 +200,7 @@ fn no_name_in_common(file: Str) -> CommandResult {
 }
 
 test "the first file that leaves no name in common is refused" with scenarios {
-  with_snapshots(() => {
+  with_program(() => {
     write_game("a.snap", game_with_names(["game.exe", "engine.dll"]))
     write_game("b.snap", game_with_names(["game.exe"]))
     write_game("c.snap", game_with_names(["Game.exe", "engine.dll"]))
@@ -214,18 +219,19 @@ test "the first file that leaves no name in common is refused" with scenarios {
 }
 
 test "any other refusal comes before that of having no name in common" with scenarios {
-  with_snapshots(() => {
+  with_program(() => {
     write_game("misspelled", game_with_names(["Game"]))
     write_game("right", game_with_names(["game"]))
     write_game("unnamed", Sketch(4).region(0x2000, 8))
+    write_game("wide", Sketch(8).region(0x100, 8, "game").region(0x2000, 8))
     find = "find -s right 0x2004 -s misspelled 0x2004"
 
     expect run_command(find) == no_name_in_common("misspelled")
     expect run_command("{find} -s x 0x0") == refusal("x: no such file or folder")
     expect run_command("{find} -s right 0x0")
       == refusal("right: 0x0 is outside the captured memory")
-    expect run_command("{find} -s a 0x1804")
-      == refusal("a: its pointer size isn't that of the first snapshot")
+    expect run_command("{find} -s wide 0x2004")
+      == refusal("wide: its pointer size isn't that of the first snapshot")
     expect run_command("{find} -s unnamed 0x2004")
       == refusal("unnamed: no region has a name, so a chain has nowhere to start")
   })
@@ -236,7 +242,7 @@ fn not_searched(names: Str) -> Text {
 }
 
 test "a misspelled module is pointed out, before any other notice" with scenarios {
-  with_snapshots(() => {
+  with_program(() => {
     for (file, name, heap) in [
       ("a.snap", "game.exe", u64(0x2000)),
       ("b.snap", "Game.exe", 0x3000),
@@ -255,7 +261,7 @@ test "a misspelled module is pointed out, before any other notice" with scenario
 
 test "a name that isn't searched is listed once, however many regions and snapshots have it"
     with scenarios {
-  with_snapshots(() => {
+  with_program(() => {
     a = Sketch(4)
       .module(0x200, "z.dll")
       .region(0x100, 8, "game", words: [0x2000, 0x2000])
@@ -291,7 +297,7 @@ fn any_names(edit rng: random.Rng) -> List<Text> {
 }
 
 test "each name is either searched or listed, however the search ends" (seed: Int) with scenarios {
-  scenarios.run(main, autostart: false, () => {
+  with_program(() => {
     var rng = random.new(seed)
     games = List.filled_by(1 + rng.below(4), _ => any_names(edit rng))
     var marks = ""
@@ -325,7 +331,7 @@ fn errors_of(command: Str, is_output_lost: Bool) -> Text {
 }
 
 test "the first number counts from the module's base" with scenarios {
-  with_snapshots(() => {
+  with_program(() => {
     a = Sketch(8)
       .module(0x10000, "game")
       .region(0x14000, 0x10, "game", words: [0, 0x20000])
@@ -345,7 +351,7 @@ test "the first number counts from the module's base" with scenarios {
 // The pointer at 0x200 above the base works in both, but in `a` it isn't in one of the game's
 // regions.
 test "snapshots may cut a module into different regions" with scenarios {
-  with_snapshots(() => {
+  with_program(() => {
     a = Sketch(4)
       .module(0x1000, "game")
       .region(0x1100, 8, "game", words: [0, 0x2000])
@@ -370,7 +376,7 @@ test "snapshots may cut a module into different regions" with scenarios {
 }
 
 test "a snapshot with a module line can be compared with one without" with scenarios {
-  with_snapshots(() => {
+  with_program(() => {
     write_game("a.snap", Sketch(4)
       .module(0x1000, "game")
       .region(0x1010, 8, "game", words: [0x1010]))
@@ -382,7 +388,7 @@ test "a snapshot with a module line can be compared with one without" with scena
 }
 
 test "the best chains may start at the end of a table" with scenarios {
-  with_snapshots(() => {
+  with_program(() => {
     game = Sketch(4)
       .region(0x100, 0x10, "game", words: [0x10000, 0x10008, 0x10010, 0x10018])
       .region(0x10000, 0x2c, words: List.filled(8, u64(0)) + List.filled(3, u64(0x20000)))
@@ -404,7 +410,7 @@ test "the best chains may start at the end of a table" with scenarios {
 }
 
 test "a region below its base is refused at its line" with scenarios {
-  with_snapshots(() => {
+  with_program(() => {
     game =
       Sketch(4).module(0x104, "game").region(0x100, 8, "game", words: [0, 0x2000]).region(0x2000, 8)
 
@@ -416,7 +422,8 @@ test "a region below its base is refused at its line" with scenarios {
 
 // A damaged header may still describe some memory, and then the search has to cope with that.
 test "a snapshot with a damaged header is searched, or refused with a reason" with scenarios {
-  with_snapshots(() => {
+  with_program(() => {
+    write_two_runs()
     var sketch = small_game([(0x100, 0x1000), (0x1010, 0x1800)])
     if each(false, true) { sketch = sketch.module(0x100, "game") }
     file = sketch.file()
@@ -440,7 +447,7 @@ const mark_reason = "it begins with a byte-order mark. Save it without one"
 const crlf_reason = "it ends in a carriage return. Use LF line ends"
 
 test "Windows text is refused with a reason that names it" with scenarios {
-  with_snapshots(() => {
+  with_program(() => {
     regions = "region 0x100 0x8 game.exe\nregion 0x200 0x8 ntdll.dll\nregion 0x2000 0x10\n"
     header = "snapshot 1\npointer-size 4\n{regions}\n"
     memory = concat([[0, 0x20], List.filled(30, u8(0))])
@@ -465,7 +472,7 @@ test "Windows text is refused with a reason that names it" with scenarios {
 }
 
 test "a bad command line is refused" with scenarios {
-  with_snapshots(() => {
+  with_program(() => {
     expect run_command("find") == refusal("--snapshot: at least one is needed (see --help)")
     expect run_command("find -s a 1804")
       == refusal("--snapshot needs an address in hexadecimal, such as 0x7f3a10 (see --help)")
@@ -475,7 +482,7 @@ test "a bad command line is refused" with scenarios {
 }
 
 test "a snapshot isn't printed on a terminal" with scenarios {
-  with_snapshots(() => {
+  with_program(() => {
     expect run_command("simulate --seed 1", has_terminal: true).exit_code == 2
   })
 }
@@ -483,29 +490,26 @@ test "a snapshot isn't printed on a terminal" with scenarios {
 fn text_of(lines: [Str]) -> Text { lines.map(line => "{line}\n").join("") }
 
 // The value is at 0x2014 in a.snap, and at 0x3004 in b.snap. Each has a module line.
-fn with_saved_chains(scene: fn()) {
-  with_snapshots(() => {
-    a = Sketch(4)
-      .module(0x1000, "game")
-      .region(0x1100, 0x10, "game", words: [0x2000, 0x2010, 0x2010, 0x7000])
-      .region(0x2000, 0x20, words: [0, 0x2010])
-    b = Sketch(4)
-      .module(0x5000, "game")
-      .region(0x3000, 0x20, words: [0, 0, 0, 0, 0, 0x3000])
-      .region(0x5100, 0x10, "game", words: [0x3010, 0x3000, 0x3010])
+fn write_saved_chains() {
+  a = Sketch(4)
+    .module(0x1000, "game")
+    .region(0x1100, 0x10, "game", words: [0x2000, 0x2010, 0x2010, 0x7000])
+    .region(0x2000, 0x20, words: [0, 0x2010])
+  b = Sketch(4)
+    .module(0x5000, "game")
+    .region(0x3000, 0x20, words: [0, 0, 0, 0, 0, 0x3000])
+    .region(0x5100, 0x10, "game", words: [0x3010, 0x3000, 0x3010])
 
-    write_game("a.snap", a)
-    write_game("b.snap", b)
-    saved = [
-      `"game", 0x104, 0x4`,
-      `"game", 0x108, 0x4`,
-      `"game", 0x100, 0x14`,
-      `"game", 0x100, 0x4, 0x4`,
-    ]
+  write_game("a.snap", a)
+  write_game("b.snap", b)
+  saved = [
+    `"game", 0x104, 0x4`,
+    `"game", 0x108, 0x4`,
+    `"game", 0x100, 0x14`,
+    `"game", 0x100, 0x4, 0x4`,
+  ]
 
-    write_file("saved.txt", text_of(saved))
-    scene()
-  })
+  write_file("saved.txt", text_of(saved))
 }
 
 // The file without its last word.
@@ -515,7 +519,8 @@ fn truncated(file: Str) -> List<u8> {
 }
 
 test "check prints the saved chains that still work" with scenarios {
-  with_saved_chains(() => {
+  with_program(() => {
+    write_saved_chains()
     expect run_command("check saved.txt -s b.snap 0x3004") == CommandResult {
       stdout: text_of([`"game", 0x104, 0x4`, `"game", 0x100, 0x4, 0x4`]),
       stderr: "snapshot 1 (b.snap): 2 of 4 chains work\n",
@@ -524,7 +529,7 @@ test "check prints the saved chains that still work" with scenarios {
 }
 
 test "check reads standard input, and prints each chain once, as find would" with scenarios {
-  with_snapshots(() => {
+  with_program(() => {
     game = Sketch(8)
       .region(0x100, 0x10, "a, #b", words: [0x2008, 0x2000])
       .region(0x200, 0x10, "Z", words: [0, 0x2000])
@@ -541,7 +546,8 @@ test "check reads standard input, and prints each chain once, as find would" wit
 }
 
 test "check points out a mistyped address" with scenarios {
-  with_saved_chains(() => {
+  with_program(() => {
+    write_saved_chains()
     expect run_command("check saved.txt -s a.snap 0x2014 -s b.snap 0x3008") == CommandResult {
       exit_code: 1,
       stderr: text_of([
@@ -553,18 +559,16 @@ test "check points out a mistyped address" with scenarios {
 }
 
 // The first two globals point to different objects in a.snap, and to the same one in b.snap.
-fn with_scattered_ends(scene: fn()) {
-  with_snapshots(() => {
-    a = Sketch(4).region(0x100, 0xc, "game", words: [0x2000, 0x2010]).region(0x2000, 0x20)
-    b = Sketch(4).region(0x100, 0xc, "game", words: [0x3010, 0x3010, 0x3000]).region(0x3000, 0x20)
-    write_game("a.snap", a)
-    write_game("b.snap", b)
-    scene()
-  })
+fn write_scattered_ends() {
+  a = Sketch(4).region(0x100, 0xc, "game", words: [0x2000, 0x2010]).region(0x2000, 0x20)
+  b = Sketch(4).region(0x100, 0xc, "game", words: [0x3010, 0x3010, 0x3000]).region(0x3000, 0x20)
+  write_game("a.snap", a)
+  write_game("b.snap", b)
 }
 
 test "a lone chain's end is no hint, even if it's listed twice" with scenarios {
-  with_scattered_ends(() => {
+  with_program(() => {
+    write_scattered_ends()
     write_file("saved.txt", text_of([`"game", 0x0, 0x8`, `"game", 0x0, 0x8`]))
     expect run_command("check saved.txt -s a.snap 0x2004 --explain") == CommandResult {
       exit_code: 1,
@@ -575,7 +579,8 @@ test "a lone chain's end is no hint, even if it's listed twice" with scenarios {
 }
 
 test "the commonest end is only given where two chains agree" with scenarios {
-  with_scattered_ends(() => {
+  with_program(() => {
+    write_scattered_ends()
     write_file("saved.txt", text_of([`"game", 0x0, 0x8`, `"game", 0x4, 0x8`, `"game", 0x8, 0x0`]))
     expect run_command("check saved.txt -s a.snap 0x2004 -s b.snap 0x3008") == CommandResult {
       exit_code: 1,
@@ -588,7 +593,7 @@ test "the commonest end is only given where two chains agree" with scenarios {
 }
 
 test "the limits of find don't apply to check" with scenarios {
-  with_snapshots(() => {
+  with_program(() => {
     game = Sketch(4)
       .region(0x100, 4, "game", words: [0x2000])
       .region(0x2000, 4, words: [0x2000])
@@ -605,14 +610,16 @@ test "the limits of find don't apply to check" with scenarios {
 }
 
 test "an empty list has no chain that works" with scenarios {
-  with_snapshots(() => {
+  with_program(() => {
+    write_two_runs()
     expect run_command("check - -s a 0x1804", each("", "# nothing\n"))
       == CommandResult { exit_code: 1, stderr: "snapshot 1 (a): 0 of 0 chains work\n" }
   })
 }
 
 test "a list is refused by its name and line, before any snapshot is" with scenarios {
-  with_saved_chains(() => {
+  with_program(() => {
+    write_saved_chains()
     list = "\"game\", 0x104, 0x4\n\n# next\n\n\n\"game\", 0x100, 0x100000000\n"
     reason = "line 6: an offset must be hexadecimal, from 0x0 to 0xffffffff"
     marks = each("-s a.snap 0x2014", "-s a.snap 0x9000", "-s missing 0x0")
@@ -624,11 +631,13 @@ test "a list is refused by its name and line, before any snapshot is" with scena
 }
 
 test "check refuses a snapshot as find does, even if no chain is left" with scenarios {
-  with_saved_chains(() => {
+  with_program(() => {
+    write_saved_chains()
     write_file("short", truncated("b.snap"))
     write_game("unnamed", Sketch(4).region(0x2000, 8))
+    write_game("wide", Sketch(8).region(0x100, 8, "game").region(0x2000, 8))
     list = each("", `"game", 0x10c, 0x4`, `"game", 0x104, 0x4`)
-    for bad in ["x 0x0", "short 0x3004", "b.snap 0x2014", "unnamed 0x2004", "a 0x1804"] {
+    for bad in ["x 0x0", "short 0x3004", "b.snap 0x2014", "unnamed 0x2004", "wide 0x2004"] {
       marks = "-s a.snap 0x2014 -s b.snap 0x3004 -s {bad} -s y 0x0"
       outcome = run_command("check - {marks}", list)
       expect outcome.exit_code == 2 and outcome == run_command("find {marks}")
@@ -639,7 +648,8 @@ test "check refuses a snapshot as find does, even if no chain is left" with scen
 }
 
 test "check owns up to lost output, and still gives its counts" with scenarios {
-  with_saved_chains(() => {
+  with_program(() => {
+    write_saved_chains()
     process = start_command("check saved.txt -s b.snap 0x3004")
     process.close_output()
     expect process.wait_for_exit(1s) == 2
@@ -651,7 +661,8 @@ test "check owns up to lost output, and still gives its counts" with scenarios {
 }
 
 test "--explain says why each chain fails, and prints a valid list" with scenarios {
-  with_saved_chains(() => {
+  with_program(() => {
+    write_saved_chains()
     saved = [
       `"game", 0x100, 0x8, 0x4`,
       `"game", 0x100, 0x21, 0x4`,
@@ -688,7 +699,8 @@ test "--explain says why each chain fails, and prints a valid list" with scenari
 
 test "snapshots needn't share a name to be checked, and comments don't count as chains"
     with scenarios {
-  with_saved_chains(() => {
+  with_program(() => {
+    write_saved_chains()
     misspelled = Sketch(4)
       .module(0x5000, "Game")
       .region(0x3000, 0x20, words: [0, 0, 0, 0, 0, 0x3000])
@@ -705,7 +717,7 @@ test "snapshots needn't share a name to be checked, and comments don't count as 
 }
 
 test "--explain names the offset that overflows" with scenarios {
-  with_snapshots(() => {
+  with_program(() => {
     top: u64 = 0xffff_ffff_ffff_ff00
     write_game("top", Sketch(8).region(top, 8, "game", words: [top]))
     list = text_of([`"game", 0x0, 0x0, 0x100, 0x0`, `"game", 0x0, 0xff`])
@@ -717,7 +729,8 @@ test "--explain names the offset that overflows" with scenarios {
 }
 
 test "a refusal comes with no explanations" with scenarios {
-  with_saved_chains(() => {
+  with_program(() => {
+    write_saved_chains()
     write_file("b.snap", truncated("b.snap"))
     command = "check - -s a.snap 0x2014 -s b.snap 0x3004 --explain"
     expect run_command(command, `"game", 0x10c, 0x4`)
@@ -762,12 +775,12 @@ fn compare_check_with_model(seed: Int) -> Text {
 }
 
 test "check prints just what a slow model does in random games" (seed: Int) with scenarios {
-  scenarios.run(main, autostart: false, () => _ = compare_check_with_model(seed))
+  with_program(() => _ = compare_check_with_model(seed))
 }
 
 // Their addresses are too low for an offset to overflow.
 test "the random lists often have chains that work, and each of the other reasons" with scenarios {
-  scenarios.run(main, autostart: false, () => {
+  with_program(() => {
     printed = List.filled_by(100, seed => compare_check_with_model(seed))
     reasons = ["its name", "its module", "unaligned", "wasn't", "null", "points out", "ends at"]
     for words in reasons { expect printed.count(text => text.contains(words)) >= 5 }
@@ -778,7 +791,7 @@ test "the random lists often have chains that work, and each of the other reason
 
 test "checking what find printed is as good as searching all the snapshots" (seed: Int)
     with scenarios {
-  scenarios.run(main, autostart: false, () => {
+  with_program(() => {
     var rng = random.new(seed)
     var samples = model.any_samples(edit rng, 2 + rng.below(3))
     if rng.chance(0.5) { samples = model.cut_up(samples, edit rng) }
@@ -794,7 +807,8 @@ test "checking what find printed is as good as searching all the snapshots" (see
 }
 
 test "a damaged list is checked, or refused at the damaged line" with scenarios {
-  with_saved_chains(() => {
+  with_program(() => {
+    write_saved_chains()
     first = "\"game\", 0x104, 0x4\n"
     second = `"game", 0x100, 0x4, 0x4`.bytes
     byte = each(u8('f'), '"', ',', '#', ' ', '\r', 0, 0xff)
@@ -813,22 +827,19 @@ test "a damaged list is checked, or refused at the damaged line" with scenarios 
 
 // In a.snap the value is at 0x2014. Three globals in a row lead there by one route, and a fourth by
 // another. It's at 0x3014 in b.snap, and at 0x4014 in c.snap, where the outer two are null.
-fn with_copies(scene: fn()) {
-  with_snapshots(() => {
-    a = Sketch(8)
-      .module(0x1000, "game")
-      .region(0x1100, 0x20, "game", words: [0x2010, 0x2010, 0x2010, 0x2000])
-      .region(0x2000, 0x20)
-    b = Sketch(8)
-      .module(0x5000, "game")
-      .region(0x3000, 0x20)
-      .region(0x5100, 0x20, "game", words: [0x3010, 0x3010, 0x3010, 0x3000])
+fn write_copies() {
+  a = Sketch(8)
+    .module(0x1000, "game")
+    .region(0x1100, 0x20, "game", words: [0x2010, 0x2010, 0x2010, 0x2000])
+    .region(0x2000, 0x20)
+  b = Sketch(8)
+    .module(0x5000, "game")
+    .region(0x3000, 0x20)
+    .region(0x5100, 0x20, "game", words: [0x3010, 0x3010, 0x3010, 0x3000])
 
-    write_game("a.snap", a)
-    write_game("b.snap", b)
-    write_third_run([0, 0x4010, 0x4010, 0])
-    scene()
-  })
+  write_game("a.snap", a)
+  write_game("b.snap", b)
+  write_third_run([0, 0x4010, 0x4010, 0])
 }
 
 // Writes c.snap, whose globals hold these words.
@@ -842,7 +853,8 @@ fn write_third_run(globals: [u64]) {
 }
 
 test "a list may begin with a byte-order mark, in a file or on standard input" with scenarios {
-  with_copies(() => {
+  with_program(() => {
+    write_copies()
     list = "\u{feff}\"game\", 0x108, 0x4\r\n\"game\", 0x100, 0x4\r\n"
     expected = CommandResult {
       stdout: text_of([`"game", 0x100, 0x4`, `"game", 0x108, 0x4`]),
@@ -856,7 +868,8 @@ test "a list may begin with a byte-order mark, in a file or on standard input" w
 }
 
 test "a byte-order mark on a later line is refused" with scenarios {
-  with_copies(() => {
+  with_program(() => {
+    write_copies()
     write_file("saved.txt", "\u{feff}# level\n\"game\", 0x100, 0x4\n\u{feff}\"game\", 0x108, 0x4\n")
     expect run_command("check saved.txt -s a.snap 0x2014") == refusal(
       "saved.txt: line 3: expected a name in quotes, and then numbers with a comma before each"
@@ -865,14 +878,15 @@ test "a byte-order mark on a later line is refused" with scenarios {
 }
 
 test "--fold prints the copies of a route as one line" with scenarios {
-  with_copies(() => {
+  with_program(() => {
+    write_copies()
     expect run_command("find -s a.snap 0x2014 -s b.snap 0x3014 --fold")
       == CommandResult { stdout: text_of([`"game", 0x100..0x110, 0x4`, `"game", 0x118, 0x14`]) }
   })
 }
 
 test "copies fold even if other chains stand between them" with scenarios {
-  with_snapshots(() => {
+  with_program(() => {
     game = Sketch(4)
       .region(0x100, 8, "game", words: [0x2000, 0x2000])
       .region(0x2000, 8, words: [0x3000, 0x3004])
@@ -886,7 +900,7 @@ test "copies fold even if other chains stand between them" with scenarios {
 }
 
 test "a chain with no copy under its own name is printed as it is" with scenarios {
-  with_snapshots(() => {
+  with_program(() => {
     game = Sketch(4)
       .region(0x100, 8, "a.dll", words: [0x208, 0x208])
       .region(0x200, 0x10, "game", words: [0x208])
@@ -899,7 +913,8 @@ test "a chain with no copy under its own name is printed as it is" with scenario
 }
 
 test "--max-chains counts chains, and not folded lines" with scenarios {
-  with_copies(() => {
+  with_program(() => {
+    write_copies()
     expect run_command("find -s a.snap 0x2014 -s b.snap 0x3014 --fold -n 2") == CommandResult {
       stdout: text_of([`"game", 0x100..0x108, 0x4`]),
       stderr: "stable-paths: stopped at the best 2, and there may be more. Raise --max-chains to look\n",
@@ -908,7 +923,8 @@ test "--max-chains counts chains, and not folded lines" with scenarios {
 }
 
 test "a range never spans a pointer that fails in one of the snapshots" with scenarios {
-  with_copies(() => {
+  with_program(() => {
+    write_copies()
     spoiled = each(u64(0), 0x4018, 0x9000)
     write_third_run([0x4010, spoiled, 0x4010])
     expect run_command("find -s a.snap 0x2014 -s c.snap 0x4014 --fold")
@@ -918,7 +934,7 @@ test "a range never spans a pointer that fails in one of the snapshots" with sce
 
 test "a range may cross from one of a module's regions to the next, but not over a gap"
     with scenarios {
-  with_snapshots(() => {
+  with_program(() => {
     game = Sketch(4)
       .module(0x100, "game")
       .region(0x100, 4, "game", words: [0x2000])
@@ -934,7 +950,8 @@ test "a range may cross from one of a module's regions to the next, but not over
 }
 
 test "check folds the chains that work, and still explains and counts each one" with scenarios {
-  with_copies(() => {
+  with_program(() => {
+    write_copies()
     saved = [
       `"game", 0x110, 0x4`,
       `"game", 0x118, 0x14`,
@@ -961,7 +978,8 @@ test "check folds the chains that work, and still explains and counts each one" 
 }
 
 test "check's range never spans a chain that was rejected, or wasn't listed" with scenarios {
-  with_copies(() => {
+  with_program(() => {
+    write_copies()
     write_third_run([0x4010, 0, 0x4010])
     outer = text_of([`"game", 0x100, 0x4`, `"game", 0x110, 0x4`])
     expect run_command("check - -s c.snap 0x4014 --fold", outer + `"game", 0x108, 0x4`).stdout
@@ -971,7 +989,8 @@ test "check's range never spans a chain that was rejected, or wasn't listed" wit
 }
 
 test "check refuses a line with a range" with scenarios {
-  with_copies(() => {
+  with_program(() => {
+    write_copies()
     write_file("saved.txt", text_of([`"game", 0x118, 0x14`, `"game", 0x100..0x110, 0x4`]))
     expect run_command("check saved.txt -s a.snap 0x2014" + each("", " --fold")) == refusal(
       "saved.txt: line 2: the first number must be hexadecimal, from 0x0 to 0xffffffffffff"
@@ -1027,7 +1046,7 @@ fn fold_random_game(seed: Int) -> (Text, Text) {
 }
 
 test "--fold prints what a slow model does, and changes nothing else" (seed: Int) with scenarios {
-  scenarios.run(main, autostart: false, () => _ = fold_random_game(seed))
+  with_program(() => _ = fold_random_game(seed))
 }
 
 // Whether two of its lines are copies, which only a gap can keep apart.
@@ -1038,7 +1057,7 @@ fn has_gap(listing: Str) -> Bool {
 }
 
 test "the random games often have copies that fold, and copies with a gap" with scenarios {
-  scenarios.run(main, autostart: false, () => {
+  with_program(() => {
     games = List.filled_by(50, seed => fold_random_game(seed))
     for listings in [games.map(game => game.0), games.map(game => game.1)] {
       expect listings.count(listing => listing.contains("..")) >= 10
