@@ -5,146 +5,21 @@ import ./model
 import ./sketches { Sketch, small_game }
 
 // Runs the scene on a machine that has the program, and no files.
-fn with_program(scene: fn()) { scenarios.run(main, autostart: false, scene) }
+pub fn with_program(scene: fn()) { scenarios.run(main, autostart: false, scene) }
 
 // In the snapshot `a` the value is at 0x1804, and in `b` it's at 0x1404.
-fn write_two_runs() {
+pub fn write_two_runs() {
   write_game("a", small_game([(0x100, 0x1000), (0x1010, 0x1800), (0x108, 0x17f0)]))
   write_game("b", small_game([(0x100, 0x1c00), (0x1c10, 0x1400), (0x108, 0x13e0)]))
 }
 
-fn write_game(file: Str, game: Sketch) { write_file(file, game.file()) }
+pub fn write_game(file: Str, game: Sketch) { write_file(file, game.file()) }
 
-const lucky_line = "\"game\", 0x8, 0x14\n"
-const stable_line = "\"game\", 0x0, 0x10, 0x4\n"
+pub const lucky_line = "\"game\", 0x8, 0x14\n"
+pub const stable_line = "\"game\", 0x0, 0x10, 0x4\n"
 
-fn refusal(message: Str) -> CommandResult {
+pub fn refusal(message: Str) -> CommandResult {
   CommandResult { exit_code: 2, stderr: "stable-paths: {message}\n" }
-}
-
-test "it prints the chains that work in all the snapshots" with scenarios {
-  with_program(() => {
-    write_two_runs()
-    expect run_command("find -s a 0x1804 -o 0x100")
-      == CommandResult { stdout: lucky_line + stable_line }
-    expect run_command("find -s a 0x1804 -s b 0x1404") == CommandResult { stdout: stable_line }
-  })
-}
-
-// Each snapshot spoils one global that works in all the others. Only the last global is never
-// spoiled.
-test "every snapshot counts, however many there are" with scenarios {
-  with_program(() => {
-    count = each(1, 2, 3, 4, 31)
-    var command = "find -o 0x4"
-    for number in 0..count {
-      object = u64(0x1000 + number * 0x40)
-      words = List.filled_by(count + 1, global => {
-        (u64(0x100 + global * 8), if global == number { object + 8 } else { object })
-      })
-
-      write_game("{number}.snap", small_game(words))
-      command.add(" -s {number}.snap {hex.format(object + 4)}")
-    }
-
-    expect run_command(command)
-      == CommandResult { stdout: "\"game\", {hex.format(u64(count * 8))}, 0x4\n" }
-  })
-}
-
-test "one file may be given twice, and both of its addresses count" with scenarios {
-  with_program(() => {
-    write_two_runs()
-    expect run_command("find -s a 0x1804 -s a 0x1804 -o 0x10").stdout == stable_line
-    expect run_command("find -s a 0x1804 -s a 0x1800 -o 0x10").exit_code == 1
-  })
-}
-
-test "it prints just what a slow model finds in random games" (seed: Int) with scenarios {
-  with_program(() => {
-    var rng = random.new(seed)
-    var samples = model.any_samples(edit rng, 1 + rng.below(5))
-    max_depth = rng.below(5)
-    max_offset = rng.below(400)
-    if each(false, true) { samples = model.cut_up(samples, edit rng) }
-    marks = write_samples(samples).join(" ")
-    command = "find -n 1000000 -d {max_depth} -o {hex.format(u64(max_offset))} {marks}"
-
-    expected = model.all_chains(samples, max_depth, max_offset)
-    outcome = run_command(command)
-    expect outcome.stdout == expected.map(chain => "{chain.line()}\n").join("")
-    expect outcome.exit_code == if expected.is_empty() { 1 } else { 0 }
-  })
-}
-
-test "it says when no chain exists" with scenarios {
-  with_program(() => {
-    write_two_runs()
-    expect run_command("find -s a 0x1804 -d 3 -o 0xf") == CommandResult {
-      exit_code: 1,
-      stderr: "stable-paths: no chain works in every snapshot, up to depth 3 and offset 0xf\n",
-    }
-  })
-}
-
-test "the limits are those in README.md, unless others are given" with scenarios {
-  with_program(() => {
-    write_two_runs()
-    none_exist = "stable-paths: no chain works in every snapshot, up to depth"
-    expect run_command("find -s a 0x1000 -s a 0x1001").stderr
-      == "{none_exist} 5 and offset 0x1000\n"
-    expect run_command("find -s a 0x1000 -s a 0x1001 -d 255 -o 0xffffffff").stderr
-      == "{none_exist} 255 and offset 0xffffffff\n"
-
-    write_game("many", small_game(List.filled_by(32, i => (u64(0x100 + i * 8), u64(0x1000)))))
-    expect run_command("find -s many 0x1000").stdout.lines().size == 20
-  })
-}
-
-// It would take too long to use them up here. test/steps.sh uses some of them.
-test "a search gets 500,000,000 steps, unless another number is given" with scenarios {
-  with_program(() => {
-    help = run_command("find --help").stdout
-    expect help.lines().any(line => {
-      line.contains("--max-steps ") and line.ends_with(" (500000000 by default)")
-    })
-  })
-}
-
-test "it says when it stopped at the best few" with scenarios {
-  with_program(() => {
-    write_two_runs()
-    expect run_command("find -s a 0x1804 -n 1") == CommandResult {
-      stdout: lucky_line,
-      stderr: "stable-paths: stopped at the best 1, and there may be more. Raise --max-chains to look\n",
-    }
-  })
-}
-
-test "it says when it was cut short, even if it had found nothing" with scenarios {
-  with_program(() => {
-    write_two_runs()
-    (steps, depth, stdout) = each((1, 1, ""), (3, 2, lucky_line))
-    expect run_command("find -s a 0x1804 -o 0x100 --max-steps {steps}") == CommandResult {
-      exit_code: 3,
-      stdout,
-      stderr: "stable-paths: the search was cut short at depth {depth}, so chains that long or longer may be missing. Raise --max-steps, lower --max-offset or add a snapshot\n",
-    }
-  })
-}
-
-// `find … | head` closes the pipe, and the user has still seen the first chains.
-test "it says that it was cut short, even if the chains couldn't all be written" with scenarios {
-  with_program(() => {
-    write_two_runs()
-    process = start_command("find -s a 0x1804 -o 0x100 --max-steps 3")
-    process.close_output()
-    expect process.wait_for_exit(1s) == 2
-    expect process.stderr().lines() == [
-      "stable-paths: the search was cut short at depth 2, so chains that long or longer may be missing. Raise --max-steps, lower --max-offset or add a snapshot",
-      "stable-paths: output was lost: standard output: it's closed",
-    ]
-  })
 }
 
 test "a snapshot that can't be used is refused by name" with scenarios {
@@ -163,260 +38,6 @@ test "a snapshot that can't be used is refused by name" with scenarios {
       == refusal("narrow: its pointer size isn't that of the first snapshot")
     expect run_command("find -s unnamed 0x0")
       == refusal("unnamed: no region has a name, so a chain has nowhere to start")
-  })
-}
-
-// Each name has one global, which points 4 bytes below the value at 0x2004.
-fn game_with_names(names: [Text]) -> Sketch {
-  var game = Sketch(4)
-  for i, name in names {
-    game = game.region(u64(0x100 + i * 0x10), 4, name, words: [0x2000])
-  }
-
-  game.region(0x2000, 8)
-}
-
-test "a name with a control character never gets to the terminal" with scenarios {
-  with_program(() => {
-    write_game("a.snap", game_with_names(["ga\u{9b}me"]))
-    expect run_command("find -s a.snap 0x2004") == refusal(
-      "a.snap: line 3: a name can't be empty, or have a quote, a backslash or a control character"
-    )
-  })
-}
-
-test "a name needn't be ASCII" with scenarios {
-  with_program(() => {
-    write_game("a.snap", game_with_names(["ゲーム.exe"]))
-    expect run_command("find -s a.snap 0x2004")
-      == CommandResult { stdout: "\"ゲーム.exe\", 0x0, 0x4\n" }
-  })
-}
-
-fn no_name_in_common(file: Str) -> CommandResult {
-  refusal(
-    "{file}: it leaves the snapshots with no name in common, so a chain has nowhere to start. Check the spelling, since capitals matter"
-  )
-}
-
-test "the first file that leaves no name in common is refused" with scenarios {
-  with_program(() => {
-    write_game("a.snap", game_with_names(["game.exe", "engine.dll"]))
-    write_game("b.snap", game_with_names(["game.exe"]))
-    write_game("c.snap", game_with_names(["Game.exe", "engine.dll"]))
-    (a, b, c) = ("-s a.snap 0x2004", "-s b.snap 0x2004", "-s c.snap 0x2004")
-
-    expect run_command("find {a} {b} {c}") == no_name_in_common("c.snap")
-    expect run_command("find {a} {c} {b} {a}") == no_name_in_common("b.snap")
-    expect run_command("find {b} {c} {a}") == no_name_in_common("c.snap")
-
-    // One shared name is enough.
-    expect run_command("find {a} {c}") == CommandResult {
-      stdout: "\"engine.dll\", 0x0, 0x4\n",
-      stderr: not_searched(`"Game.exe", "game.exe"`),
-    }
-  })
-}
-
-test "any other refusal comes before that of having no name in common" with scenarios {
-  with_program(() => {
-    write_game("misspelled", game_with_names(["Game"]))
-    write_game("right", game_with_names(["game"]))
-    write_game("unnamed", Sketch(4).region(0x2000, 8))
-    write_game("wide", Sketch(8).region(0x100, 8, "game").region(0x2000, 8))
-    find = "find -s right 0x2004 -s misspelled 0x2004"
-
-    expect run_command(find) == no_name_in_common("misspelled")
-    expect run_command("{find} -s x 0x0") == refusal("x: no such file or folder")
-    expect run_command("{find} -s right 0x0")
-      == refusal("right: 0x0 is outside the captured memory")
-    expect run_command("{find} -s wide 0x2004")
-      == refusal("wide: its pointer size isn't that of the first snapshot")
-    expect run_command("{find} -s unnamed 0x2004")
-      == refusal("unnamed: no region has a name, so a chain has nowhere to start")
-  })
-}
-
-fn not_searched(names: Str) -> Text {
-  "stable-paths: not searched, since some snapshot lacks the name: {names}. Capitals matter\n"
-}
-
-test "a misspelled module is pointed out, before any other notice" with scenarios {
-  with_program(() => {
-    for (file, name, heap) in [
-      ("a.snap", "game.exe", u64(0x2000)),
-      ("b.snap", "Game.exe", 0x3000),
-    ] {
-      globals = Sketch(4).region(0x100, 8, name, words: [heap]).region(0x200, 8, "ntdll.dll")
-      write_game(file, globals.region(heap, 0x10))
-    }
-
-    expect run_command("find -s a.snap 0x2004 -s b.snap 0x3004") == CommandResult {
-      exit_code: 1,
-      stderr: not_searched(`"Game.exe", "game.exe"`)
-        + "stable-paths: no chain works in every snapshot, up to depth 5 and offset 0x1000\n",
-    }
-  })
-}
-
-test "a name that isn't searched is listed once, however many regions and snapshots have it"
-    with scenarios {
-  with_program(() => {
-    a = Sketch(4)
-      .module(0x200, "z.dll")
-      .region(0x100, 8, "game", words: [0x2000, 0x2000])
-      .region(0x200, 4, "z.dll", words: [0x2000])
-      .region(0x300, 4, "z.dll")
-      .region(0x2000, 0x10)
-    b = Sketch(4)
-      .region(0x100, 8, "game", words: [0x3000, 0x3000])
-      .region(0x200, 4, "z.dll", words: [0x3000])
-      .region(0x3000, 0x10)
-    c = Sketch(4)
-      .region(0x100, 8, "game", words: [0x4000, 0x4000])
-      .region(0x200, 4, "overlay.dll")
-      .region(0x4000, 0x10)
-
-    write_game("a.snap", a)
-    write_game("b.snap", b)
-    write_game("c.snap", c)
-    expect run_command("find -s a.snap 0x2004 -s b.snap 0x3004 -s c.snap 0x4004 --fold")
-      == CommandResult {
-        stdout: "\"game\", 0x0..0x4, 0x4\n",
-        stderr: not_searched(`"overlay.dll", "z.dll"`),
-      }
-  })
-}
-
-// Each snapshot has a name that they all share, and some of the others, in any order.
-fn any_names(edit rng: random.Rng) -> List<Text> {
-  others: List<Text> = ["game", "Game", "game.exe", "a, b", "a b", "a", "é", "Z"]
-  var names = others.filter(_ => rng.chance(0.8)) + ["shared"]
-  rng.shuffle(edit names)
-  names
-}
-
-test "each name is either searched or listed, however the search ends" (seed: Int) with scenarios {
-  with_program(() => {
-    var rng = random.new(seed)
-    games = List.filled_by(1 + rng.below(4), _ => any_names(edit rng))
-    var marks = ""
-    for number, names in games {
-      write_game("{number}.snap", game_with_names(names))
-      marks.add(" -s {number}.snap 0x2004")
-    }
-
-    all_names = Set.of(games.flat_map(names => names)).keys().sorted()
-    skipped = all_names.filter(name => not games.all(names => names.has(name)))
-    listed = skipped.map(name => "\"{name}\"").join(", ")
-    notice = if skipped.is_empty() { "" } else { not_searched(listed) }
-
-    // The same search, of just the first snapshot's shared names, has only the other notices.
-    write_game("shared.snap", game_with_names(games[0].filter(name => not skipped.has(name))))
-    limits = each("", "-n 1", "-o 0x0", "--max-steps 1")
-    is_output_lost = each(false, true)
-    expect errors_of("find{marks} {limits}", is_output_lost)
-      == notice + errors_of("find -s shared.snap 0x2004 {limits}", is_output_lost)
-
-    expect run_command("find{marks} -s x 0x0") == refusal("x: no such file or folder")
-    expect not run_command("check -{marks}", "").stderr.contains("not searched")
-  })
-}
-
-fn errors_of(command: Str, is_output_lost: Bool) -> Text {
-  process = start_command(command)
-  if is_output_lost { process.close_output() }
-  _ = process.wait_for_exit(1s)
-  process.stderr()
-}
-
-test "the first number counts from the module's base" with scenarios {
-  with_program(() => {
-    a = Sketch(8)
-      .module(0x10000, "game")
-      .region(0x14000, 0x10, "game", words: [0, 0x20000])
-      .region(0x20000, 0x10)
-    b = Sketch(8)
-      .module(0x30000, "game")
-      .region(0x1000, 0x10)
-      .region(0x34000, 0x10, "game", words: [0, 0x1000])
-
-    write_game("a.snap", a)
-    write_game("b.snap", b)
-    expect run_command("find -s a.snap 0x20004 -s b.snap 0x1004")
-      == CommandResult { stdout: "\"game\", 0x4008, 0x4\n" }
-  })
-}
-
-// The pointer at 0x200 above the base works in both, but in `a` it isn't in one of the game's
-// regions.
-test "snapshots may cut a module into different regions" with scenarios {
-  with_program(() => {
-    a = Sketch(4)
-      .module(0x1000, "game")
-      .region(0x1100, 8, "game", words: [0, 0x2000])
-      .region(0x1108, 8, "game", words: [0x2000])
-      .region(0x1200, 4, words: [0x2000])
-      .region(0x2000, 0x10)
-      .region(0x7000_1000, 4, "game", words: [0x2000])
-    b = Sketch(4)
-      .module(0x3000, "game")
-      .region(0x100, 0x10)
-      .region(0x3100, 0x10, "game", words: [0, 0x100, 0x100])
-      .region(0x3200, 4, "game", words: [0x100])
-      .region(0x7000_3000, 4, "game", words: [0x100])
-
-    write_game("a.snap", a)
-    write_game("b.snap", b)
-    marks = each("-s a.snap 0x2008 -s b.snap 0x108", "-s b.snap 0x108 -s a.snap 0x2008")
-    expect run_command("find {marks}") == CommandResult {
-      stdout: "\"game\", 0x104, 0x8\n\"game\", 0x108, 0x8\n\"game\", 0x70000000, 0x8\n",
-    }
-  })
-}
-
-test "a snapshot with a module line can be compared with one without" with scenarios {
-  with_program(() => {
-    write_game("a.snap", Sketch(4)
-      .module(0x1000, "game")
-      .region(0x1010, 8, "game", words: [0x1010]))
-    write_game("b.snap", Sketch(4).region(0x5000, 0x18, "game", words: [0x5010, 0, 0, 0, 0x5010]))
-    marks = each("-s a.snap 0x1014 -s b.snap 0x5014", "-s b.snap 0x5014 -s a.snap 0x1014")
-    expect run_command("find {marks} -d 1")
-      == CommandResult { stdout: "\"game\", 0x14\n\"game\", 0x10, 0x4\n" }
-  })
-}
-
-test "the best chains may start at the end of a table" with scenarios {
-  with_program(() => {
-    game = Sketch(4)
-      .region(0x100, 0x10, "game", words: [0x10000, 0x10008, 0x10010, 0x10018])
-      .region(0x10000, 0x2c, words: List.filled(8, u64(0)) + List.filled(3, u64(0x20000)))
-      .region(0x20000, 0xc, words: [0x30000, 0x30000, 0x30000])
-      .region(0x30000, 8)
-
-    write_game("a.snap", game)
-    expect run_command("find -s a.snap 0x30004 -n 5") == CommandResult {
-      stdout: text_of([
-        `"game", 0xc, 0x8, 0x0, 0x4`,
-        `"game", 0xc, 0x8, 0x4, 0x4`,
-        `"game", 0xc, 0xc, 0x0, 0x4`,
-        `"game", 0x8, 0x10, 0x0, 0x4`,
-        `"game", 0xc, 0x8, 0x8, 0x4`,
-      ]),
-      stderr: "stable-paths: stopped at the best 5, and there may be more. Raise --max-chains to look\n",
-    }
-  })
-}
-
-test "a region below its base is refused at its line" with scenarios {
-  with_program(() => {
-    game =
-      Sketch(4).module(0x104, "game").region(0x100, 8, "game", words: [0, 0x2000]).region(0x2000, 8)
-
-    write_game("a.snap", game)
-    expect run_command("find -s a.snap 0x2004")
-      == refusal("a.snap: line 4: the region starts below its module's base")
   })
 }
 
@@ -487,7 +108,7 @@ test "a snapshot isn't printed on a terminal" with scenarios {
   })
 }
 
-fn text_of(lines: [Str]) -> Text { lines.map(line => "{line}\n").join("") }
+pub fn text_of(lines: [Str]) -> Text { lines.map(line => "{line}\n").join("") }
 
 // The value is at 0x2014 in a.snap, and at 0x3004 in b.snap. Each has a module line.
 fn write_saved_chains() {
@@ -739,7 +360,7 @@ test "a refusal comes with no explanations" with scenarios {
 }
 
 // Writes the samples' snapshots, and returns the arguments that name each.
-fn write_samples(samples: [model.Sample]) -> List<Text> {
+pub fn write_samples(samples: [model.Sample]) -> List<Text> {
   var marks = List<Text>()
   for number, sample in samples {
     write_game("{number}.snap", sample.sketch)
