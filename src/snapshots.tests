@@ -13,6 +13,27 @@ fn two_regions() -> List<u8> {
   with_regions("region 0x1000 0x10 My Game.exe\nregion 0xffff800000000000 0x8", 24)
 }
 
+// The line is the fourth.
+fn with_second_region(line: Str) -> List<u8> { with_regions("region 0x100 0x10 game\n{line}", 24) }
+
+// The line is the fourth, and the regions called "game" are on the sixth and the seventh.
+fn with_second_module(line: [u8]) -> List<u8> {
+  regions = "region 0x100 0x8 engine\nregion 0x200 0x8 game\nregion 0x100000100 0x8 game"
+  header = concat(["snapshot 1\npointer-size 8\nmodule 0x0 engine\n", line, "\n{regions}\n\n"])
+  header + List.filled(24, u8(0))
+}
+
+// Returns the line that's blamed and the reason, or none if the file is accepted.
+fn refusal_of(file: [u8]) -> (Int, Problem)? {
+  _ = parse(file) catch damaged { return (damaged.line, damaged.problem) }
+  none
+}
+
+fn Snapshot.base_and_spans(self, name: Str) -> (u64, List<(Int, Int)>) {
+  module = @globals(name) else panic("there's no such module")
+  (module.base, module.spans.map(span => (Int(span.start), Int(span.end))))
+}
+
 test "a snapshot's regions and memory are read" {
   snapshot = parse(two_regions())
   expect snapshot.pointer_size == :eight
@@ -95,11 +116,6 @@ test "a header's first wrong line is the one that's blamed, whatever the memory 
   expect parse(file) fails Damaged { line: wrong + 1, problem }
 }
 
-fn refusal_of(file: [u8]) -> (Int, Text)? {
-  _ = parse(file) catch damaged { return (damaged.line, damaged.problem.message) }
-  none
-}
-
 test "what an editor hides on the first wrong line is the reason that's given" (seed: Int) {
   var rng = random.new(seed)
   lines = [
@@ -118,16 +134,15 @@ test "what an editor hides on the first wrong line is the reason that's given" (
     concat([List.filled_by(lines.size, i => "{typos[i]}{lines[i]}{returns[i]}\n").join(""), memory])
 
   if returns.find("\r") is some(index) and not typos[..index].has("?") {
-    expect refusal_of(file) == (index + 1, "it ends in a carriage return. Use LF line ends")
+    expect refusal_of(file) == (index + 1, :carriage_return)
   } else {
     expect refusal_of(file) == refusal_of(plain)
       and (refusal_of(file) is none) == not typos.has("?")
   }
 
-  expect refusal_of(concat(["\u{feff}", file]))
-    == (1, "it begins with a byte-order mark. Save it without one")
+  expect refusal_of(concat(["\u{feff}", file])) == (1, :byte_order_mark)
   utf16_mark: [u8; 2] = each([0xff, 0xfe], [0xfe, 0xff])
-  expect refusal_of(concat([utf16_mark, file])) == (1, "it's in UTF-16. Save it as UTF-8")
+  expect refusal_of(concat([utf16_mark, file])) == (1, :utf16)
 }
 
 test "a carriage return without a line feed, or a mark after the start, is a stray character" {
@@ -145,33 +160,21 @@ test "a carriage return without a line feed, or a mark after the start, is a str
   }
 }
 
-fn problem_after_first_region(line: Str) -> Problem? {
-  _ = parse(with_regions("region 0x100 0x10 game\n{line}", 24)) catch damaged {
-    expect damaged.line == 4
-    return damaged.problem
-  }
-
-  none
-}
-
 test "each mistake in a region is named" {
-  expect problem_after_first_region("region 0x110 0x8 library") is none
-  expect problem_after_first_region(each("region 0x110", "region 272 8", "area 0x110 0x8"))
-    == :bad_region
-  expect problem_after_first_region("region 0x110 0x0") == :empty_region
-  expect problem_after_first_region(each("region 0x114 0x8", "region 0x110 0x4")) == :unaligned
-  expect problem_after_first_region("region 0xfffffffffffffff8 0x10") == :out_of_range
-  expect problem_after_first_region(each("region 0x108 0x8", "region 0x0 0x8")) == :out_of_order
-  expect problem_after_first_region("region 0x110 0x8 {each("", "a\"b", "a\\", "a\rb")}")
-    == :bad_name
-  expect problem_after_first_region("region 0x110 0x8 a\r") == :carriage_return
-  expect problem_after_first_region("region 0x110 0x8 game") == :repeated_name
-  expect problem_after_first_region("region 0x110 0x7000000000000000") == :missing_bytes
-}
-
-fn Snapshot.base_and_spans(self, name: Str) -> (u64, List<(Int, Int)>) {
-  module = @globals(name) else panic("there's no such module")
-  (module.base, module.spans.map(span => (Int(span.start), Int(span.end))))
+  expect refusal_of(with_second_region("region 0x110 0x8 library")) is none
+  expect refusal_of(with_second_region(each("region 0x110", "region 272 8", "area 0x110 0x8")))
+    == (4, :bad_region)
+  expect refusal_of(with_second_region("region 0x110 0x0")) == (4, :empty_region)
+  expect refusal_of(with_second_region(each("region 0x114 0x8", "region 0x110 0x4")))
+    == (4, :unaligned)
+  expect refusal_of(with_second_region("region 0xfffffffffffffff8 0x10")) == (4, :out_of_range)
+  expect refusal_of(with_second_region(each("region 0x108 0x8", "region 0x0 0x8")))
+    == (4, :out_of_order)
+  expect refusal_of(with_second_region("region 0x110 0x8 {each("", "a\"b", "a\\", "a\rb")}"))
+    == (4, :bad_name)
+  expect refusal_of(with_second_region("region 0x110 0x8 a\r")) == (4, :carriage_return)
+  expect refusal_of(with_second_region("region 0x110 0x8 game")) == (4, :repeated_name)
+  expect refusal_of(with_second_region("region 0x110 0x7000000000000000")) == (4, :missing_bytes)
 }
 
 test "a module's regions are measured from its base, whatever lies between them" {
@@ -209,34 +212,29 @@ test "a base is aligned to the snapshot's own pointer size" {
   }
 }
 
-// The line is the fourth, and the regions called "game" are on the sixth and the seventh.
-fn damage_from_module(line: [u8]) -> (Int, Problem)? {
-  regions = "region 0x100 0x8 engine\nregion 0x200 0x8 game\nregion 0x100000100 0x8 game"
-  header = concat(["snapshot 1\npointer-size 8\nmodule 0x0 engine\n", line, "\n{regions}\n\n"])
-  _ = parse(header + List.filled(24, u8(0))) catch damaged {
-    return (damaged.line, damaged.problem)
-  }
-
-  none
-}
-
 test "each mistake in a module is named, at its line" {
-  expect damage_from_module(each("module 0x108 game", "module 0x200 game")) is none
-  expect damage_from_module(each("module", "module 0x200", "module game", "module 512 game"))
-    == (4, :bad_module)
-  expect damage_from_module(each("module  0x200 game", "module 0x10000000000000000 game"))
-    == (4, :bad_module)
-  expect damage_from_module(concat(["module 0x200 game", [0xff]])) == (4, :bad_module)
-  expect damage_from_module("module 0x200 {each("", "a\"b", "a\\", "ga\rme", "ga\u{9b}me")}")
-    == (4, :bad_name)
-  expect damage_from_module("module 0x200 game\r") == (4, :carriage_return)
-  expect damage_from_module("module 0x1fc game") == (4, :unaligned_base)
-  expect damage_from_module("module {each("0x0", "0x8")} engine") == (4, :repeated_module)
-  expect damage_from_module("module 0x200 {each("Game", "game ")}") == (4, :empty_module)
-  expect damage_from_module("module 0x0 b\nmodule 0x0 a\nmodule 0x0 c") == (4, :empty_module)
-  expect damage_from_module("region 0x0 0x8\nmodule 0x200 game") == (5, :late_module)
-  expect damage_from_module("module 0x208 game") == (6, :below_base)
-  expect damage_from_module("module 0x100 game") == (7, :far_above_base)
+  expect refusal_of(with_second_module(each("module 0x108 game", "module 0x200 game"))) is none
+  expect refusal_of(
+    with_second_module(each("module", "module 0x200", "module game", "module 512 game"))
+  ) == (4, :bad_module)
+  expect refusal_of(
+    with_second_module(each("module  0x200 game", "module 0x10000000000000000 game"))
+  ) == (4, :bad_module)
+  expect refusal_of(with_second_module(concat(["module 0x200 game", [0xff]]))) == (4, :bad_module)
+  expect refusal_of(
+    with_second_module("module 0x200 {each("", "a\"b", "a\\", "ga\rme", "ga\u{9b}me")}")
+  ) == (4, :bad_name)
+  expect refusal_of(with_second_module("module 0x200 game\r")) == (4, :carriage_return)
+  expect refusal_of(with_second_module("module 0x1fc game")) == (4, :unaligned_base)
+  expect refusal_of(with_second_module("module {each("0x0", "0x8")} engine"))
+    == (4, :repeated_module)
+  expect refusal_of(with_second_module("module 0x200 {each("Game", "game ")}"))
+    == (4, :empty_module)
+  expect refusal_of(with_second_module("module 0x0 b\nmodule 0x0 a\nmodule 0x0 c"))
+    == (4, :empty_module)
+  expect refusal_of(with_second_module("region 0x0 0x8\nmodule 0x200 game")) == (5, :late_module)
+  expect refusal_of(with_second_module("module 0x208 game")) == (6, :below_base)
+  expect refusal_of(with_second_module("module 0x100 game")) == (7, :far_above_base)
 }
 
 test "one name's module line doesn't let another be repeated" {
