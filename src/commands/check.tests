@@ -134,6 +134,21 @@ test "the commonest end is only given where two chains agree" with scenarios {
   })
 }
 
+test "a tie for the commonest end goes to the lowest address" with scenarios {
+  with_program(() => {
+    game = Sketch(4)
+      .region(0x100, 0x10, "game", words: [0x2020, 0x2010, 0x2010, 0x2020])
+      .region(0x2000, 0x28)
+
+    write_game("a.snap", game)
+    list = text_of([`"game", 0x0, 0x4`, `"game", 0x4, 0x4`, `"game", 0x8, 0x4`, `"game", 0xc, 0x4`])
+    expect run_command("check - -s a.snap 0x2004", list) == CommandResult {
+      exit_code: 1,
+      stderr: "snapshot 1 (a.snap): 0 of 4 chains work; the commonest end is 0x2014, for 2\n",
+    }
+  })
+}
+
 test "check owns up to lost output, and still gives its counts" with scenarios {
   with_program(() => {
     write_saved_chains()

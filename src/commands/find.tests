@@ -68,6 +68,40 @@ test "the best chains may start at the end of a table" with scenarios {
   })
 }
 
+test "a chain may pass through the same object twice" with scenarios {
+  with_program(() => {
+    game =
+      Sketch(4).region(0x100, 4, "game", words: [0x2000]).region(0x2000, 0x10, words: [0, 0x2000])
+    write_game("a.snap", game)
+    expect run_command("find -s a.snap 0x200c -d 3 -o 0x40") == CommandResult {
+      stdout: text_of([`"game", 0x0, 0xc`, `"game", 0x0, 0x4, 0xc`, `"game", 0x0, 0x4, 0x4, 0xc`]),
+    }
+  })
+}
+
+test "a pointer may point at any captured byte, except at address 0" with scenarios {
+  with_program(() => {
+    game = Sketch(4).region(0, 8).region(0x10, 8).region(0x100, 0xc, "game", words: [0, 0xc, 1])
+    write_game("a.snap", game)
+    expect run_command("find -s a.snap 0x14 -o 0x40")
+      == CommandResult { stdout: text_of([`"game", 0x8, 0x13`]) }
+  })
+}
+
+test "an offset may lead across a gap, to a pointer that's aligned" with scenarios {
+  with_program(() => {
+    game = Sketch(8)
+      .region(0x100, 0x10, "game", words: [0x2000, 0x2001])
+      .region(0x2000, 8)
+      .region(0x3000, 8, words: [0x7000])
+      .region(0x7000, 8)
+
+    write_game("a.snap", game)
+    expect run_command("find -s a.snap 0x7003 -o 0xfff")
+      == CommandResult { stdout: text_of([`"game", 0x8, 0xfff, 0x3`]) }
+  })
+}
+
 test "it prints just what a slow model finds in random games" (seed: Int) with scenarios {
   with_program(() => {
     var rng = random.new(seed)
@@ -138,6 +172,20 @@ test "it says when it was cut short, even if it had found nothing" with scenario
       stdout,
       stderr: "stable-paths: the search was cut short at depth {depth}, so chains that long or longer may be missing. Raise --max-steps, lower --max-offset or add a snapshot\n",
     }
+  })
+}
+
+test "a search that's cut short prints the shorter chains" with scenarios {
+  with_program(() => {
+    game = Sketch(4)
+      .region(0x100, 8, "game", words: [0x2000, 0x3000])
+      .region(0x2000, 8, words: [0, 0x3010])
+      .region(0x3000, 0x18)
+
+    write_game("a.snap", game)
+    outcome = run_command("find -s a.snap 0x3014 -o 0x40 --max-steps 3")
+    expect (outcome.exit_code, outcome.stdout) == (3, text_of([`"game", 0x4, 0x14`]))
+    expect outcome.stderr.contains("the search was cut short at depth 2")
   })
 }
 

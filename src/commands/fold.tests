@@ -144,6 +144,20 @@ test "a range never spans a pointer that fails in one of the snapshots" with sce
   })
 }
 
+test "a pointer that's null in one snapshot splits a range in two" with scenarios {
+  with_program(() => {
+    a = Sketch(4).region(0x100, 0x14, "game", words: [0x2000; 5]).region(0x2000, 8)
+    b = Sketch(4)
+      .region(0x500, 0x14, "game", words: [0x3000, 0x3000, 0, 0x3000, 0x3000])
+      .region(0x3000, 8)
+
+    write_game("a.snap", a)
+    write_game("b.snap", b)
+    expect run_command("find -s a.snap 0x2004 -s b.snap 0x3004 --fold")
+      == CommandResult { stdout: text_of([`"game", 0x0..0x4, 0x4`, `"game", 0xc..0x10, 0x4`]) }
+  })
+}
+
 test "a range may cross from one of a module's regions to the next, but not over a gap"
     with scenarios {
   with_program(() => {
@@ -197,6 +211,29 @@ test "check's range never spans a chain that was rejected, or wasn't listed" wit
     expect run_command("check - -s c.snap 0x4014 --fold", outer + `"game", 0x108, 0x4`).stdout
       == outer
     expect run_command("check - -s a.snap 0x2014 --fold", outer).stdout == outer
+  })
+}
+
+test "check has nothing to fold in a list with no chains" with scenarios {
+  with_program(() => {
+    write_game(
+      "a.snap",
+      Sketch(4).region(0x100, 0x14, "game", words: [0x2000; 5]).region(0x2000, 8),
+    )
+    expect run_command("check - -s a.snap 0x2004 --fold --explain", "# nothing saved yet\n")
+      == CommandResult { exit_code: 1, stderr: "snapshot 1 (a.snap): 0 of 0 chains work\n" }
+  })
+}
+
+test "check refuses to fold by two pointer sizes" with scenarios {
+  with_program(() => {
+    write_game(
+      "a.snap",
+      Sketch(4).region(0x100, 0x14, "game", words: [0x2000; 5]).region(0x2000, 8),
+    )
+    write_game("b.snap", Sketch(8).region(0x100, 8, "game", words: [0x2000]).region(0x2000, 8))
+    expect run_command("check - -s a.snap 0x2004 -s b.snap 0x2004 --fold", "\"game\", 0x0, 0x4\n")
+      == refusal("b.snap: its pointer size isn't that of the first snapshot")
   })
 }
 
