@@ -69,7 +69,7 @@ fn parse_line(line: [u8]) -> Chain? fails Problem {
     }
   }
 
-  Chain { base: name, root: Int(root), offsets }
+  Chain { module_name: name, root: Int(root), offsets }
 }
 
 fn parse_number(field: Str, limit: u64) -> u64? {
@@ -105,7 +105,7 @@ fn best_first(take listed: List<Chain>) -> List<Chain> {
 // `Chain.comes_before` as a key, so that each sum is worked out only once.
 fn sort_key(chain: Chain) -> (Int, i128, Str, Int, [Offset]) {
   sum = chain.offsets.sum(offset => i128(offset))
-  (chain.offsets.size, sum, chain.base, chain.root, chain.offsets)
+  (chain.offsets.size, sum, chain.module_name, chain.root, chain.offsets)
 }
 
 proof fn keys_are_in_order(a: Chain, b: Chain) {

@@ -4,7 +4,7 @@ fn with_offsets(count: Size) -> Text { `"game", 0x0` + ", 0x4".repeat(count) }
 
 test "a name may hold commas, hashes and spaces, and needn't be ASCII" {
   name = each("a, #b", "#", ", 0x4", " game ", "ゲーム.exe")
-  expect parse("\"{name}\", 0x8, 0xc") == [Chain { base: name, root: 8, offsets: [0xc] }]
+  expect parse("\"{name}\", 0x8, 0xc") == [Chain { module_name: name, root: 8, offsets: [0xc] }]
 }
 
 test "blanks, comments and a carriage return that ends a line are ignored" {
@@ -43,7 +43,7 @@ test "a list that begins as UTF-16 does is refused for that, whatever follows" (
 
 test "the limits on the numbers are inclusive" {
   expect parse(`"a", 0xffffffffffff, 0x000000000000000000ffffffff`)
-    == [Chain { base: "a", root: 0xffff_ffff_ffff, offsets: [0xffff_ffff] }]
+    == [Chain { module_name: "a", root: 0xffff_ffff_ffff, offsets: [0xffff_ffff] }]
   expect lines_in(with_offsets(255)) == [with_offsets(255)]
 }
 
@@ -90,6 +90,6 @@ test "chains come out once each, in the order of `find`" {
 type Root = Int where 0 <= it <= 0xffff_ffff_ffff
 
 test "a chain is read back as it was printed" (name: Text, root: Root, offsets: List<Offset>) {
-  chain = Chain { base: name, root, offsets }
+  chain = Chain { module_name: name, root, offsets }
   if snapshots.is_valid_name(name) and offsets.size <= 255 { expect parse(chain.line()) == [chain] }
 }

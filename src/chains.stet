@@ -10,9 +10,9 @@ must not panic
 
 pub type Offset = Int where 0 <= it <= 0xffff_ffff
 
-// A chain starts `root` bytes above the base of the module that `base` names, inside a region with
-// that name. For each offset, it reads the pointer that's there, and adds the offset to it.
-pub data Chain { base: Text, root: Size, offsets: List<Offset> }
+// A chain starts `root` bytes above the base of its module, inside a region with that module's
+// name. For each offset, it reads the pointer that's there, and adds the offset to it.
+pub data Chain { module_name: Text, root: Size, offsets: List<Offset> }
 
 // One run of the game, and where the value was in it.
 pub data Run { snapshot: Snapshot, marked: u64 }
@@ -22,7 +22,7 @@ pub fn Chain.line(self) -> Text { @line_from(hex.format(u64(@root))) }
 
 // Its line, with `start` in place of the first number.
 pub fn Chain.line_from(self, start: Str) -> Text {
-  var line = "\"{@base}\", {start}"
+  var line = "\"{@module_name}\", {start}"
   for offset in @offsets { line.add(", {hex.format(u64(offset))}") }
   line
 }
@@ -37,8 +37,8 @@ spec fn leads(snapshot: Snapshot, start: u64, offsets: [Offset], end: u64) -> Bo
 }
 
 pub spec fn Chain.reaches(self, snapshot: Snapshot, end: u64) -> Bool {
-  snapshot.globals(@base) is some(module)
-    and snapshots.is_in_named(snapshot.regions, @base, module.base + @root)
+  snapshot.module_named(@module_name) is some(module)
+    and snapshots.is_in_named(snapshot.regions, @module_name, module.base + @root)
     and leads(snapshot, module.base + u64(@root), @offsets, end)
 }
 
@@ -67,7 +67,7 @@ pub spec fn Chain.ranks_above(self, other: Chain) -> Bool {
 
 // A tie goes by the region's name, and then by the first number that differs.
 pub spec fn Chain.wins_tie(self, other: Chain) -> Bool {
-  if @base != other.base { return @base < other.base }
+  if @module_name != other.module_name { return @module_name < other.module_name }
   any count in 0..@offsets.size + 1 {
     @step(count) < other.step(count)
       and every earlier in 0..count { @step(earlier) == other.step(earlier) }
@@ -91,9 +91,9 @@ pub type Outcome =
 pub spec fn Chain.has_outcome(self, snapshot: Snapshot, outcome: Outcome) -> Bool {
   match outcome {
     :ends_at(end) => @reaches(snapshot, end)
-    :unknown_name => not snapshot.has_name(@base)
-    :outside_module => snapshot.globals(@base) is some(module)
-      and not snapshots.is_in_named(snapshot.regions, @base, module.base + @root)
+    :unknown_name => not snapshot.has_name(@module_name)
+    :outside_module => snapshot.module_named(@module_name) is some(module)
+      and not snapshots.is_in_named(snapshot.regions, @module_name, module.base + @root)
     :bad_pointer(number, address, flaw) =>
       @reads(snapshot, number, address) and snapshot.has_flaw(address, flaw)
     :overflow(number) => any address: u64 {
@@ -107,8 +107,8 @@ pub spec fn Chain.has_outcome(self, snapshot: Snapshot, outcome: Outcome) -> Boo
 // Whether nothing goes wrong before the chain reads the pointer with this number, at `address`.
 spec fn Chain.reads(self, snapshot: Snapshot, number: Int, address: u64) -> Bool {
   1 <= number <= @offsets.size
-    and snapshot.globals(@base) is some(module)
-    and snapshots.is_in_named(snapshot.regions, @base, module.base + @root)
+    and snapshot.module_named(@module_name) is some(module)
+    and snapshots.is_in_named(snapshot.regions, @module_name, module.base + @root)
     and leads(snapshot, module.base + u64(@root), @offsets[..number - 1], address)
 }
 
@@ -126,13 +126,13 @@ pub fn Chain.follow(self, snapshot: Snapshot) -> Outcome {
     reaching_is_walking(self, snapshot, end)
   }
 
-  globals = snapshot.globals(@base) else return :unknown_name
-  if not spans.contain(globals.spans, @root) { return :outside_module }
+  module = snapshot.module_named(@module_name) else return :unknown_name
+  if not spans.contain(module.spans, @root) { return :outside_module }
 
-  var address = globals.base + u64(@root)
+  var address = module.base + u64(@root)
   for done, offset in @offsets {
     // The offsets so far have led here by captured pointers alone.
-    invariant leads(snapshot, globals.base + u64(@root), @offsets[..done], address)
+    invariant leads(snapshot, module.base + u64(@root), @offsets[..done], address)
     invariant address == @address_after(snapshot, done)
 
     // A valid chain doesn't break here.

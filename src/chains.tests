@@ -1,11 +1,16 @@
 import ./sketches { Sketch, small_game }
 
-fn from_game(root: Size, offsets: [Offset]) -> Chain { Chain { base: "game", root, offsets } }
+fn from_game(root: Size, offsets: [Offset]) -> Chain {
+  Chain { module_name: "game", root, offsets }
+}
 
 test "a chain is printed as an auto splitter declares it" {
   expect from_game(0x1a8, [0, 0x24]).line() == `"game", 0x1a8, 0x0, 0x24`
-  expect Chain { base: "My Game.exe", root: 0xfe_dcba_9876_5432, offsets: [0xffff_ffff] }.line()
-    == `"My Game.exe", 0xfedcba98765432, 0xffffffff`
+  expect Chain {
+    module_name: "My Game.exe",
+    root: 0xfe_dcba_9876_5432,
+    offsets: [0xffff_ffff],
+  }.line() == `"My Game.exe", 0xfedcba98765432, 0xffffffff`
 }
 
 test "a chain reads a pointer, and then adds an offset" {
@@ -17,7 +22,7 @@ test "a chain reads a pointer, and then adds an offset" {
 
 test "a chain starts inside globals that the snapshot has" {
   snapshot = small_game([(0x1000, 0x1000)]).snapshot()
-  expect Chain { base: "other", root: 0, offsets: [] }.follow(snapshot) == :unknown_name
+  expect Chain { module_name: "other", root: 0, offsets: [] }.follow(snapshot) == :unknown_name
   expect from_game(0x100, []).follow(snapshot) == :outside_module
   expect from_game(0xf00, [0]).follow(snapshot) == :outside_module
 }

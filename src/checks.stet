@@ -5,7 +5,7 @@ import ./snapshots { PointerSize, Snapshot }
 must not panic
 
 // The first snapshot that a chain fails in, counting from 1, and what became of the chain there.
-pub data Rejection { snapshot: Int, outcome: Outcome }
+pub data Rejection { snapshot_number: Int, outcome: Outcome }
 
 // An address, and how many chains end there.
 pub data End { address: u64, count: Int }
@@ -34,9 +34,9 @@ spec fn works_in(chain: Chain, runs: [Run]) -> Bool {
 
 // Whether the chain works in all the runs, or else first fails where and how its rejection says.
 spec fn is_verdict(rejection: Rejection?, chain: Chain, runs: [Run]) -> Bool {
-  Rejection { snapshot, outcome } = rejection else return works_in(chain, runs)
-  runs.get(snapshot - 1) is some(run)
-    and works_in(chain, runs[..snapshot - 1])
+  Rejection { snapshot_number, outcome } = rejection else return works_in(chain, runs)
+  runs.get(snapshot_number - 1) is some(run)
+    and works_in(chain, runs[..snapshot_number - 1])
     and not chain.reaches(run.snapshot, run.marked)
     and chain.has_outcome(run.snapshot, outcome)
 }
@@ -86,7 +86,7 @@ pub fn Checklist.judge(edit self, run: Run) {
   @runs = proof_only(@runs + [run])
   for i, outcome in outcomes {
     if @rejections[i] is none and outcome != :ends_at(run.marked) {
-      @rejections[i] = Rejection { snapshot: @tallies.size, outcome }
+      @rejections[i] = Rejection { snapshot_number: @tallies.size, outcome }
     }
   }
 }

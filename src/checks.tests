@@ -2,7 +2,7 @@ import ./sketches { small_game }
 
 // A chain through each of the first four globals.
 fn four_chains() -> List<Chain> {
-  List.filled_by(4, global => Chain { base: "game", root: global * 8, offsets: [4] })
+  List.filled_by(4, global => Chain { module_name: "game", root: global * 8, offsets: [4] })
 }
 
 // Those globals hold these words, and the value is at 0x1004.
@@ -26,9 +26,9 @@ test "a chain is rejected by the first snapshot that it fails in, and each is ta
   expect checklist.kept() == four_chains()[..1]
   expect checklist.rejections == [
     none,
-    Rejection { snapshot: 1, outcome: :bad_pointer(1, 0x108, :null) },
-    Rejection { snapshot: 2, outcome: :ends_at(0x1014) },
-    Rejection { snapshot: 1, outcome: :ends_at(0x100c) },
+    Rejection { snapshot_number: 1, outcome: :bad_pointer(1, 0x108, :null) },
+    Rejection { snapshot_number: 2, outcome: :ends_at(0x1014) },
+    Rejection { snapshot_number: 1, outcome: :ends_at(0x100c) },
   ]
   expect checklist.tallies.map(tally => tally.working) == [2, 2, 4]
 }

@@ -24,7 +24,9 @@ pub spec fn Fold.offers(self, chain: Chain, pointer_size: PointerSize) -> Bool {
     and (chain.root - @first.root) % pointer_size.bytes == 0
 }
 
-spec fn are_copies(a: Chain, b: Chain) -> Bool { a.base == b.base and a.offsets == b.offsets }
+spec fn are_copies(a: Chain, b: Chain) -> Bool {
+  a.module_name == b.module_name and a.offsets == b.offsets
+}
 
 spec fn has_copy(listed: [Chain], chain: Chain, root: Int) -> Bool {
   any other in listed { are_copies(other, chain) and other.root == root }
@@ -96,4 +98,6 @@ pub fn fold(listed: [Chain], pointer_size: PointerSize) -> List<Fold> {
 }
 
 // The chain with another first number. It borrows the rest, since a list may take gigabytes.
-fn copy_at(chain: Chain, root: Int) -> (Str, Int, [Offset]) { (chain.base, root, chain.offsets) }
+fn copy_at(chain: Chain, root: Int) -> (Str, Int, [Offset]) {
+  (chain.module_name, root, chain.offsets)
+}

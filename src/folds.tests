@@ -6,8 +6,12 @@ fn folded(lines: [Str], pointer_size: PointerSize = :eight) -> List<Text> {
 }
 
 test "copies from adjacent pointers fold into a range" {
-  array =
-    List.filled_by(33, i => Chain { base: "game", root: 0x40e0 + i * 8, offsets: [8, 0x40, 0x14] })
+  array = List.filled_by(33, i => Chain {
+    module_name: "game",
+    root: 0x40e0 + i * 8,
+    offsets: [8, 0x40, 0x14],
+  })
+
   expect fold(array, :eight).map(each => each.line()) == [`"game", 0x40e0..0x41e0, 0x8, 0x40, 0x14`]
   expect folded([`"a", 0x0, 0x4`, `"a", 0x4, 0x4`], :four) == [`"a", 0x0..0x4, 0x4`]
   expect folded([]) == []

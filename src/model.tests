@@ -15,7 +15,8 @@ fn Sample.base_of(self, area: Area) -> u64 { @sketch.bases.get(area.name) else a
 
 pub fn Sample.is_reached_by(self, chain: Chain) -> Bool {
   area = @sketch.areas.first_where(each => {
-    each.name == chain.base and 0 <= i128(@base_of(each)) + chain.root - each.start < each.size
+    each.name == chain.module_name
+      and 0 <= i128(@base_of(each)) + chain.root - each.start < each.size
   }) else return false
 
   var address = i128(@base_of(area)) + chain.root
@@ -60,7 +61,12 @@ pub fn all_chains(samples: [Sample], max_depth: Int, max_offset: Int) -> List<Ch
     if area.name.is_empty() { continue }
     for address in first.sketch.words.keys() + [first.marked] {
       if not (area.start <= address < area.start + area.size) { continue }
-      chain = Chain { base: area.name, root: Int(address - first.base_of(area)), offsets: [] }
+      chain = Chain {
+        module_name: area.name,
+        root: Int(address - first.base_of(area)),
+        offsets: [],
+      }
+
       candidates.push_unique(chain)
       if first.sketch.words.has(address) {
         first.extend(chain, address, max_depth, max_offset, edit candidates)
@@ -74,7 +80,7 @@ pub fn all_chains(samples: [Sample], max_depth: Int, max_offset: Int) -> List<Ch
 fn in_order(take unsorted: List<Chain>) -> List<Chain> {
   var chains = unsorted
   chains.sort_by(chain => {
-    (chain.offsets.size, chain.offsets.sum(), chain.base, chain.root, chain.offsets)
+    (chain.offsets.size, chain.offsets.sum(), chain.module_name, chain.root, chain.offsets)
   })
 
   chains.dedup()
@@ -97,7 +103,7 @@ pub fn folded(chains: [Chain], pointer_bytes: u64) -> Text {
 
 fn line_of(copies: [Chain]) -> Text {
   roots = copies.map(chain => chain.root).sorted()
-  var line = "\"{copies[0].base}\", 0x{roots[0].hex(1)}"
+  var line = "\"{copies[0].module_name}\", 0x{roots[0].hex(1)}"
   if roots.size > 1 { line.add("..0x{roots[roots.size - 1].hex(1)}") }
   for offset in copies[0].offsets { line.add(", 0x{offset.hex(1)}") }
   "{line}\n"
@@ -106,7 +112,7 @@ fn line_of(copies: [Chain]) -> Text {
 type Fate = ends(i128) | breaks(Text)
 
 fn Sample.fate_of(self, chain: Chain) -> Fate {
-  named = @sketch.areas.filter(area => area.name == chain.base)
+  named = @sketch.areas.filter(area => area.name == chain.module_name)
   if named.is_empty() { return :breaks("no region has its name") }
   var address = i128(@base_of(named[0])) + chain.root
   if not named.any(area => 0 <= address - area.start < area.size) {
@@ -164,7 +170,7 @@ pub fn any_list(samples: [Sample], edit rng: random.Rng) -> List<Chain> {
   for _ in 0..listed.size {
     var chain = listed[rng.below(listed.size)]
     match rng.below(5) {
-      0 => chain.base = ["game", "engine", "Game"][rng.below(3)]
+      0 => chain.module_name = ["game", "engine", "Game"][rng.below(3)]
       1 => chain.root += rng.below(40)
       2 => chain.offsets.insert(rng.below(chain.offsets.size + 1), 4 * rng.below(100))
       3 => chain.offsets.insert(0, 0xffff_ffff - rng.below(8))

@@ -103,8 +103,8 @@ pub fn describe_check(checklist: Checklist, explain: Bool, fold_by: PointerSize?
 
 // A chain that works has no comment.
 fn comment(chain: Chain, rejection: Rejection?) -> Text {
-  Rejection { snapshot, outcome } = rejection else return ""
-  "# {chain.line()} fails in snapshot {snapshot}: {reason(outcome)}\n"
+  Rejection { snapshot_number, outcome } = rejection else return ""
+  "# {chain.line()} fails in snapshot {snapshot_number}: {reason(outcome)}\n"
 }
 
 fn reason(outcome: Outcome) -> Text {

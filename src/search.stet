@@ -138,7 +138,7 @@ pub fn first_without_shared_name(runs: [Run]) -> Size? {
     }
 
     name = region.name else continue
-    lacking = try runs.find_where(run => run.snapshot.globals(name) is none)
+    lacking = try runs.find_where(run => run.snapshot.module_named(name) is none)
     furthest = max(furthest, lacking)
   }
 
@@ -168,7 +168,7 @@ pub fn names_left_out(runs: [Run]) -> List<Text> {
     names.extend(run.snapshot.names())
   }
 
-  names.retain(name => runs.any(run => run.snapshot.globals(name) is none))
+  names.retain(name => runs.any(run => run.snapshot.module_named(name) is none))
   names.keys().sorted()
 }
 
@@ -245,7 +245,7 @@ fn shared_globals(runs: [Run]) -> List<Globals> {
     }
 
     invariant every chain: Chain {
-      if chain.walks_in_all(runs) and names[..done].has(chain.base) {
+      if chain.walks_in_all(runs) and names[..done].has(chain.module_name) {
         any globals in shared { starts_in(chain, globals, runs) }
       }
     }
@@ -260,15 +260,15 @@ fn shared_globals(runs: [Run]) -> List<Globals> {
 fn globals_named(runs: [Run], name: Text) -> Globals? {
   claim if result is some(globals) { globals.name == name and globals.bases.size == runs.size }
   claim every chain: Chain {
-    if chain.walks_in_all(runs) and chain.base == name {
+    if chain.walks_in_all(runs) and chain.module_name == name {
       result is some(globals) and starts_in(chain, globals, runs)
     }
   }
 
-  first = try runs[0].snapshot.globals(name)
+  first = try runs[0].snapshot.module_named(name)
   var bases = List.filled(runs.size, first.base), shared = first.spans
   for i in 1..runs.size {
-    module = try runs[i].snapshot.globals(name)
+    module = try runs[i].snapshot.module_named(name)
     bases[i] = module.base
     if module.spans != shared { shared = spans.overlap(shared, module.spans) }
   }
@@ -285,9 +285,9 @@ fn chains_without_pointers(runs: [Run]) -> List<Chain> {
 
   first = runs[0]
   region = first.snapshot.regions[first.snapshot.region_from(first.marked)]
-  base = region.name else return []
-  module = first.snapshot.globals(base) else panic("a named region has no module")
-  chain = Chain { base, root: Int(first.marked - module.base), offsets: [] }
+  module_name = region.name else return []
+  module = first.snapshot.module_named(module_name) else panic("a named region has no module")
+  chain = Chain { module_name, root: Int(first.marked - module.base), offsets: [] }
   if chain.is_stable(runs) { [chain] } else { [] }
 }
 

@@ -180,7 +180,8 @@ fn pop_worst(edit groups: Groups) -> Chain {
 type Small = Int where 1 <= it <= 5
 
 test "a shortlist is the start of a stable sort" (sums: List<Small>, room: Small) {
-  chains = List.filled_by(sums.size, root => Chain { base: "game", root, offsets: [sums[root]] })
+  chains =
+    List.filled_by(sums.size, root => Chain { module_name: "game", root, offsets: [sums[root]] })
   var shortlist = Shortlist(room)
   for chain in chains {
     if chain.offsets[0] < shortlist.cutoff() { shortlist.add(chain) }

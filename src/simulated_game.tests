@@ -9,8 +9,8 @@ fn run_of(seed: Int, crowd_size: CrowdSize) -> Run {
   Run { snapshot, marked: game.level_address }
 }
 
-const through_app = Chain { base: "game.exe", root: 0x1a8, offsets: [0x10, 0x38, 0x24] }
-const through_player = Chain { base: "game.exe", root: 0x2c0, offsets: [0x18, 0x38, 0x24] }
+const through_app = Chain { module_name: "game.exe", root: 0x1a8, offsets: [0x10, 0x38, 0x24] }
+const through_player = Chain { module_name: "game.exe", root: 0x2c0, offsets: [0x18, 0x38, 0x24] }
 
 test "the game's own chains reach the level in any run" (seed: Int, crowd: u8) {
   runs = [run_of(seed, Int(crowd) + 1)]

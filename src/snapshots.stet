@@ -434,7 +434,7 @@ pub fn Snapshot.names(self) -> List<Text> {
 
 // Returns the module of fixed globals that has this name. It's called for every chain and every
 // name, so it mustn't take a pass over the regions.
-pub fn Snapshot.globals(self, name: Str) -> read Module? {
+pub fn Snapshot.module_named(self, name: Str) -> read Module? {
   claim (result is not none) == @has_name(name)
   claim if result is some(module) {
     every offset: Int {

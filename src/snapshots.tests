@@ -30,7 +30,7 @@ fn refusal_of(file: [u8]) -> (Int, Problem)? {
 }
 
 fn Snapshot.base_and_spans(self, name: Str) -> (u64, List<(Int, Int)>) {
-  module = @globals(name) else panic("there's no such module")
+  module = @module_named(name) else panic("there's no such module")
   (module.base, module.spans.map(span => (Int(span.start), Int(span.end))))
 }
 

@@ -19,7 +19,7 @@ type Walk {
   counts: Memo,  // how many chains go on from each place, if the walk is counting
   steps_left: Int,
   patience: Int,  // it stops when it has dropped this many more chains
-  base: Text = "",
+  module_name: Text = "",
   path: List<Int> = [],  // the root and the offsets that have been taken so far
   frames: List<Frame>,   // indexed by the number of pointers that are left to follow
 }
@@ -99,21 +99,25 @@ fn Walk.try_all(edit self, globals: [Globals]) -> Bool {
 fn Walk.start_from(edit self, globals: Globals) {
   proved require @depth >= 1 and @path.is_empty() and globals.bases.size == @runs.size
   proved require every listed: Chain {
-    if @shortlist.has(listed) { @fits(listed) and listed.base < globals.name }
+    if @shortlist.has(listed) { @fits(listed) and listed.module_name < globals.name }
   }
 
   claim @shortlist.room == old @shortlist.room and every listed: Chain {
-    if @shortlist.has(listed) { (old self).fits(listed) and listed.base <= globals.name }
+    if @shortlist.has(listed) {
+      (old self).fits(listed) and listed.module_name <= globals.name
+    }
   }
 
   claim if succeeds {
     @path.is_empty() and @has_lost_nothing(old self) and @has_searched_spans(globals, globals.spans)
   }
 
-  @base = globals.name
+  @module_name = globals.name
   @frames[@depth].bases = globals.bases
   for done, span in globals.spans {
-    invariant @path.is_empty() and @base == globals.name and @frames[@depth].bases == globals.bases
+    invariant @path.is_empty()
+      and @module_name == globals.name
+      and @frames[@depth].bases == globals.bases
 
     // The spans ascend, so the walk still meets the roots in the order that breaks ties.
     invariant @has_taken(0)
@@ -292,11 +296,13 @@ fn Walk.finish(edit self, sum: Int) -> Int {
     if @shortlist.is_full() { @drop_chains(1) }
     if @is_counting() { return offset }
     offsets = List.filled_by(@depth, i => Offset(@path.get(i + 1) else offset))
-    found = Chain { base: @base, root: @path[0], offsets }
+    found = Chain { module_name: @module_name, root: @path[0], offsets }
 
     // No other valid chain is below this path.
     prove every chain: Chain {
-      if @meets(chain, 0, @frames[0].bases) and is_below(chain, @base, @path) { chain == found }
+      if @meets(chain, 0, @frames[0].bases) and is_below(chain, @module_name, @path) {
+        chain == found
+      }
     }
 
     @shortlist.add(found)

@@ -1,11 +1,11 @@
 // Where a chain is after each of its pointers. The proof of the search follows it in these terms.
 part of chains
 
-// The last pointer that was read, or before any, the base of the globals.
+// The last pointer that was read, or before any, the base of its module.
 pub spec fn Chain.base_after(self, snapshot: Snapshot, count: Int) -> u64 {
   decreases max(count, 0)
 
-  if count <= 0 { return snapshot.globals(@base)?.base else 0 }
+  if count <= 0 { return snapshot.module_named(@module_name)?.base else 0 }
   snapshot.word_at(@base_after(snapshot, count - 1) + @step(count - 1))
 }
 
@@ -22,7 +22,7 @@ pub spec fn Chain.goes_on(self, snapshot: Snapshot, count: Int) -> Bool {
 
 // This is `reaches`, a pointer at a time.
 pub spec fn Chain.walks_to(self, snapshot: Snapshot, end: u64) -> Bool {
-  snapshot.globals(@base) is some(module)
+  snapshot.module_named(@module_name) is some(module)
     and spans.cover(module.spans, @root)
     and (every count in 0..@offsets.size { @goes_on(snapshot, count) })
     and @address_after(snapshot, @offsets.size) == end
@@ -32,7 +32,7 @@ pub proof fn reaching_is_walking(chain: Chain, snapshot: Snapshot, end: u64) {
   require chain.reaches(snapshot, end)
   claim chain.walks_to(snapshot, end)
 
-  if snapshot.globals(chain.base) is some(module) {
+  if snapshot.module_named(chain.module_name) is some(module) {
     walk_first(chain, snapshot, module.base + u64(chain.root), chain.offsets.size, end)
   }
 }

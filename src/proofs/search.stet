@@ -9,7 +9,7 @@ spec fn are_in_order(globals: [Globals]) -> Bool {
 
 // Whether a chain that works in every run can start in these globals.
 spec fn starts_in(chain: Chain, globals: Globals, runs: [Run]) -> Bool {
-  chain.base == globals.name
+  chain.module_name == globals.name
     and spans.cover(globals.spans, chain.root)
     and globals.bases.size == runs.size
     and every i in 0..runs.size { chain.base_after(runs[i].snapshot, 0) == globals.bases[i] }

@@ -21,13 +21,14 @@ spec fn Walk.can_start(self, globals: [Globals]) -> Bool {
   @can_search(globals) and @path.is_empty() and every listed: Chain { not @shortlist.has(listed) }
 }
 
-spec fn is_below(chain: Chain, base: Text, path: [Int]) -> Bool {
-  chain.base == base and every count in 0..path.size { chain.step(count) == path[count] }
+spec fn is_below(chain: Chain, module_name: Text, path: [Int]) -> Bool {
+  chain.module_name == module_name
+    and every count in 0..path.size { chain.step(count) == path[count] }
 }
 
 // Whether the walk meets the chain before any of those that are below the path.
-spec fn is_behind(chain: Chain, base: Text, path: [Int]) -> Bool {
-  if chain.base != base { return chain.base < base }
+spec fn is_behind(chain: Chain, module_name: Text, path: [Int]) -> Bool {
+  if chain.module_name != module_name { return chain.module_name < module_name }
   any count in 0..path.size {
     chain.step(count) < path[count]
       and every earlier in 0..count { chain.step(earlier) == path[earlier] }
@@ -46,7 +47,7 @@ spec fn Walk.has_taken(self, count: Int) -> Bool {
 // The same, and it has yet to list a chain that's below them.
 spec fn Walk.is_ready(self, count: Int) -> Bool {
   @has_taken(count) and every listed: Chain {
-    if @shortlist.has(listed) { is_behind(listed, @base, @path) }
+    if @shortlist.has(listed) { is_behind(listed, @module_name, @path) }
   }
 }
 
@@ -54,8 +55,8 @@ spec fn Walk.is_ready(self, count: Int) -> Bool {
 spec fn Walk.has_only_passed(self, offset: Int) -> Bool {
   every listed: Chain {
     if @shortlist.has(listed) {
-      is_behind(listed, @base, @path)
-        or (is_below(listed, @base, @path) and listed.step(@path.size) < offset)
+      is_behind(listed, @module_name, @path)
+        or (is_below(listed, @module_name, @path) and listed.step(@path.size) < offset)
     }
   }
 }
@@ -64,7 +65,7 @@ spec fn Walk.has_only_passed(self, offset: Int) -> Bool {
 spec fn Walk.has_only_added_below(self, before: Walk) -> Bool {
   @shortlist.room == before.shortlist.room and every listed: Chain {
     if @shortlist.has(listed) and not before.shortlist.has(listed) {
-      before.fits(listed) and is_below(listed, before.base, before.path)
+      before.fits(listed) and is_below(listed, before.module_name, before.path)
     }
   }
 }
@@ -130,7 +131,7 @@ spec fn has_true_floors(memo: Memo, runs: [Run], depth: Int, max_offset: Int) ->
 // offsets so far added up to `sum`. The floor has to hold however the chain got there.
 spec fn Walk.has_settled(self, chain: Chain, left: Int, sum: Int, floor: Int) -> Bool {
   rest = chain.sum_after(@depth - left)
-  is_here = is_below(chain, @base, @path) and chain.offsets.sum() == sum + rest
+  is_here = is_below(chain, @module_name, @path) and chain.offsets.sum() == sum + rest
   floor <= rest and (not is_here or @shortlist.accounts_for(chain))
 }
 
@@ -199,7 +200,7 @@ proof fn pruning_is_safe(walk: Walk, offset: Int, cutoff: Int) {
 
   claim every chain: Chain {
     if walk.fits(chain)
-        and is_below(chain, walk.base, walk.path)
+        and is_below(chain, walk.module_name, walk.path)
         and chain.step(walk.path.size) >= offset
         and chain.offsets.sum() >= cutoff {
       walk.shortlist.accounts_for(chain)
