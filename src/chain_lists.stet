@@ -2,16 +2,16 @@
 import ./chains { Chain, Offset, is_best_first }
 import ./hex
 import ./snapshots
+import ./windows_text
 
 must not panic
 
 const max_root: u64 = 0xffff_ffff_ffff
 const max_offsets = 255
 const blanks = ascii_set(" \t")
-const byte_order_mark = "\u{feff}"
 
 pub table Problem  | message: Str {
-  utf16            | snapshots.Problem.utf16.message
+  utf16            | windows_text.utf16_message
   not_a_chain      | "expected a name in quotes, and then numbers with a comma before each"
   bad_name         | snapshots.Problem.bad_name.message
   bad_root         | "the first number must be hexadecimal, from 0x0 to 0xffffffffffff"
@@ -26,16 +26,16 @@ pub fn parse(list: [u8]) -> List<Chain> fails BadLine {
   claim if succeeds { is_best_first(result) }
   claim if succeeds {
     every chain: Chain {
-      result.has(chain) == any line in without_mark(list).split('\n') {
+      result.has(chain) == any line in windows_text.without_mark(list).split('\n') {
         parse_line(line) returns found and found == chain
       }
     }
   }
 
-  if snapshots.is_utf16(list) { fail BadLine { number: 1, problem: :utf16 } }
+  if windows_text.is_utf16(list) { fail BadLine { number: 1, problem: :utf16 } }
 
   var listed = List<Chain>()
-  for index, line in without_mark(list).split('\n') {
+  for index, line in windows_text.without_mark(list).split('\n') {
     found = parse_line(line) catch problem { fail BadLine { number: index + 1, problem } }
     if found is some(chain) { listed.push(chain) }
   }
@@ -43,12 +43,9 @@ pub fn parse(list: [u8]) -> List<Chain> fails BadLine {
   best_first(listed)
 }
 
-// Some Windows editors put a byte-order mark at the start of a file.
-fn without_mark(list: [u8]) -> [u8] { list.strip_prefix(byte_order_mark) else list }
-
 // Returns none for an empty line or a comment.
 fn parse_line(line: [u8]) -> Chain? fails Problem {
-  content = (line.strip_suffix("\r") else line).trim_chars(blanks)
+  content = windows_text.without_carriage_return(line).trim_chars(blanks)
   if content.is_empty() or content.starts_with("#") { return none }
 
   // The name may hold commas, so it's taken off before the rest is split.

@@ -15,6 +15,7 @@
 // words in the same way.
 import ./hex
 import ./spans { Span }
+import ./windows_text
 
 part proofs/snapshots
 
@@ -100,9 +101,9 @@ spec fn fits(region: Region, pointer_size: PointerSize, memory_size: Int) -> Boo
 }
 
 pub table Problem  | message: Str {
-  utf16            | "it's in UTF-16. Save it as UTF-8"
-  byte_order_mark  | "it begins with a byte-order mark. Save it without one"
-  carriage_return  | "it ends in a carriage return. Use LF line ends"
+  utf16            | windows_text.utf16_message
+  byte_order_mark  | windows_text.mark_message
+  carriage_return  | windows_text.crlf_message
   not_a_snapshot   | "expected \"snapshot 1\""
   bad_pointer_size | "expected \"pointer-size 4\" or \"pointer-size 8\""
   bad_module       | "expected \"module 0xBASE NAME\""
@@ -213,16 +214,9 @@ fn parse_header(file: [u8], header: [u8]) -> Header fails Damaged {
 
 // Returns what's wrong with a line that couldn't be read, if it's something that an editor hides.
 fn hidden_problem(file: [u8], line: Int) -> Problem? {
-  if is_utf16(file) { return :utf16 }
-  if file.starts_with("\u{feff}") { return :byte_order_mark }
-
-  var rest = file
-  for _ in 1..line { rest = try rest.cut('\n').1 }
-  if rest.cut('\n') is (text, some(_)) and text.ends_with("\r") { :carriage_return } else { none }
-}
-
-pub fn is_utf16(file: [u8]) -> Bool {
-  file.starts_with([0xff, 0xfe]) or file.starts_with([0xfe, 0xff])
+  if windows_text.is_utf16(file) { return :utf16 }
+  if windows_text.has_mark(file) { return :byte_order_mark }
+  if windows_text.has_crlf_at(file, line) { :carriage_return } else { none }
 }
 
 // `given_base` is from the name's module line, if it has one.
