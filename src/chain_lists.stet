@@ -1,7 +1,7 @@
 // A list has a chain on each line, as `find` prints them, and may have empty lines and comments.
 import ./chains { Chain, Offset, is_best_first }
 import ./hex
-import ./snapshots
+import ./snapshot_files
 import ./windows_text
 
 must not panic
@@ -13,7 +13,7 @@ const blanks = ascii_set(" \t")
 pub table Problem  | message: Str {
   utf16            | windows_text.utf16_message
   not_a_chain      | "expected a name in quotes, and then numbers with a comma before each"
-  bad_name         | snapshots.Problem.bad_name.message
+  bad_name         | snapshot_files.Problem.bad_name.message
   bad_root         | "the first number must be hexadecimal, from 0x0 to 0xffffffffffff"
   bad_offset       | "an offset must be hexadecimal, from 0x0 to 0xffffffff"
   too_many_offsets | "a chain can't have more than 255 offsets"
@@ -52,7 +52,7 @@ fn parse_line(line: [u8]) -> Chain? fails Problem {
   text = content.utf8() else fail :not_a_chain
   ("", some(after_quote)) = text.cut('"') else fail :not_a_chain
   (name, some(after_name)) = after_quote.cut('"') else fail :not_a_chain
-  if not snapshots.is_valid_name(name) { fail :bad_name }
+  if not snapshot_files.is_valid_name(name) { fail :bad_name }
   numbers = after_name.trim_chars(blanks).strip_prefix(",") else fail :not_a_chain
 
   (root_text, offsets_text) = numbers.cut(',')

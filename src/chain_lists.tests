@@ -91,5 +91,7 @@ type Root = Int where 0 <= it <= 0xffff_ffff_ffff
 
 test "a chain is read back as it was printed" (name: Text, root: Root, offsets: List<Offset>) {
   chain = Chain { module_name: name, root, offsets }
-  if snapshots.is_valid_name(name) and offsets.size <= 255 { expect parse(chain.line()) == [chain] }
+  if snapshot_files.is_valid_name(name) and offsets.size <= 255 {
+    expect parse(chain.line()) == [chain]
+  }
 }

@@ -10,6 +10,7 @@ import ./hex
 import ./reports
 import ./search { Count, Depth }
 import ./simulated_game { CrowdSize }
+import ./snapshot_files
 import ./snapshots { PointerSize }
 
 part proofs/main
@@ -85,7 +86,7 @@ type Refusal { message: Text }
 // Whether the run has the snapshot that was read from this file, and this address in it.
 spec fn was_loaded(run: Run, file: cli.File, marked: Address) -> Bool {
   run.marked == marked.value and any io.read(path, _) returned contents {
-    path == file.path() and run.snapshot.is_read_from(contents)
+    path == file.path() and snapshot_files.is_read_from(run.snapshot, contents)
   }
 }
 
@@ -100,7 +101,7 @@ fn load_run(file: cli.File, marked: Address, pointer_size: PointerSize?) -> Run 
   claim if succeeds { was_loaded(result, file, marked) }
 
   bytes = io.read(file.path()) catch e { fail Refusal { message: "{e.unquoted()}" } }
-  snapshot = snapshots.parse(bytes) catch damaged {
+  snapshot = snapshot_files.parse(bytes) catch damaged {
     fail Refusal { message: "{file.text()}: line {damaged.line}: {damaged.problem.message}" }
   }
 

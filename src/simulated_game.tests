@@ -1,10 +1,10 @@
 import ./chains { Chain, Run }
 import ./search
-import ./snapshots
+import ./snapshot_files
 
 fn run_of(seed: Int, crowd_size: CrowdSize) -> Run {
   game = capture(seed, crowd_size)
-  snapshot = snapshots.parse(game.file)
+  snapshot = snapshot_files.parse(game.file)
   expect snapshot.memory().le32(snapshot.position_of(game.level_address) else -1) == game.level
   Run { snapshot, marked: game.level_address }
 }

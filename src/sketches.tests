@@ -1,6 +1,7 @@
 // Tests describe memory by a sketch, and turn that into a snapshot by way of its file.
 import ./chains { Run }
 import ./slot_sets { Cursor, SlotSet }
+import ./snapshot_files
 import ./snapshots { Snapshot }
 
 pub data Area { start: u64, size: u64, name: Text = "" }
@@ -64,7 +65,7 @@ pub fn Sketch.file(self) -> List<u8> {
   concat([header, "\n", memory])
 }
 
-pub fn Sketch.snapshot(self) -> Snapshot { snapshots.parse(@file()) }
+pub fn Sketch.snapshot(self) -> Snapshot { snapshot_files.parse(@file()) }
 
 pub fn Sketch.run(self, marked: u64) -> Run { Run { snapshot: @snapshot(), marked } }
 

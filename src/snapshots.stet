@@ -1,21 +1,9 @@
-// A snapshot is the captured memory of one run of a game. Its file begins with lines of text:
-//
-//   snapshot 1
-//   pointer-size 8
-//   module 0x400000 game
-//   region 0x404000 0x2000 game
-//   region 0x7f0000000000 0x100000
-//
-// Each region has a start, a size, and a name if it holds fixed globals. A module line gives a name
-// its base, and lets several regions have it. Without one, the base is the start of the one region
-// that has the name. After an empty line come the bytes of all the regions, end to end.
+// A snapshot is the captured memory of one run of a game, which chains are looked up in.
 //
 // Three kinds of number say where something is. An *address* is the game's own. A *position* counts
 // bytes of captured memory, so it skips the gaps between regions. A *slot* counts pointer-sized
 // words in the same way.
-import ./hex
 import ./spans { Span }
-import ./windows_text
 
 part proofs/snapshots
 
@@ -29,18 +17,21 @@ pub table PointerSize | bytes: Int | shift: Int {
 pub data Region { name: Text?, start: u64, end: u64, position: Size }
   where start < end, end - start <= 1 << 56
 
-// How far above the base that a module line gives its regions may end.
-const max_module_size: u64 = 0x1_0000_0000
-
-// The regions that have one name. Each is a span of offsets from the base.
-pub type Module { pub readonly base: u64, pub readonly spans: List<Span>, has_line: Bool }
+// The regions that have one name. Each is a span of offsets from the base, which is from a module
+// line if it has one.
+pub type Module {
+  pub readonly base: u64,
+  pub readonly spans: List<Span>,
+  pub readonly has_line: Bool,
+}
   claim spans.are_ascending(@spans)
 
+// It keeps its whole file, so that the memory needn't be copied out.
 pub type Snapshot {
   pub readonly pointer_size: PointerSize,
   pub readonly regions: List<Region>,
   modules: Map<Text, Module>,
-  file: List<u8>,
+  pub readonly file: List<u8>,
   header_size: Size,
 } where header_size <= file.size
   claim is_laid_out(@regions, @pointer_size, @file.size - @header_size)
@@ -48,7 +39,7 @@ pub type Snapshot {
 
 // The regions are aligned, and ascend without overlapping. Their bytes fill the memory in the same
 // order, so each byte of it belongs to exactly one of them.
-spec fn is_laid_out(regions: [Region], pointer_size: PointerSize, memory_size: Int) -> Bool {
+pub spec fn is_laid_out(regions: [Region], pointer_size: PointerSize, memory_size: Int) -> Bool {
   (every region in regions { fits(region, pointer_size, memory_size) })
     and (every i in 0..regions.size { regions[i].position == end_of_first(regions, i) })
     and end_of_first(regions, regions.size) == memory_size
@@ -70,7 +61,7 @@ pub spec fn is_in_named(regions: [Region], name: Str, address: Int) -> Bool {
 }
 
 // Whether the map has a module for each name and no other, whose spans are that name's regions.
-spec fn is_name_index(modules: Map<Text, Module>, regions: [Region]) -> Bool {
+pub spec fn is_name_index(modules: Map<Text, Module>, regions: [Region]) -> Bool {
   (every name, module in modules {
     module.spans.size > 0 and every offset: Int {
       spans.cover(module.spans, offset) == is_in_named(regions, name, module.base + offset)
@@ -83,12 +74,8 @@ spec fn is_name_index(modules: Map<Text, Module>, regions: [Region]) -> Bool {
     }
 }
 
-spec fn Module.agrees_with(self, given_base: u64?) -> Bool {
-  if @has_line { given_base == @base } else { given_base is none }
-}
-
 // Regions don't overlap, so a name with no module line can only have one.
-spec fn Module.may_have(self, region: Region) -> Bool {
+pub spec fn Module.may_have(self, region: Region) -> Bool {
   if not @has_line { return region.start == @base }
   @base <= region.start and region.end <= @base + 0x1_0000_0000
 }
@@ -100,264 +87,28 @@ spec fn fits(region: Region, pointer_size: PointerSize, memory_size: Int) -> Boo
     and region.position + region.size() <= memory_size
 }
 
-pub table Problem  | message: Str {
-  utf16            | windows_text.utf16_message
-  byte_order_mark  | windows_text.mark_message
-  carriage_return  | windows_text.crlf_message
-  not_a_snapshot   | "expected \"snapshot 1\""
-  bad_pointer_size | "expected \"pointer-size 4\" or \"pointer-size 8\""
-  bad_module       | "expected \"module 0xBASE NAME\""
-  late_module      | "a module line has to come before the first region"
-  repeated_module  | "another module line has the same name"
-  unaligned_base   | "the module's base has to be a multiple of the pointer size"
-  empty_module     | "no region has this module's name"
-  below_base       | "the region starts below its module's base"
-  far_above_base   | "the region ends more than 0x100000000 above its module's base"
-  bad_region       | "expected \"region 0xSTART 0xSIZE\" with an optional name, or an empty line"
-  empty_region     | "the region is empty"
-  unaligned        | "the region's start and size have to be multiples of the pointer size"
-  out_of_range     | "the region doesn't fit in the address space"
-  out_of_order     | "the region starts before the end of the one above it"
-  bad_name         | "a name can't be empty, or have a quote, a backslash or a control character"
-  repeated_name    | "another region has the same name"
-  missing_bytes    | "the file ends before this region does"
-  extra_bytes      | "the file has more bytes than its regions account for"
+pub fn Module.new(base: u64, span: Span, has_line: Bool) -> Module {
+  Module { base, spans: [span], has_line }
 }
 
-pub data Damaged { line: Int, problem: Problem }
+pub fn Module.add_span(edit self, span: Span) {
+  proved require every earlier in @spans { earlier.end <= span.start }
 
-// Whether its memory is all that comes after the file's first empty line.
-pub spec fn Snapshot.is_read_from(self, file: [u8]) -> Bool {
-  @file == file and file.cut_bytes("\n\n").1 is some(memory) and @memory() == memory
+  @spans.push(span)
 }
 
-pub fn parse(take file: List<u8>) -> Snapshot fails Damaged {
-  claim if succeeds { result.is_read_from(old file) }
-
-  // If the empty line is missing, the header's lines run on into the memory. So they're all read
-  // before any is measured against what follows them.
-  (header, after_header) = file.cut_bytes("\n\n")
-  Header { pointer_size, module_lines, region_lines, last_line } = parse_header(
-    file, header,
-  ) catch damaged {
-    fail Damaged { ..damaged, problem: hidden_problem(file, damaged.line) else damaged.problem }
-  }
-
-  memory = after_header else fail Damaged { line: last_line, problem: :bad_region }
-  if first_without_region(module_lines, region_lines) is some(line) {
-    fail Damaged { line, problem: :empty_module }
-  }
-
-  var regions = List<Region>(), modules = Map<Text, Module>()
-  regions.reserve(region_lines.size)
-  modules.reserve(region_lines.count(listed => listed.name is not none))
-  var position: Size = 0
-  for listed in region_lines {
-    invariant position % pointer_size.bytes == 0 and position <= memory.size
-    invariant is_laid_out(regions, pointer_size, position)
-    invariant is_name_index(modules, regions)
-    invariant every name, module in modules { module.agrees_with(module_lines.get(name)?.base) }
-
-    line = listed.number
-    if i128(listed.end - listed.start) > memory.size - position {
-      fail Damaged { line, problem: :missing_bytes }
-    }
-
-    region = Region { name: listed.name, start: listed.start, end: listed.end, position }
-    if regions.last() is some(previous) and region.start < previous.end {
-      fail Damaged { line, problem: :out_of_order }
-    }
-
-    if region.name is some(name) {
-      // The module's other regions are all below this one.
-      prove if modules.get(name) is some(module) {
-        every span in module.spans { module.base + span.end <= region.start }
-      } by {
-        if modules.get(name) is some(module) {
-          prove every span in module.spans { module.base + span.end <= region.start } by {
-            prove spans.cover(module.spans, span.end - 1)
-          }
-        }
-      }
-
-      add_to_module(edit modules, name, region, module_lines.get(name)?.base) catch problem {
-        fail Damaged { line, problem }
-      }
-    }
-
-    position += region.size()
-    regions.push(region)
-  }
-
-  if position < memory.size { fail Damaged { line: last_line, problem: :extra_bytes } }
-  header_size = file.size - memory.size
-  Snapshot { pointer_size, regions, modules, file, header_size }
-}
-
-type Header {
+pub fn Snapshot.new(
   pointer_size: PointerSize,
-  module_lines: Map<Text, ModuleLine>,
-  region_lines: List<RegionLine>,
-  last_line: Int,
-}
+  take regions: List<Region>,
+  take modules: Map<Text, Module>,
+  take file: List<u8>,
+  header_size: Size,
+) -> Snapshot {
+  proved require header_size <= file.size
+  proved require is_laid_out(regions, pointer_size, file.size - header_size)
+  proved require is_name_index(modules, regions)
 
-// `header` is the start of the file, up to its first empty line.
-fn parse_header(file: [u8], header: [u8]) -> Header fails Damaged {
-  if not file.starts_with("snapshot 1\n") { fail Damaged { line: 1, problem: :not_a_snapshot } }
-  lines = header.split('\n').list()
-  pointer_size = parse_pointer_size(lines.get(1) else "")
-    else fail Damaged { line: 2, problem: :bad_pointer_size }
-  module_lines = parse_module_lines(lines, pointer_size)
-  region_lines = parse_region_lines(lines, 2 + module_lines.size, pointer_size)
-  Header { pointer_size, module_lines, region_lines, last_line: lines.size }
-}
-
-// Returns what's wrong with a line that couldn't be read, if it's something that an editor hides.
-fn hidden_problem(file: [u8], line: Int) -> Problem? {
-  if windows_text.is_utf16(file) { return :utf16 }
-  if windows_text.has_mark(file) { return :byte_order_mark }
-  if windows_text.has_crlf_at(file, line) { :carriage_return } else { none }
-}
-
-// `given_base` is from the name's module line, if it has one.
-fn add_to_module(edit modules: Map<Text, Module>, name: Str, region: Region, given_base: u64?)
-    fails Problem {
-  proved require if modules.get(name) is some(module) {
-    module.agrees_with(given_base)
-      and every span in module.spans { module.base + span.end <= region.start }
-  }
-
-  claim every other: Text {
-    if other != name { modules.get(other) == (old modules).get(other) }
-  }
-
-  // The module gains the region, and nothing else.
-  claim if succeeds {
-    modules.get(name) is some(module)
-      and module.agrees_with(given_base)
-      and module.may_have(region)
-      and module.spans.size > 0
-      and every offset: Int {
-        spans.cover(module.spans, offset)
-          == (region.start <= module.base + offset < region.end
-            or ((old modules).get(name) is some(before) and spans.cover(before.spans, offset)))
-      }
-  }
-
-  base = given_base else region.start
-  has_line = given_base is not none
-  if region.start < base { fail :below_base }
-  if has_line and region.end - base > max_module_size { fail :far_above_base }
-
-  span = Span { start: Int(region.start - base), end: Int(region.end - base) }
-  if edit modules.get(name) is some(module) {
-    if not has_line { fail :repeated_name }
-    module.spans.push(span)
-  } else {
-    modules[name] = Module { base, spans: [span], has_line }
-  }
-}
-
-fn parse_pointer_size(line: [u8]) -> PointerSize? {
-  if line == "pointer-size 4" { :four } else if line == "pointer-size 8" { :eight } else { none }
-}
-
-type ModuleLine { number: Int, base: u64 }
-
-fn is_module_line(line: [u8]) -> Bool { line.cut(' ').0 == "module" }
-
-// Reads the module lines that follow the pointer size. The result has an entry for each, in order.
-fn parse_module_lines(lines: [[u8]], pointer_size: PointerSize) -> Map<Text, ModuleLine>
-    fails Damaged {
-  var module_lines = Map<Text, ModuleLine>()
-  for index in 2..lines.size {
-    if not is_module_line(lines[index]) { break }
-    line = index + 1
-    (name, base) = parse_module_line(lines[index], pointer_size) catch problem {
-      fail Damaged { line, problem }
-    }
-
-    if module_lines.has(name) { fail Damaged { line, problem: :repeated_module } }
-    module_lines[name] = ModuleLine { number: line, base }
-  }
-
-  module_lines
-}
-
-fn parse_module_line(line: [u8], pointer_size: PointerSize) -> (Text, u64) fails Problem {
-  text = line.utf8() else fail :bad_module
-  ("module", some(fields)) = text.cut(' ') else fail :bad_module
-  (base_text, some(name)) = fields.cut(' ') else fail :bad_module
-  base = hex.parse(base_text) else fail :bad_module
-
-  if base % u64(pointer_size.bytes) != 0 { fail :unaligned_base }
-  if not is_valid_name(name) { fail :bad_name }
-  (name, base)
-}
-
-// Returns the number of the first module line whose name no region has.
-fn first_without_region(module_lines: Map<Text, ModuleLine>, region_lines: [RegionLine]) -> Int? {
-  var unused = Set.of(module_lines.keys())
-  for listed in region_lines {
-    if unused.is_empty() { return none }
-    if listed.name is some(name) { _ = unused.swap_remove(name) }
-  }
-
-  for name, listed in module_lines {
-    if unused.has(name) { return listed.number }
-  }
-
-  none
-}
-
-// A region as its line gives it, before it's known to have its bytes.
-type RegionLine { number: Int, name: Text?, start: u64, end: u64 } where start < end
-
-// Reads the lines from the index `first` on.
-fn parse_region_lines(lines: [[u8]], first: Int, pointer_size: PointerSize) -> List<RegionLine>
-    fails Damaged {
-  require first >= 0
-  claim if succeeds {
-    every listed in result {
-      listed.start % u64(pointer_size.bytes) == 0 and listed.end % u64(pointer_size.bytes) == 0
-    }
-  }
-
-  var region_lines = List<RegionLine>()
-  for index in first..lines.size {
-    line = index + 1
-    listed = parse_region_line(lines[index], line, pointer_size) catch problem {
-      fail Damaged { line, problem }
-    }
-
-    region_lines.push(listed)
-  }
-
-  region_lines
-}
-
-fn parse_region_line(line: [u8], number: Int, pointer_size: PointerSize) -> RegionLine
-    fails Problem {
-  if is_module_line(line) { fail :late_module }
-  text = line.utf8() else fail :bad_region
-  ("region", some(fields)) = text.cut(' ') else fail :bad_region
-  (start_text, some(after_start)) = fields.cut(' ') else fail :bad_region
-  (size_text, name) = after_start.cut(' ')
-  start = hex.parse(start_text) else fail :bad_region
-  size = hex.parse(size_text) else fail :bad_region
-
-  if size == 0 { fail :empty_region }
-  alignment = u64(pointer_size.bytes)
-  if start % alignment != 0 or size % alignment != 0 { fail :unaligned }
-  end = start.checked_add(size) else fail :out_of_range
-  if pointer_size == :four and end > 1 << 32 { fail :out_of_range }
-  if name is some(given) and not is_valid_name(given) { fail :bad_name }
-  RegionLine { number, name, start, end }
-}
-
-// Names are printed between quotes, and have to be safe to paste into a timer's script.
-pub fn is_valid_name(name: Str) -> Bool {
-  not name.is_empty() and name.chars.all(c => c is not '"' | '\\' and not c.is_unsafe_to_print())
+  Snapshot { pointer_size, regions, modules, file, header_size }
 }
 
 pub fn Region.size(self) -> Size {

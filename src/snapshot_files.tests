@@ -29,8 +29,8 @@ fn refusal_of(file: [u8]) -> (Int, Problem)? {
   none
 }
 
-fn Snapshot.base_and_spans(self, name: Str) -> (u64, List<(Int, Int)>) {
-  module = @module_named(name) else panic("there's no such module")
+fn base_and_spans(snapshot: Snapshot, name: Str) -> (u64, List<(Int, Int)>) {
+  module = snapshot.module_named(name) else panic("there's no such module")
   (module.base, module.spans.map(span => (Int(span.start), Int(span.end))))
 }
 
@@ -190,21 +190,21 @@ test "a module's regions are measured from its base, whatever lies between them"
     """
 
   snapshot = parse(with_regions(lines, 48))
-  expect snapshot.base_and_spans("My Game.exe")
+  expect base_and_spans(snapshot, "My Game.exe")
     == (0x1000, [(0x10, 0x18), (0x18, 0x20), (0xffff_fff8, 0x1_0000_0000)])
-  expect snapshot.base_and_spans("ゲーム") == (0, [(0x1020, 0x1028)])
-  expect snapshot.base_and_spans("plain") == (0x1030, [(0, 8)])
+  expect base_and_spans(snapshot, "ゲーム") == (0, [(0x1020, 0x1028)])
+  expect base_and_spans(snapshot, "plain") == (0x1030, [(0, 8)])
 }
 
 test "a module may be at the top of the address space" {
   lines = "module 0xffffffffffffff00 game\nregion 0xfffffffffffffff0 0x8 game"
-  expect parse(with_regions(lines, 8)).base_and_spans("game")
+  expect base_and_spans(parse(with_regions(lines, 8)), "game")
     == (0xffff_ffff_ffff_ff00, [(0xf0, 0xf8)])
 }
 
 test "a base is aligned to the snapshot's own pointer size" {
   lines = "module 0x4 game\nregion 0x8 0x8 game\n\n"
-  expect parse(file_of("snapshot 1\npointer-size 4\n{lines}", 8)).base_and_spans("game")
+  expect base_and_spans(parse(file_of("snapshot 1\npointer-size 4\n{lines}", 8)), "game")
     == (4, [(4, 12)])
   expect parse(file_of("snapshot 1\npointer-size 8\n{lines}", 8)) fails Damaged {
     line: 3,
