@@ -57,30 +57,35 @@ pub fn parse(take file: List<u8>) -> Snapshot fails Damaged {
 
   // If the empty line is missing, the header's lines run on into the memory. So they're all read
   // before any is measured against what follows them.
-  (header, after_header) = file.cut_bytes("\n\n")
-  Header { pointer_size, module_lines, region_lines, last_line } = parse_header(
-    file, header,
-  ) catch damaged {
-    fail Damaged { ..damaged, problem: hidden_problem(file, damaged.line) else damaged.problem }
-  }
+  (text, after_header) = file.cut_bytes("\n\n")
+  header = parse_header(file, text)
+  memory = after_header else fail Damaged { line: header.last_line, problem: :bad_region }
+  if header.first_without_region() is some(line) { fail Damaged { line, problem: :empty_module } }
 
-  memory = after_header else fail Damaged { line: last_line, problem: :bad_region }
-  if first_without_region(module_lines, region_lines) is some(line) {
-    fail Damaged { line, problem: :empty_module }
+  (regions, modules) = lay_out(header, memory.size)
+  header_size = file.size - memory.size
+  Snapshot(header.pointer_size, regions, modules, file, header_size)
+}
+
+// Gives each region its bytes and its module. That's done a region at a time, so that the first one
+// with either kind of mistake is blamed.
+fn lay_out(header: Header, memory_size: Size) -> (List<Region>, Map<Text, Module>) fails Damaged {
+  claim if succeeds {
+    is_laid_out(result.0, header.pointer_size, memory_size) and is_name_index(result.1, result.0)
   }
 
   var regions = List<Region>(), modules = Map<Text, Module>()
-  regions.reserve(region_lines.size)
-  modules.reserve(region_lines.count(listed => listed.name is not none))
+  regions.reserve(header.region_lines.size)
+  modules.reserve(header.region_lines.count(listed => listed.name is not none))
   var position: Size = 0
-  for listed in region_lines {
-    invariant position % pointer_size.bytes == 0 and position <= memory.size
-    invariant is_laid_out(regions, pointer_size, position)
+  for listed in header.region_lines {
+    invariant position % header.pointer_size.bytes == 0 and position <= memory_size
+    invariant is_laid_out(regions, header.pointer_size, position)
     invariant is_name_index(modules, regions)
-    invariant every name, module in modules { agrees_with(module, module_lines.get(name)?.base) }
+    invariant every name, module in modules { agrees_with(module, header.base_of(name)) }
 
     line = listed.number
-    if i128(listed.end - listed.start) > memory.size - position {
+    if i128(listed.end - listed.start) > memory_size - position {
       fail Damaged { line, problem: :missing_bytes }
     }
 
@@ -101,7 +106,7 @@ pub fn parse(take file: List<u8>) -> Snapshot fails Damaged {
         }
       }
 
-      add_to_module(edit modules, name, region, module_lines.get(name)?.base) catch problem {
+      add_to_module(edit modules, name, region, header.base_of(name)) catch problem {
         fail Damaged { line, problem }
       }
     }
@@ -110,9 +115,11 @@ pub fn parse(take file: List<u8>) -> Snapshot fails Damaged {
     regions.push(region)
   }
 
-  if position < memory.size { fail Damaged { line: last_line, problem: :extra_bytes } }
-  header_size = file.size - memory.size
-  Snapshot(pointer_size, regions, modules, file, header_size)
+  if position < memory_size {
+    fail Damaged { line: header.last_line, problem: :extra_bytes }
+  }
+
+  (regions, modules)
 }
 
 spec fn agrees_with(module: Module, given_base: u64?) -> Bool {

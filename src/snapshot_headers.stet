@@ -7,16 +7,33 @@ type Header {
   region_lines: List<RegionLine>,
   last_line: Int,
 }
+  claim every listed in @region_lines {
+    listed.start % u64(@pointer_size.bytes) == 0 and listed.end % u64(@pointer_size.bytes) == 0
+  }
 
-// `header` is the start of the file, up to its first empty line.
-fn parse_header(file: [u8], header: [u8]) -> Header fails Damaged {
-  if not file.starts_with("snapshot 1\n") { fail Damaged { line: 1, problem: :not_a_snapshot } }
-  lines = header.split('\n').list()
-  pointer_size = parse_pointer_size(lines.get(1) else "")
-    else fail Damaged { line: 2, problem: :bad_pointer_size }
-  module_lines = parse_module_lines(lines, pointer_size)
-  region_lines = parse_region_lines(lines, 2 + module_lines.size, pointer_size)
-  Header { pointer_size, module_lines, region_lines, last_line: lines.size }
+// Returns none if the name has no module line.
+fn Header.base_of(self, name: Str) -> u64? { @module_lines.get(name)?.base }
+
+// Returns the number of the first module line whose name no region has.
+fn Header.first_without_region(self) -> Int? {
+  var unused = Set.of(@module_lines.keys())
+  for listed in @region_lines {
+    if unused.is_empty() { return none }
+    if listed.name is some(name) { _ = unused.swap_remove(name) }
+  }
+
+  for name, listed in @module_lines {
+    if unused.has(name) { return listed.number }
+  }
+
+  none
+}
+
+// `text` is the start of the file, up to its first empty line.
+fn parse_header(file: [u8], text: [u8]) -> Header fails Damaged {
+  parse_lines(file, text) catch damaged {
+    fail Damaged { ..damaged, problem: hidden_problem(file, damaged.line) else damaged.problem }
+  }
 }
 
 // Returns what's wrong with a line that couldn't be read, if it's something that an editor hides.
@@ -24,6 +41,16 @@ fn hidden_problem(file: [u8], line: Int) -> Problem? {
   if windows_text.is_utf16(file) { return :utf16 }
   if windows_text.has_mark(file) { return :byte_order_mark }
   if windows_text.has_crlf_at(file, line) { :carriage_return } else { none }
+}
+
+fn parse_lines(file: [u8], text: [u8]) -> Header fails Damaged {
+  if not file.starts_with("snapshot 1\n") { fail Damaged { line: 1, problem: :not_a_snapshot } }
+  lines = text.split('\n').list()
+  pointer_size = parse_pointer_size(lines.get(1) else "")
+    else fail Damaged { line: 2, problem: :bad_pointer_size }
+  module_lines = parse_module_lines(lines, pointer_size)
+  region_lines = parse_region_lines(lines, 2 + module_lines.size, pointer_size)
+  Header { pointer_size, module_lines, region_lines, last_line: lines.size }
 }
 
 fn parse_pointer_size(line: [u8]) -> PointerSize? {
@@ -61,21 +88,6 @@ fn parse_module_line(line: [u8], pointer_size: PointerSize) -> (Text, u64) fails
   if base % u64(pointer_size.bytes) != 0 { fail :unaligned_base }
   if not is_valid_name(name) { fail :bad_name }
   (name, base)
-}
-
-// Returns the number of the first module line whose name no region has.
-fn first_without_region(module_lines: Map<Text, ModuleLine>, region_lines: [RegionLine]) -> Int? {
-  var unused = Set.of(module_lines.keys())
-  for listed in region_lines {
-    if unused.is_empty() { return none }
-    if listed.name is some(name) { _ = unused.swap_remove(name) }
-  }
-
-  for name, listed in module_lines {
-    if unused.has(name) { return listed.number }
-  }
-
-  none
 }
 
 // A region as its line gives it, before it's known to have its bytes.
