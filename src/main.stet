@@ -9,6 +9,7 @@ import ./checks { Checklist }
 import ./hex
 import ./reports
 import ./search { Count, Depth }
+import ./shared_names
 import ./simulated_game { CrowdSize }
 import ./snapshot_files
 import ./snapshots { PointerSize }
@@ -124,7 +125,7 @@ fn load_runs(marks: Marks) -> List<Run> {
   claim if succeeds {
     were_all_loaded(result, marks)
       and search.can_be_compared(result)
-      and search.share_a_name(result, result.size)
+      and shared_names.share_a_name(result, result.size)
   }
 
   var runs = List<Run>()
@@ -136,7 +137,7 @@ fn load_runs(marks: Marks) -> List<Run> {
   }
 
   // This waits until every file has been read, since any other refusal comes first.
-  if search.first_without_shared_name(runs) is some(index) {
+  if shared_names.first_without_shared_name(runs) is some(index) {
     fail Refusal {
       message: "{marks[index].0.text()}: it leaves the snapshots with no name in common, so a chain has nowhere to start. Check the spelling, since capitals matter",
     }
@@ -149,7 +150,7 @@ fn find_chains(options: Find) -> u8 {
   // The search gets every snapshot, and the user's own limits.
   claim before search.find(runs, limits) {
     were_all_loaded(runs, options.marks)
-      and search.share_a_name(runs, runs.size)
+      and shared_names.share_a_name(runs, runs.size)
       and limits.max_depth == options.max_depth
       and limits.max_offset == options.max_offset.bytes
       and limits.max_chains == options.max_chains
@@ -171,10 +172,10 @@ fn find_chains(options: Find) -> u8 {
 
   // It doesn't start a search that leaves out a name until it has listed them all.
   claim before search.find(runs, _) {
-    (every name: Text { not search.is_left_out(name, runs) })
+    (every name: Text { not shared_names.is_left_out(name, runs) })
       or any reports.describe_left_out(names) returned notice {
         say(notice) called
-          and every name: Text { names.has(name) == search.is_left_out(name, runs) }
+          and every name: Text { names.has(name) == shared_names.is_left_out(name, runs) }
       }
   }
 
@@ -195,7 +196,7 @@ fn find_chains(options: Find) -> u8 {
   }
 
   runs = load_runs(options.marks)
-  left_out = search.names_left_out(runs)
+  left_out = shared_names.names_left_out(runs)
   if not left_out.is_empty() { say(reports.describe_left_out(left_out)) }
   fold_by = if options.fold { runs[0].snapshot.pointer_size } else { none }
   report = reports.describe(search.find(runs, limits), limits, fold_by)

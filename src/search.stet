@@ -43,6 +43,13 @@ pub spec fn Findings.account_for(self, chain: Chain) -> Bool {
   }
 }
 
+pub fn can_be_compared(runs: [Run]) -> Bool {
+  runs.size > 0 and runs.all(run => {
+    run.snapshot.pointer_size == runs[0].snapshot.pointer_size
+      and run.snapshot.is_captured(run.marked)
+  })
+}
+
 pub fn find(runs: [Run], limits: Limits) -> Findings {
   require can_be_compared(runs)
   proved require can_be_compared(runs)
@@ -82,94 +89,6 @@ pub fn find(runs: [Run], limits: Limits) -> Findings {
   }
 
   findings
-}
-
-// A chain that one snapshot rejects is never found, whichever snapshots come with it.
-pub proof fn rejected_chains_stay_rejected(chain: Chain, run: Run, runs: [Run], limits: Limits) {
-  require can_be_compared(runs), any each in runs { identical(each, run) }
-  require not chain.reaches(run.snapshot, run.marked)
-  claim if find(runs, limits) returns findings { not findings.chains.has(chain) }
-}
-
-// What a complete search didn't find is never found with more snapshots, in whatever order.
-pub proof fn more_snapshots_add_no_chain(some_runs: [Run], more_runs: [Run], limits: Limits) {
-  require can_be_compared(some_runs), can_be_compared(more_runs)
-  require every run in some_runs {
-    any each in more_runs { identical(each, run) }
-  }
-
-  claim if find(some_runs, limits) returns before and find(more_runs, limits) returns after {
-    before.ending != :complete or every chain in after.chains { before.chains.has(chain) }
-  }
-}
-
-pub fn can_be_compared(runs: [Run]) -> Bool {
-  runs.size > 0 and runs.all(run => {
-    run.snapshot.pointer_size == runs[0].snapshot.pointer_size
-      and run.snapshot.is_captured(run.marked)
-  })
-}
-
-// Whether the first `count` snapshots all have a region with one and the same name.
-pub spec fn share_a_name(runs: [Run], count: Int) -> Bool {
-  count <= runs.size and any name: Text {
-    every i in 0..count { runs[i].snapshot.has_name(name) }
-  }
-}
-
-// Returns the index of the first run that leaves no name in common, or none if they all share one.
-pub fn first_without_shared_name(runs: [Run]) -> Size? {
-  require runs.size > 0
-  claim (result is none) == share_a_name(runs, runs.size)
-  claim if result is some(index) {
-    index < runs.size
-      and not share_a_name(runs, index + 1)
-      and (index == 0 or share_a_name(runs, index))
-  }
-
-  var furthest: Size = 0
-  regions = runs[0].snapshot.regions
-  for done, region in regions {
-    invariant furthest < runs.size and (furthest == 0 or share_a_name(runs, furthest))
-    invariant every earlier in regions[..done] {
-      if earlier.name is some(name) {
-        any i in 0..furthest + 1 { not runs[i].snapshot.has_name(name) }
-      }
-    }
-
-    name = region.name else continue
-    lacking = try runs.find_where(run => run.snapshot.module_named(name) is none)
-    furthest = max(furthest, lacking)
-  }
-
-  furthest
-}
-
-// Whether some of the snapshots have this name and others lack it, so that no chain can start
-// there.
-pub spec fn is_left_out(name: Str, runs: [Run]) -> Bool {
-  (any run in runs { run.snapshot.has_name(name) })
-    and any run in runs { not run.snapshot.has_name(name) }
-}
-
-// Lists each such name once, in the order that breaks ties between chains.
-pub fn names_left_out(runs: [Run]) -> List<Text> {
-  claim every name: Text { result.has(name) == is_left_out(name, runs) }
-  claim every j in 0..result.size {
-    every i in 0..j { result[i] < result[j] }
-  }
-
-  var names = Set<Text>()
-  for done, run in runs {
-    invariant every name: Text {
-      names.has(name) == any earlier in runs[..done] { earlier.snapshot.has_name(name) }
-    }
-
-    names.extend(run.snapshot.names())
-  }
-
-  names.retain(name => runs.any(run => run.snapshot.module_named(name) is none))
-  names.keys().sorted()
 }
 
 // This is the fast search. It's proved to miss nothing, but not that what it finds works, so `find`
@@ -291,12 +210,21 @@ fn chains_without_pointers(runs: [Run]) -> List<Chain> {
   if chain.is_stable(runs) { [chain] } else { [] }
 }
 
-// Returns the offset from `bases` to the marked address, if it's the same in every run.
-fn offset_to_value(runs: [Run], bases: [u64]) -> u64? {
-  offset = try runs[0].marked.checked_sub(bases[0])
-  for i in 1..runs.size {
-    if runs[i].marked.checked_sub(bases[i]) != offset { return none }
+// A chain that one snapshot rejects is never found, whichever snapshots come with it.
+pub proof fn rejected_chains_stay_rejected(chain: Chain, run: Run, runs: [Run], limits: Limits) {
+  require can_be_compared(runs), any each in runs { identical(each, run) }
+  require not chain.reaches(run.snapshot, run.marked)
+  claim if find(runs, limits) returns findings { not findings.chains.has(chain) }
+}
+
+// What a complete search didn't find is never found with more snapshots, in whatever order.
+pub proof fn more_snapshots_add_no_chain(some_runs: [Run], more_runs: [Run], limits: Limits) {
+  require can_be_compared(some_runs), can_be_compared(more_runs)
+  require every run in some_runs {
+    any each in more_runs { identical(each, run) }
   }
 
-  offset
+  claim if find(some_runs, limits) returns before and find(more_runs, limits) returns after {
+    before.ending != :complete or every chain in after.chains { before.chains.has(chain) }
+  }
 }

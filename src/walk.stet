@@ -310,3 +310,13 @@ fn Walk.finish(edit self, sum: Int) -> Int {
 
   offset
 }
+
+// Returns the offset from `bases` to the marked address, if it's the same in every run.
+fn offset_to_value(runs: [Run], bases: [u64]) -> u64? {
+  offset = try runs[0].marked.checked_sub(bases[0])
+  for i in 1..runs.size {
+    if runs[i].marked.checked_sub(bases[i]) != offset { return none }
+  }
+
+  offset
+}
