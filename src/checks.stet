@@ -20,11 +20,11 @@ pub type Checklist {
   pub readonly chains: List<Chain>,
   pub readonly rejections: List<Rejection?>,
   pub readonly tallies: List<Tally>,
-  pub readonly pointer_size: PointerSize?,
+  pub readonly pointer_size: PointerSize,
   pub readonly runs: ProofOnly<List<Run>>,
 } where rejections.size == chains.size
   claim is_best_first(@chains) and @tallies.size == @runs.size
-  claim @pointer_size == @runs.last()?.snapshot.pointer_size
+  claim every run in @runs { run.snapshot.pointer_size == @pointer_size }
   claim every i in 0..@chains.size { is_verdict(@rejections[i], @chains[i], @runs) }
   claim every i in 0..@runs.size { @tallies[i].is_true_of(@chains, @runs[i]) }
 
@@ -60,20 +60,25 @@ spec fn count_reaching(listed: [Chain], snapshot: Snapshot, address: u64) -> Int
   listed.count(chain => chain.reaches(snapshot, address))
 }
 
-pub fn Checklist.new(take chains: List<Chain>) -> Checklist {
+// Judges the chains by a first run, whose pointer size the others have to share.
+pub fn Checklist.new(take chains: List<Chain>, first: Run) -> Checklist {
   proved require is_best_first(chains)
-  claim result.chains == old chains and result.runs.size == 0
+  claim result.chains == old chains and identical(result.runs, [first])
 
-  Checklist {
+  var checklist = Checklist {
     rejections: chains.map(_ => none),
     chains,
     tallies: [],
-    pointer_size: none,
+    pointer_size: first.snapshot.pointer_size,
     runs: proof_only([]),
   }
+
+  checklist.judge(first)
+  checklist
 }
 
 pub fn Checklist.judge(edit self, run: Run) {
+  proved require run.snapshot.pointer_size == @pointer_size
   claim @chains == old @chains and identical(@runs, old @runs + [run])
 
   // A snapshot never brings a chain back, or changes the reason that it was rejected for.
@@ -82,7 +87,6 @@ pub fn Checklist.judge(edit self, run: Run) {
   // Chains that are already rejected are followed too, since a tally is of the whole list.
   outcomes = follow_all(@chains, run.snapshot)
   @tallies.push(tally(outcomes, run.marked))
-  @pointer_size = run.snapshot.pointer_size
   @runs = proof_only(@runs + [run])
   for i, outcome in outcomes {
     if @rejections[i] is none and outcome != :ends_at(run.marked) {

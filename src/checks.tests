@@ -11,8 +11,8 @@ fn run_with(globals: [u64]) -> Run {
 }
 
 fn judged_by(runs: [Run]) -> Checklist {
-  var checklist = Checklist(four_chains())
-  for run in runs { checklist.judge(run) }
+  var checklist = Checklist(four_chains(), runs[0])
+  for run in runs[1..] { checklist.judge(run) }
   checklist
 }
 

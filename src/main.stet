@@ -160,10 +160,8 @@ fn find_chains(options: Find) -> u8 {
   // It prints just the chains that were found, and its exit code says how the search ended.
   claim if succeeds {
     any search.find(runs, _) returned findings {
-      io.printed() == reports.listing_of(
-        findings.chains,
-        if options.fold { runs[0].snapshot.pointer_size } else { none },
-      )
+      io.printed()
+          == reports.listing_of(findings.chains, runs[0].snapshot.pointer_size, options.fold)
         and result is 0 | 1 | 3
         and (result == 3) == (findings.ending is :cut_short(_))
         and (result == 1) == (findings.ending == :complete and findings.chains.size == 0)
@@ -184,7 +182,7 @@ fn find_chains(options: Find) -> u8 {
     findings.ending == :complete or Log.line called
   }
 
-  claim after reports.describe(_, _, _) returned report {
+  claim after reports.describe(_, _, _, _) returned report {
     if report.notice is some(notice) { say(notice) called }
   }
 
@@ -198,8 +196,8 @@ fn find_chains(options: Find) -> u8 {
   runs = load_runs(options.marks)
   left_out = shared_names.names_left_out(runs)
   if not left_out.is_empty() { say(reports.describe_left_out(left_out)) }
-  fold_by = if options.fold { runs[0].snapshot.pointer_size } else { none }
-  report = reports.describe(search.find(runs, limits), limits, fold_by)
+  pointer_size = runs[0].snapshot.pointer_size
+  report = reports.describe(search.find(runs, limits), limits, pointer_size, options.fold)
   print(report.listing.bytes) catch refusal {
     give_notice(report)  // The user may have seen the first chains, as with `| head`.
     fail refusal
@@ -237,10 +235,11 @@ fn judge_list(take listed: List<Chain>, marks: Marks) -> Checklist {
     result.chains == old listed and were_all_loaded(result.runs, marks)
   }
 
-  var checklist = Checklist(listed)
-  for done, (file, marked) in marks {
+  var checklist = Checklist(listed, load_run(marks[0].0, marks[0].1, none))
+  for done in 1..marks.size {
     invariant checklist.chains == old listed and were_all_loaded(checklist.runs, marks[..done])
 
+    (file, marked) = marks[done]
     checklist.judge(load_run(file, marked, checklist.pointer_size))
   }
 
@@ -253,11 +252,7 @@ fn check_chains(options: Check) -> u8 {
     any reports.describe_check(checklist, _, _) returned _ {
       (any load_list(_) returned listed { checklist.chains == listed })
         and were_all_loaded(checklist.runs, options.marks)
-        and io.printed() == reports.verdicts_of(
-          checklist,
-          options.explain,
-          if options.fold { checklist.pointer_size } else { none },
-        )
+        and io.printed() == reports.verdicts_of(checklist, options.explain, options.fold)
         and result == if checklist.kept().is_empty() { 1 } else { 0 }
     }
   }
@@ -270,8 +265,7 @@ fn check_chains(options: Check) -> u8 {
   claim never panics
 
   checklist = judge_list(load_list(options.list), options.marks)
-  fold_by = if options.fold { checklist.pointer_size } else { none }
-  report = reports.describe_check(checklist, options.explain, fold_by)
+  report = reports.describe_check(checklist, options.explain, options.fold)
   print(report.listing.bytes) catch refusal {
     give_tallies(checklist, options.marks)
     fail refusal

@@ -12,17 +12,17 @@ pub data Report { listing: Text, notice: Text?, exit_code: u8 }
 const none_exist_code: u8 = 1
 const cut_short_code: u8 = 3
 
-// `fold_by` is the size of the snapshots' pointers, or none to give each chain its own line.
-pub spec fn listing_of(chains: [Chain], fold_by: PointerSize?) -> [u8] {
-  pointer_size = fold_by else return chains.flat_map(chain => "{chain.line()}\n".bytes)
+// `pointer_size` is that of the snapshots, which says whether two pointers are adjacent.
+pub spec fn listing_of(chains: [Chain], pointer_size: PointerSize, is_folded: Bool) -> [u8] {
+  if not is_folded { return chains.flat_map(chain => "{chain.line()}\n".bytes) }
   folds.fold(chains, pointer_size).flat_map(fold => "{fold.line()}\n".bytes)
 }
 
-fn list(chains: [Chain], fold_by: PointerSize?) -> Text {
-  claim result.bytes == listing_of(chains, fold_by)
+fn list(chains: [Chain], pointer_size: PointerSize, is_folded: Bool) -> Text {
+  claim result.bytes == listing_of(chains, pointer_size, is_folded)
 
   var listing = ""
-  if fold_by is some(pointer_size) {
+  if is_folded {
     for fold in folds.fold(chains, pointer_size) { listing.add("{fold.line()}\n") }
   } else {
     for chain in chains { listing.add("{chain.line()}\n") }
@@ -31,15 +31,20 @@ fn list(chains: [Chain], fold_by: PointerSize?) -> Text {
   listing
 }
 
-pub fn describe(findings: Findings, limits: Limits, fold_by: PointerSize?) -> Report {
-  claim result.listing.bytes == listing_of(findings.chains, fold_by)
+pub fn describe(
+  findings: Findings,
+  limits: Limits,
+  pointer_size: PointerSize,
+  is_folded: Bool,
+) -> Report {
+  claim result.listing.bytes == listing_of(findings.chains, pointer_size, is_folded)
 
   // Silence means that the listing is all there is.
   claim (result.notice is none) == (findings.ending == :complete and findings.chains.size > 0)
   claim (result.exit_code == 3) == (findings.ending is :cut_short(_))
   claim (result.exit_code == 1) == (findings.ending == :complete and findings.chains.size == 0)
 
-  listing = list(findings.chains, fold_by)
+  listing = list(findings.chains, pointer_size, is_folded)
   match findings.ending {
     :cut_short(depth) => Report {
       listing,
@@ -70,15 +75,18 @@ pub proof fn folding_changes_only_the_listing(
   limits: Limits,
   size: PointerSize,
 ) {
-  claim describe(findings, limits, size).notice == describe(findings, limits, none).notice
-  claim describe(findings, limits, size).exit_code == describe(findings, limits, none).exit_code
+  claim describe(findings, limits, size, true).notice
+    == describe(findings, limits, size, false).notice
+  claim describe(findings, limits, size, true).exit_code
+    == describe(findings, limits, size, false).exit_code
 }
 
 pub data CheckReport { listing: Text, exit_code: u8 }
 
 // The chains that work, and then with `explain`, a comment on each of the others.
-pub spec fn verdicts_of(checklist: Checklist, explain: Bool, fold_by: PointerSize?) -> [u8] {
-  listing_of(checklist.kept(), fold_by) + if explain { comments_on(checklist) } else { [] }
+pub spec fn verdicts_of(checklist: Checklist, explain: Bool, is_folded: Bool) -> [u8] {
+  listing_of(checklist.kept(), checklist.pointer_size, is_folded)
+    + if explain { comments_on(checklist) } else { [] }
 }
 
 spec fn comments_on(checklist: Checklist) -> [u8] {
@@ -86,12 +94,12 @@ spec fn comments_on(checklist: Checklist) -> [u8] {
     .flat_map(i => comment(checklist.chains[i], checklist.rejections[i]).bytes)
 }
 
-pub fn describe_check(checklist: Checklist, explain: Bool, fold_by: PointerSize?) -> CheckReport {
-  claim result.listing.bytes == verdicts_of(checklist, explain, fold_by)
+pub fn describe_check(checklist: Checklist, explain: Bool, is_folded: Bool) -> CheckReport {
+  claim result.listing.bytes == verdicts_of(checklist, explain, is_folded)
   claim result.exit_code == if checklist.kept().is_empty() { 1 } else { 0 }
 
   kept = checklist.kept()
-  var listing = list(kept, fold_by)
+  var listing = list(kept, checklist.pointer_size, is_folded)
   if explain {
     for i in 0..checklist.chains.size {
       listing.add(comment(checklist.chains[i], checklist.rejections[i]))
