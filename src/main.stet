@@ -7,7 +7,7 @@ import ./chain_lists
 import ./chains { Chain, Offset, Run, is_best_first }
 import ./checks { Checklist }
 import ./hex
-import ./reports
+import ./reports { Report }
 import ./search { Count, Depth }
 import ./shared_names
 import ./simulated_game { CrowdSize }
@@ -183,7 +183,7 @@ fn find_chains(options: Find) -> u8 {
   }
 
   claim after reports.describe(_, _, _, _) returned report {
-    if report.notice is some(notice) { say(notice) called }
+    every notice in report.notices { notice is :message(message) and say(message) called }
   }
 
   limits = search.Limits {
@@ -197,18 +197,7 @@ fn find_chains(options: Find) -> u8 {
   left_out = shared_names.names_left_out(runs)
   if not left_out.is_empty() { say(reports.describe_left_out(left_out)) }
   pointer_size = runs[0].snapshot.pointer_size
-  report = reports.describe(search.find(runs, limits), limits, pointer_size, options.fold)
-  print(report.listing.bytes) catch refusal {
-    give_notice(report)  // The user may have seen the first chains, as with `| head`.
-    fail refusal
-  }
-
-  give_notice(report)
-  report.exit_code
-}
-
-fn give_notice(report: reports.Report) {
-  if report.notice is some(notice) { say(notice) }
+  deliver(reports.describe(search.find(runs, limits), limits, pointer_size, options.fold))
 }
 
 fn load_list(list: cli.FileOrDash) -> List<Chain> {
@@ -249,7 +238,7 @@ fn judge_list(take listed: List<Chain>, marks: Marks) -> Checklist {
 fn check_chains(options: Check) -> u8 {
   // The whole list is judged by every snapshot, and just the verdicts are printed.
   claim if succeeds {
-    any reports.describe_check(checklist, _, _) returned _ {
+    any reports.describe_check(checklist, _, _, _) returned _ {
       (any load_list(_) returned listed { checklist.chains == listed })
         and were_all_loaded(checklist.runs, options.marks)
         and io.printed() == reports.verdicts_of(checklist, options.explain, options.fold)
@@ -265,23 +254,8 @@ fn check_chains(options: Check) -> u8 {
   claim never panics
 
   checklist = judge_list(load_list(options.list), options.marks)
-  report = reports.describe_check(checklist, options.explain, options.fold)
-  print(report.listing.bytes) catch refusal {
-    give_tallies(checklist, options.marks)
-    fail refusal
-  }
-
-  give_tallies(checklist, options.marks)
-  report.exit_code
-}
-
-fn give_tallies(checklist: Checklist, marks: Marks) {
-  proved require checklist.tallies.size == marks.size
-
-  for i, (file, _) in marks {
-    summary = reports.describe_tally(checklist.tallies[i], checklist.chains.size)
-    Log.line(system.unquoted_line("snapshot {i + 1} ({file.text()}): {summary}"))
-  }
+  files: List<Text> = options.marks.map(((file, _)) => file.text())
+  deliver(reports.describe_check(checklist, files, options.explain, options.fold))
 }
 
 fn simulate_game(options: Simulate) -> u8 {
@@ -293,6 +267,30 @@ fn simulate_game(options: Simulate) -> u8 {
   print(game.file)
   say("level {game.level} is at {hex.format(game.level_address)}")
   0
+}
+
+// Prints the report, and returns its exit code.
+fn deliver(report: Report) -> u8 {
+  print(report.listing.bytes) catch refusal {
+    give_notices(report)  // The user may have seen the first chains, as with `| head`.
+    fail refusal
+  }
+
+  give_notices(report)
+  report.exit_code
+}
+
+fn give_notices(report: Report) {
+  claim every notice in report.notices {
+    if notice is :message(message) { say(message) called }
+  }
+
+  for notice in report.notices {
+    match notice {
+      :message(message) => say(message)
+      :tally(line) => Log.line(system.unquoted_line(line))
+    }
+  }
 }
 
 fn print(output: [u8]) {

@@ -6,8 +6,11 @@ import ./hex
 import ./search { Findings, Limits }
 import ./snapshots { PointerSize }
 
-// The listing is for standard output, and the notice for standard error.
-pub data Report { listing: Text, notice: Text?, exit_code: u8 }
+// The listing is for standard output, and the notices follow it on standard error.
+pub data Report { listing: Text, notices: List<Notice>, exit_code: u8 }
+
+// Each takes a line. A message follows the program's name, and a snapshot's tally stands alone.
+pub type Notice = message(Text) | tally(Text)
 
 const none_exist_code: u8 = 1
 const cut_short_code: u8 = 3
@@ -38,9 +41,10 @@ pub fn describe(
   is_folded: Bool,
 ) -> Report {
   claim result.listing.bytes == listing_of(findings.chains, pointer_size, is_folded)
+  claim every notice in result.notices { notice is :message(_) }
 
   // Silence means that the listing is all there is.
-  claim (result.notice is none) == (findings.ending == :complete and findings.chains.size > 0)
+  claim result.notices.is_empty() == (findings.ending == :complete and findings.chains.size > 0)
   claim (result.exit_code == 3) == (findings.ending is :cut_short(_))
   claim (result.exit_code == 1) == (findings.ending == :complete and findings.chains.size == 0)
 
@@ -48,20 +52,32 @@ pub fn describe(
   match findings.ending {
     :cut_short(depth) => Report {
       listing,
-      notice: "the search was cut short at depth {depth}, so chains that long or longer may be missing. Raise --max-steps, lower --max-offset or add a snapshot",
+      notices: [
+        :message(
+          "the search was cut short at depth {depth}, so chains that long or longer may be missing. Raise --max-steps, lower --max-offset or add a snapshot"
+        ),
+      ],
       exit_code: cut_short_code,
     }
     :enough_found => Report {
       listing,
-      notice: "stopped at the best {limits.max_chains}, and there may be more. Raise --max-chains to look",
+      notices: [
+        :message(
+          "stopped at the best {limits.max_chains}, and there may be more. Raise --max-chains to look"
+        ),
+      ],
       exit_code: 0,
     }
     :complete if findings.chains.is_empty() => Report {
       listing,
-      notice: "no chain works in every snapshot, up to depth {limits.max_depth} and offset {hex.format(u64(limits.max_offset))}",
+      notices: [
+        :message(
+          "no chain works in every snapshot, up to depth {limits.max_depth} and offset {hex.format(u64(limits.max_offset))}"
+        ),
+      ],
       exit_code: none_exist_code,
     }
-    :complete => Report { listing, notice: none, exit_code: 0 }
+    :complete => Report { listing, notices: [], exit_code: 0 }
   }
 }
 
@@ -75,13 +91,11 @@ pub proof fn folding_changes_only_the_listing(
   limits: Limits,
   size: PointerSize,
 ) {
-  claim describe(findings, limits, size, true).notice
-    == describe(findings, limits, size, false).notice
+  claim describe(findings, limits, size, true).notices
+    == describe(findings, limits, size, false).notices
   claim describe(findings, limits, size, true).exit_code
     == describe(findings, limits, size, false).exit_code
 }
-
-pub data CheckReport { listing: Text, exit_code: u8 }
 
 // The chains that work, and then with `explain`, a comment on each of the others.
 pub spec fn verdicts_of(checklist: Checklist, explain: Bool, is_folded: Bool) -> [u8] {
@@ -94,7 +108,14 @@ spec fn comments_on(checklist: Checklist) -> [u8] {
     .flat_map(i => comment(checklist.chains[i], checklist.rejections[i]).bytes)
 }
 
-pub fn describe_check(checklist: Checklist, explain: Bool, is_folded: Bool) -> CheckReport {
+// `files` has the name of each snapshot.
+pub fn describe_check(
+  checklist: Checklist,
+  files: [Text],
+  explain: Bool,
+  is_folded: Bool,
+) -> Report {
+  proved require files.size == checklist.tallies.size
   claim result.listing.bytes == verdicts_of(checklist, explain, is_folded)
   claim result.exit_code == if checklist.kept().is_empty() { 1 } else { 0 }
 
@@ -106,7 +127,12 @@ pub fn describe_check(checklist: Checklist, explain: Bool, is_folded: Bool) -> C
     }
   }
 
-  CheckReport { listing, exit_code: if kept.is_empty() { none_exist_code } else { 0 } }
+  notices = List.filled_by(files.size, i => {
+    summary = describe_tally(checklist.tallies[i], checklist.chains.size)
+    Notice.tally("snapshot {i + 1} ({files[i]}): {summary}")
+  })
+
+  Report { listing, notices, exit_code: if kept.is_empty() { none_exist_code } else { 0 } }
 }
 
 // A chain that works has no comment.
@@ -126,7 +152,7 @@ fn reason(outcome: Outcome) -> Text {
   }
 }
 
-pub fn describe_tally(tally: Tally, list_size: Size) -> Text {
+fn describe_tally(tally: Tally, list_size: Size) -> Text {
   summary = "{tally.working} of {list_size} chains work"
   end = tally.commonest_end else return summary
   "{summary}; the commonest end is {hex.format(end.address)}, for {end.count}"
