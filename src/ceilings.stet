@@ -35,12 +35,15 @@ fn Walk.find_best(edit self, globals: [Globals]) -> Bool {
   }
 
   (room, steps) = (@shortlist.room, @steps_left)
-  if @try_all(globals) { return true }
-  if @patience > 0 { return false }
+  match @try_all(globals) {
+    :finished => return true
+    :out_of_steps => return false
+    :out_of_patience => {}
+  }
 
   if @lowest_ceiling(globals) is some(ceiling) {
     @start_over(Shortlist(room, ceiling), endless_patience)
-    if @try_all(globals) {
+    if @try_all(globals) == :finished {
       if not @shortlist.is_full() { panic("the chains were miscounted") }
       return true
     }
@@ -50,7 +53,7 @@ fn Walk.find_best(edit self, globals: [Globals]) -> Bool {
   // list is full at this depth, so no other needs them.
   @steps_left = steps
   @start_over(Shortlist(room), endless_patience)
-  @try_all(globals)
+  @try_all(globals) == :finished
 }
 
 // Returns the lowest ceiling that has enough chains below it to fill the shortlist, or none if the
@@ -64,12 +67,10 @@ fn Walk.lowest_ceiling(edit self, globals: [Globals]) -> Int? {
   while high_enough - too_low > 1 {
     ceiling = (too_low + high_enough) / 2
     @start_over(Shortlist(0, ceiling), room)
-    if @try_all(globals) {
-      too_low = ceiling
-    } else if @patience <= 0 {
-      high_enough = ceiling
-    } else {
-      return none
+    match @try_all(globals) {
+      :finished => too_low = ceiling
+      :out_of_patience => high_enough = ceiling
+      :out_of_steps => return none
     }
   }
 

@@ -76,24 +76,31 @@ fn Walk.drop_chains(edit self, count: Int) {
   if @patience <= 0 { fail OutOfPatience {} }
 }
 
-// Returns false if the steps or the patience ran out first.
-fn Walk.try_all(edit self, globals: [Globals]) -> Bool {
+// Why a walk stopped.
+type Stop = finished | out_of_steps | out_of_patience
+
+fn Walk.try_all(edit self, globals: [Globals]) -> Stop {
   proved require @can_start(globals)
   claim @shortlist.room == old @shortlist.room
   claim every listed: Chain {
     if @shortlist.has(listed) { (old self).fits(listed) }
   }
 
-  claim if result { @has_searched(globals) }
+  claim if result == :finished { @has_searched(globals) }
 
   for done, each in globals {
     // No chain that starts in an earlier module has been missed.
     invariant @has_searched(globals[..done])
 
-    @start_from(each) catch _ { return false }
+    @start_from(each) catch failure {
+      return match failure {
+        OutOfSteps(_) => :out_of_steps
+        OutOfPatience(_) => :out_of_patience
+      }
+    }
   }
 
-  true
+  :finished
 }
 
 fn Walk.start_from(edit self, globals: Globals) {
