@@ -22,19 +22,19 @@ fn Walk.find_best(edit self, globals: [Globals]) -> Bool {
     and @shortlist.ceiling == beyond_any_sum
   claim @shortlist.room == old @shortlist.room
   claim every listed: Chain {
-    if @shortlist.has(listed) { (old self).fits(listed) }
+    if @shortlist.has(listed) { (old self).descent.fits(listed) }
   }
 
   // The ceiling never keeps a chain from a place on the list.
   claim every chain: Chain {
     if result
-        and (old self).wants(chain)
-        and any each in globals { starts_in(chain, each, old @runs) } {
+        and (old self).descent.wants(chain)
+        and any each in globals { starts_in(chain, each, old @descent.runs) } {
       @shortlist.has_or_beats(chain)
     }
   }
 
-  (room, steps) = (@shortlist.room, @steps_left)
+  (room, steps) = (@shortlist.room, @descent.steps_left)
   match @try_all(globals) {
     :finished => return true
     :out_of_steps => return false
@@ -51,7 +51,7 @@ fn Walk.find_best(edit self, globals: [Globals]) -> Bool {
 
   // The first walk might have finished with the steps that all this took, so it gets them back. The
   // list is full at this depth, so no other needs them.
-  @steps_left = steps
+  @descent.steps_left = steps
   @start_over(Shortlist(room), endless_patience)
   @try_all(globals) == :finished
 }
@@ -59,8 +59,8 @@ fn Walk.find_best(edit self, globals: [Globals]) -> Bool {
 // Returns the lowest ceiling that has enough chains below it to fill the shortlist, or none if the
 // steps run out. The list has to be full already.
 fn Walk.lowest_ceiling(edit self, globals: [Globals]) -> Int? {
-  proved require @can_search(globals)
-  claim @has_same_task(old self)
+  proved require @descent.can_search(globals)
+  claim @descent.has_same_task(old @descent)
 
   room = @shortlist.room
   var too_low = 0, high_enough = @shortlist.cutoff() + 1
@@ -78,13 +78,22 @@ fn Walk.lowest_ceiling(edit self, globals: [Globals]) -> Int? {
 }
 
 fn Walk.start_over(edit self, take shortlist: Shortlist, patience: Count) {
-  claim @has_same_task(old self) and @path.is_empty() and identical(@shortlist, old shortlist)
+  claim @descent.has_same_task(old @descent)
+    and @path.is_empty()
+    and identical(@shortlist, old shortlist)
 
-  self = Walk(@runs, @trails, @depth, @max_offset, shortlist, @steps_left, patience)
+  @descent.start_over()
+  count_entries = if shortlist.room == 0 { min(patience, max_memo_entries) } else { 1 }
+  @counts = Memo(@descent.runs.size + 1, count_entries)
+  @shortlist = shortlist
+  @patience = patience
+  @path.clear()
 }
 
 // A list with no room drops every chain below its ceiling, so the walk's patience counts them.
 fn Walk.is_counting(self) -> Bool { @shortlist.room == 0 }
 
 // As many chains go on from a place each time that it's reached with the same sum.
-fn Walk.count_key(self, left: Depth, sum: Int) -> List<u64> { @frames[left].bases + [u64(sum)] }
+fn Walk.count_key(self, left: Depth, sum: Int) -> List<u64> {
+  @descent.frames[left].bases + [u64(sum)]
+}

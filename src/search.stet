@@ -10,7 +10,7 @@ import ./spans { Span }
 import ./sweeps
 import ./trails { Trail }
 
-part walk, ceilings, proofs/search, proofs/walk
+part descent, walk, ceilings, proofs/search, proofs/descent, proofs/walk
 
 pub type Depth = Int where 0 <= it <= 255
 pub type Count = Int where it >= 1
@@ -124,9 +124,10 @@ fn propose(runs: [Run], limits: Limits, patience: Count) -> Findings {
     }
 
     shortlist = Shortlist(limits.max_chains - chains.size)
-    var walk = Walk(runs, trails, depth, limits.max_offset, shortlist, steps_left, patience)
+    descent = Descent(runs, trails, depth, limits.max_offset, steps_left)
+    var walk = Walk(descent, shortlist, patience)
     is_finished = walk.find_best(globals)
-    steps_left = walk.steps_left
+    steps_left = walk.descent.steps_left
     chains.append(walk.shortlist.best_first())
     if not is_finished { return Findings { chains, ending: :cut_short(depth) } }
   }

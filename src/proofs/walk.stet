@@ -5,20 +5,10 @@
 //   a floor shows that the list is full of better ones.
 part of search
 
-spec fn Walk.fits(self, chain: Chain) -> Bool {
-  chain.offsets.size == @depth and chain.has_offsets_up_to(@max_offset)
-}
-
-spec fn Walk.can_search(self, globals: [Globals]) -> Bool {
-  @depth >= 1 and are_in_order(globals) and every each in globals { each.bases.size == @runs.size }
-}
-
-spec fn Walk.has_same_task(self, before: Walk) -> Bool {
-  identical(@runs, before.runs) and @depth == before.depth and @max_offset == before.max_offset
-}
-
 spec fn Walk.can_start(self, globals: [Globals]) -> Bool {
-  @can_search(globals) and @path.is_empty() and every listed: Chain { not @shortlist.has(listed) }
+  @descent.can_search(globals)
+    and @path.is_empty()
+    and every listed: Chain { not @shortlist.has(listed) }
 }
 
 spec fn is_below(chain: Chain, module_name: Text, path: [Int]) -> Bool {
@@ -38,9 +28,9 @@ spec fn is_behind(chain: Chain, module_name: Text, path: [Int]) -> Bool {
 // Whether the walk has taken `count` steps, and has kept to its limits.
 spec fn Walk.has_taken(self, count: Int) -> Bool {
   @path.size == count
-    and (every i in 1..count { @path[i] <= @max_offset })
+    and (every i in 1..count { @path[i] <= @descent.max_offset })
     and every listed: Chain {
-      if @shortlist.has(listed) { @fits(listed) }
+      if @shortlist.has(listed) { @descent.fits(listed) }
     }
 }
 
@@ -65,72 +55,21 @@ spec fn Walk.has_only_passed(self, offset: Int) -> Bool {
 spec fn Walk.has_only_added_below(self, before: Walk) -> Bool {
   @shortlist.room == before.shortlist.room and every listed: Chain {
     if @shortlist.has(listed) and not before.shortlist.has(listed) {
-      before.fits(listed) and is_below(listed, before.module_name, before.path)
+      before.descent.fits(listed) and is_below(listed, before.module_name, before.path)
     }
   }
 }
 
 // Whether the path is as it was before, and so are the frames from `left` up.
 spec fn Walk.has_returned_to(self, before: Walk, left: Size) -> Bool {
-  @path == before.path and every i in left..@frames.size { before.frames.get(i) == @frames[i] }
-}
-
-// Whether the chain's next offset is added to `bases`, after `count` pointers.
-spec fn is_at(chain: Chain, runs: [Run], count: Int, bases: [u64]) -> Bool {
-  bases.size == runs.size
-    and every i in 0..runs.size { chain.base_after(runs[i].snapshot, count) == bases[i] }
-}
-
-// Whether this is a chain that the walk mustn't miss.
-spec fn Walk.wants(self, chain: Chain) -> Bool { @fits(chain) and chain.walks_in_all(@runs) }
-
-// Whether such a chain is at `bases` when it has `left` pointers to go.
-spec fn Walk.meets(self, chain: Chain, left: Int, bases: [u64]) -> Bool {
-  @wants(chain) and is_at(chain, @runs, @depth - left, bases)
-}
-
-// Whether such a chain reads its next pointer from the slots that `bit` of the block stands for.
-spec fn Walk.meets_at_bit(self, chain: Chain, left: Depth, bit: Int) -> Bool {
-  @wants(chain) and left <= @depth and every i in 0..@runs.size {
-    snapshot = @runs[i].snapshot
-    @frames[left].first_slots[i] + bit
-      == snapshot.slot_at(chain.address_after(snapshot, @depth - left))
-  }
-}
-
-// Whether every valid chain that comes to this place has at least `floor` still to add.
-spec fn is_floor(
-  floor: Int,
-  runs: [Run],
-  depth: Int,
-  max_offset: Int,
-  left: Int,
-  bases: [u64],
-) -> Bool {
-  every chain: Chain {
-    if chain.offsets.size == depth
-        and chain.has_offsets_up_to(max_offset)
-        and chain.walks_in_all(runs)
-        and is_at(chain, runs, depth - left, bases) {
-      floor <= chain.sum_after(depth - left)
-    }
-  }
-}
-
-spec fn has_true_floors(memo: Memo, runs: [Run], depth: Int, max_offset: Int) -> Bool {
-  every left: u8 {
-    every bases: List<u64> {
-      every floor: Int {
-        if memo.has(left, bases, floor) { is_floor(floor, runs, depth, max_offset, left, bases) }
-      }
-    }
-  }
+  @path == before.path
+    and every i in left..@descent.frames.size { before.descent.frames.get(i) == @descent.frames[i] }
 }
 
 // Whether the walk has dealt with a chain that it met, where it had `left` pointers to go and its
 // offsets so far added up to `sum`. The floor has to hold however the chain got there.
 spec fn Walk.has_settled(self, chain: Chain, left: Int, sum: Int, floor: Int) -> Bool {
-  rest = chain.sum_after(@depth - left)
+  rest = chain.sum_after(@descent.depth - left)
   is_here = is_below(chain, @module_name, @path) and chain.offsets.sum() == sum + rest
   floor <= rest and (not is_here or @shortlist.accounts_for(chain))
 }
@@ -138,8 +77,9 @@ spec fn Walk.has_settled(self, chain: Chain, left: Int, sum: Int, floor: Int) ->
 // The same, for all the chains that meet it in this frame and whose next step is in
 // `start..end`.
 spec fn Walk.has_swept(self, start: Int, end: Int, left: Depth, sum: Int, floor: Int) -> Bool {
-  left <= @depth and every chain: Chain {
-    if @meets(chain, left, @frames[left].bases) and start <= chain.step(@depth - left) < end {
+  left <= @descent.depth and every chain: Chain {
+    if @descent.meets(chain, left, @descent.frames[left].bases)
+        and start <= chain.step(@descent.depth - left) < end {
       @has_settled(chain, left, sum, floor)
     }
   }
@@ -148,7 +88,7 @@ spec fn Walk.has_swept(self, start: Int, end: Int, left: Depth, sum: Int, floor:
 // Whether the shortlist accounts for every chain that starts in one of these modules.
 spec fn Walk.has_searched(self, globals: [Globals]) -> Bool {
   every chain: Chain {
-    if @wants(chain) and any each in globals { starts_in(chain, each, @runs) } {
+    if @descent.wants(chain) and any each in globals { starts_in(chain, each, @descent.runs) } {
       @shortlist.accounts_for(chain)
     }
   }
@@ -157,7 +97,9 @@ spec fn Walk.has_searched(self, globals: [Globals]) -> Bool {
 // The same, for those that start in some of one module's spans.
 spec fn Walk.has_searched_spans(self, globals: Globals, searched: [Span]) -> Bool {
   every chain: Chain {
-    if @wants(chain) and starts_in(chain, globals, @runs) and spans.cover(searched, chain.root) {
+    if @descent.wants(chain)
+        and starts_in(chain, globals, @descent.runs)
+        and spans.cover(searched, chain.root) {
       @shortlist.accounts_for(chain)
     }
   }
@@ -170,36 +112,15 @@ spec fn Walk.has_lost_nothing(self, before: Walk) -> Bool {
   }
 }
 
-// A chain that the walk wants takes an offset that's on all the trails.
-proof fn chains_keep_to_trails(walk: Walk, left: Depth, bases: [u64]) {
-  require 1 <= left <= walk.depth
-  claim every chain: Chain {
-    if walk.meets(chain, left, bases) {
-      step = chain.step(walk.depth - left)
-      0 <= step <= 1 << 56
-        and sweeps.are_aligned(walk.runs, bases, step)
-        and sweeps.is_on_all_trails(walk.runs, walk.trails, left, bases, step)
-    }
-  } by {
-    prove every i in 0..walk.runs.size {
-      walk.runs[i].snapshot.is_slot(bases[i] + chain.step(walk.depth - left))
-        and walk.trails[i].has(
-          left,
-          walk.runs[i].snapshot.slot_at(bases[i] + chain.step(walk.depth - left)),
-        )
-    }
-  }
-}
-
 // A chain whose sum isn't below the cutoff needn't be tried, if it would lose every tie.
 proof fn pruning_is_safe(walk: Walk, offset: Int, cutoff: Int) {
   require walk.has_only_passed(offset) and cutoff == walk.shortlist.cutoff()
-  require walk.path.size <= walk.depth and every listed: Chain {
-    if walk.shortlist.has(listed) { walk.fits(listed) }
+  require walk.path.size <= walk.descent.depth and every listed: Chain {
+    if walk.shortlist.has(listed) { walk.descent.fits(listed) }
   }
 
   claim every chain: Chain {
-    if walk.fits(chain)
+    if walk.descent.fits(chain)
         and is_below(chain, walk.module_name, walk.path)
         and chain.step(walk.path.size) >= offset
         and chain.offsets.sum() >= cutoff {
