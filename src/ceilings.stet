@@ -17,9 +17,7 @@ const endless_patience = Int.max_value()
 
 // Fills the shortlist with the best chains. Returns false if the steps ran out first.
 fn Walk.find_best(edit self, globals: [Globals]) -> Bool {
-  proved require @can_start(globals)
-    and @shortlist.room >= 1
-    and @shortlist.ceiling == beyond_any_sum
+  proved require @can_start(globals) and @shortlist.ceiling == beyond_any_sum
   claim @shortlist.room == old @shortlist.room
   claim every listed: Chain {
     if @shortlist.has(listed) { (old self).descent.fits(listed) }
@@ -42,7 +40,7 @@ fn Walk.find_best(edit self, globals: [Globals]) -> Bool {
   }
 
   if @lowest_ceiling(globals) is some(ceiling) {
-    @start_over(Shortlist(room, ceiling), endless_patience)
+    @start_over(Shortlist(room, ceiling))
     if @try_all(globals) == :finished {
       if not @shortlist.is_full() { panic("the chains were miscounted") }
       return true
@@ -52,7 +50,7 @@ fn Walk.find_best(edit self, globals: [Globals]) -> Bool {
   // The first walk might have finished with the steps that all this took, so it gets them back. The
   // list is full at this depth, so no other needs them.
   @descent.steps_left = steps
-  @start_over(Shortlist(room), endless_patience)
+  @start_over(Shortlist(room))
   @try_all(globals) == :finished
 }
 
@@ -62,38 +60,28 @@ fn Walk.lowest_ceiling(edit self, globals: [Globals]) -> Int? {
   proved require @descent.can_search(globals)
   claim @descent.has_same_task(old @descent)
 
-  room = @shortlist.room
   var too_low = 0, high_enough = @shortlist.cutoff() + 1
   while high_enough - too_low > 1 {
     ceiling = (too_low + high_enough) / 2
-    @start_over(Shortlist(0, ceiling), room)
-    match @try_all(globals) {
-      :finished => too_low = ceiling
-      :out_of_patience => high_enough = ceiling
-      :out_of_steps => return none
+    @descent.start_over()
+    is_high_enough = has_enough_below(edit @descent, globals, ceiling, @shortlist.room) catch _ {
+      return none
     }
+
+    if is_high_enough { high_enough = ceiling } else { too_low = ceiling }
   }
 
   high_enough
 }
 
-fn Walk.start_over(edit self, take shortlist: Shortlist, patience: Count) {
+// After this, it may drop any number of chains.
+fn Walk.start_over(edit self, take shortlist: Shortlist) {
   claim @descent.has_same_task(old @descent)
     and @path.is_empty()
     and identical(@shortlist, old shortlist)
 
   @descent.start_over()
-  count_entries = if shortlist.room == 0 { min(patience, max_memo_entries) } else { 1 }
-  @counts = Memo(@descent.runs.size + 1, count_entries)
   @shortlist = shortlist
-  @patience = patience
+  @patience = endless_patience
   @path.clear()
-}
-
-// A list with no room drops every chain below its ceiling, so the walk's patience counts them.
-fn Walk.is_counting(self) -> Bool { @shortlist.room == 0 }
-
-// As many chains go on from a place each time that it's reached with the same sum.
-fn Walk.count_key(self, left: Depth, sum: Int) -> List<u64> {
-  @descent.frames[left].bases + [u64(sum)]
 }

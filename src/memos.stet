@@ -1,6 +1,6 @@
 // Remembers what a walk learned at the places where it has been, since many chains meet at the same
 // objects. A place is an address in each run, and a number of pointers that are left to follow.
-// What's known of it is one number, such as the least that a chain from there can cost.
+// What's known of it is one number.
 //
 // It's a cache of a fixed size, where a new place evicts an old one. The whole place is compared,
 // and not just its hash, so a collision can only cost time.
@@ -42,13 +42,7 @@ pub fn Memo.new(run_count: Size, entry_count: Size) -> Memo {
 pub fn Memo.recall(self, left: u8, bases: [u64]) -> Int {
   claim if bases.size == @run_count() { result == 0 or @has(left, bases, result) }
 
-  at = @entry_for(left, bases) * @entry_size
-  if u8.wrap(@words[at]) != left { return 0 }
-  for i, base in bases {
-    if @words[at + 1 + i] != base { return 0 }
-  }
-
-  Int(@words[at] >> 8)
+  @number_in(@entry_for(hash_of(left, bases)), left, bases)
 }
 
 pub fn Memo.record(edit self, left: u8, bases: [u64], number: Int) {
@@ -68,20 +62,63 @@ pub fn Memo.record(edit self, left: u8, bases: [u64], number: Int) {
     }
   }
 
-  at = @entry_for(left, bases) * @entry_size
+  @fill(@entry_for(hash_of(left, bases)), left, bases, number)
+}
+
+// Returns 0 if the entry is for another place.
+inline fn Memo.number_in(self, entry: Int, left: u8, bases: [u64]) -> Int {
+  at = entry * @entry_size
+  if u8.wrap(@words[at]) != left { return 0 }
+  for i, base in bases {
+    if @words[at + 1 + i] != base { return 0 }
+  }
+
+  Int(@words[at] >> 8)
+}
+
+inline fn Memo.fill(edit self, entry: Int, left: u8, bases: [u64], number: Int) {
+  at = entry * @entry_size
   @words[at] = (u64(number) << 8) | left
   for i, base in bases { @words[at + 1 + i] = base }
 }
 
-fn Memo.entry_for(self, left: u8, bases: [u64]) -> Int {
+fn Memo.entry_for(self, hash: u64) -> Int {
   claim 0 <= result < @entry_count
 
-  var hash = u64(left)
-  for base in bases {
-    hash = (hash.rotate_left(29) ^ base) *% 0x9e37_79b9_7f4a_7c15
-  }
-
   Int(hash.mul_high(u64(@entry_count)))
+}
+
+fn hash_of(left: u8, bases: [u64]) -> u64 {
+  var hash = u64(left)
+  for base in bases { hash = mix(hash, base) }
+  hash
+}
+
+fn mix(hash: u64, word: u64) -> u64 { (hash.rotate_left(29) ^ word) *% 0x9e37_79b9_7f4a_7c15 }
+
+// Remembers how many chains go on from a place. That also depends on the sum of the offsets that
+// led there, so each entry has a sum too.
+pub type CountMemo { counts: Memo, sums: List<Int> }
+  claim @sums.size == @counts.entry_count
+
+pub fn CountMemo.new(run_count: Size, entry_count: Size) -> CountMemo {
+  CountMemo { counts: Memo(run_count, entry_count), sums: List.filled(entry_count, 0) }
+}
+
+// Returns 0 for a place that it doesn't know with this sum.
+pub fn CountMemo.recall(self, left: u8, bases: [u64], sum: Int) -> Int {
+  entry = @entry_for(left, bases, sum)
+  if @sums[entry] == sum { @counts.number_in(entry, left, bases) } else { 0 }
+}
+
+pub fn CountMemo.record(edit self, left: u8, bases: [u64], sum: Int, count: Int) {
+  entry = @entry_for(left, bases, sum)
+  @sums[entry] = sum
+  @counts.fill(entry, left, bases, count)
+}
+
+fn CountMemo.entry_for(self, left: u8, bases: [u64], sum: Int) -> Int {
+  @counts.entry_for(mix(hash_of(left, bases), u64(sum)))
 }
 
 test "a place that shares an entry isn't mistaken for another" {
@@ -90,4 +127,12 @@ test "a place that shares an entry isn't mistaken for another" {
   expect memo.recall(3, [10, 20]) == 99
   expect memo.recall(2, [10, 20]) == 0
   expect memo.recall(3, [11, 20]) == 0 and memo.recall(3, [10, 21]) == 0
+}
+
+test "a count is only recalled for its own place and sum" {
+  var memo = CountMemo(2, 1)
+  memo.record(3, [10, 20], 8, 99)
+  expect memo.recall(3, [10, 20], 8) == 99
+  expect memo.recall(3, [10, 20], 0) == 0
+  expect memo.recall(2, [10, 20], 8) == 0 and memo.recall(3, [10, 21], 8) == 0
 }

@@ -4,13 +4,13 @@
 // that many pointers from the value. Then it starts at the globals that all of those searches
 // reached, and walks down their trails in step, taking only the offsets that they all share.
 import ./chains { Chain, Offset, Run, is_best_first }
-import ./memos { Memo }
+import ./memos { CountMemo, Memo }
 import ./shortlists { Shortlist, beyond_any_sum }
 import ./spans { Span }
 import ./sweeps
 import ./trails { Trail }
 
-part descent, walk, ceilings, proofs/search, proofs/descent, proofs/walk
+part descent, walk, counter, ceilings, proofs/search, proofs/descent, proofs/walk
 
 pub type Depth = Int where 0 <= it <= 255
 pub type Count = Int where it >= 1
@@ -125,7 +125,7 @@ fn propose(runs: [Run], limits: Limits, patience: Count) -> Findings {
 
     shortlist = Shortlist(limits.max_chains - chains.size)
     descent = Descent(runs, trails, depth, limits.max_offset, steps_left)
-    var walk = Walk(descent, shortlist, patience)
+    var walk = Walk { descent, shortlist, patience }
     is_finished = walk.find_best(globals)
     steps_left = walk.descent.steps_left
     chains.append(walk.shortlist.best_first())

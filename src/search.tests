@@ -344,6 +344,22 @@ test "a search that misses a chain says that it was cut short" (seed: Int, steps
   }
 }
 
+test "the counter finds as many chains below a ceiling as the model does" (seed: Int) {
+  var rng = random.new(seed)
+  samples = model.any_layered_samples(edit rng, 1 + rng.below(2))
+  trial = Trial.of(samples, Limits { ..usual, max_depth: 5 })
+  ceiling = rng.below(0x200)
+  (runs, globals, chains) = (trial.runs, shared_globals(trial.runs), trial.all_chains())
+  var trails = runs.map(run => Trail(run, usual.max_offset))
+  for depth in 1..=5 {
+    for i, run in runs { trails[i].deepen(run) }
+    count = chains.count(chain => chain.offsets.size == depth and chain.offsets.sum() < ceiling)
+    var descent = Descent(runs, trails, depth, usual.max_offset, Int.max_value())
+    expect count == 0 or has_enough_below(edit descent, globals, ceiling, count)
+    expect not has_enough_below(edit descent, globals, ceiling, count + 1)
+  }
+}
+
 test "counting chains never cuts a search short, or changes what it finds" (seed: Int) {
   var rng = random.new(seed)
   samples = model.any_layered_samples(edit rng, 1 + rng.below(2))

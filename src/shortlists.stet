@@ -15,7 +15,7 @@ pub type Shortlist {
   pub readonly ceiling: Int,
   pub readonly size: Int = 0,
   by_sum: Groups,
-} where room >= 0
+} where room >= 1
   claim @size <= @room and are_ranked(@by_sum) and @size == chain_count(@by_sum)
   claim every chain: Chain {
     if holds(@by_sum, chain) { chain.offsets.sum() < @ceiling }

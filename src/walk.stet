@@ -5,22 +5,15 @@ part of search
 type Walk {
   descent: Descent,
   shortlist: Shortlist,
-  counts: Memo,   // how many chains go on from each place, if the walk is counting
   patience: Int,  // it stops when it has dropped this many more chains
   module_name: Text = "",
   path: List<Int> = [],  // the root and the offsets that have been taken so far
 }
 
-fn Walk.new(take descent: Descent, take shortlist: Shortlist, patience: Count) -> Walk {
-  count_entries = if shortlist.room == 0 { min(patience, max_memo_entries) } else { 1 }
-  counts = Memo(descent.runs.size + 1, count_entries)
-  Walk { descent, shortlist, counts, patience }
-}
-
 type OutOfPatience {}
 
-fn Walk.drop_chains(edit self, count: Int) {
-  @patience -= count
+fn Walk.count_drop(edit self) {
+  @patience -= 1
   if @patience <= 0 { fail OutOfPatience {} }
 }
 
@@ -137,24 +130,13 @@ fn Walk.follow(edit self, left: Depth, bit: Int, sum: Int) -> Int {
   if next == 0 { return @finish(sum) }
 
   // The trails' first level is so sparse that it's quicker to sweep than to ask for a floor.
-  if next == 1 and not @is_counting() { return @sweep(next, sum, 0, u64(@descent.max_offset)) }
+  if next == 1 { return @sweep(next, sum, 0, u64(@descent.max_offset)) }
 
   known = @descent.known_floor(next)
   proof pruning_is_safe(self, 0, @shortlist.cutoff())
   if sum + known >= @shortlist.cutoff() { return known }
-  if @is_counting() {
-    count = @counts.recall(u8(next), @count_key(next, sum))
-    @drop_chains(count)
-    if count > 0 { return known }
-  }
-
-  patience = @patience
   floor = @sweep(next, sum, 0, u64(@descent.max_offset))
   @descent.record_floor(next, floor)
-  if @is_counting() {
-    @counts.record(u8(next), @count_key(next, sum), patience - @patience)
-  }
-
   floor
 }
 
@@ -173,8 +155,7 @@ fn Walk.finish(edit self, sum: Int) -> Int {
   offset = @descent.offset_to_value() else return beyond_any_sum
   proof pruning_is_safe(self, 0, @shortlist.cutoff())
   if sum + offset < @shortlist.cutoff() {
-    if @shortlist.is_full() { @drop_chains(1) }
-    if @is_counting() { return offset }
+    if @shortlist.is_full() { @count_drop() }
     offsets = List.filled_by(@descent.depth, i => Offset(@path.get(i + 1) else offset))
     found = Chain { module_name: @module_name, root: @path[0], offsets }
 

@@ -1,0 +1,90 @@
+// Counts the chains of one depth whose sums are below a ceiling, without listing them.
+part of search
+
+type Counter {
+  ceiling: Int,
+  enough: Count,  // it stops when it has counted this many
+  count: Int = 0,
+  counts: CountMemo,
+}
+
+// Whether at least `enough` chains have sums below the ceiling.
+fn has_enough_below(edit descent: Descent, globals: [Globals], ceiling: Int, enough: Count) -> Bool
+    fails OutOfSteps {
+  proved require descent.can_search(globals)
+  claim descent.has_same_task(old descent)
+
+  counts = CountMemo(descent.runs.size, min(enough, max_memo_entries))
+  var counter = Counter { ceiling, enough, counts }
+  for each in globals {
+    descent.start_at(each)
+    for span in each.spans {
+      _ = counter.sweep(
+        edit descent,
+        descent.depth,
+        0,
+        u64(span.start),
+        u64(span.end - 1),
+      ) catch CountedEnough(_) {
+        return true
+      }
+    }
+  }
+
+  false
+}
+
+type CountedEnough {}
+
+fn Counter.add(edit self, count: Int) {
+  @count += count
+  if @count >= @enough { fail CountedEnough {} }
+}
+
+// Counts the chains whose next offset is from `first_offset` to `last_offset`. `sum` is that of the
+// offsets so far. This and `follow` return the floor of the place.
+fn Counter.sweep(
+  edit self,
+  edit descent: Descent,
+  left: Depth,
+  sum: Int,
+  first_offset: u64,
+  last_offset: u64,
+) -> Int {
+  var floor = beyond_any_sum
+  var sweep = descent.start_sweep(left, first_offset, last_offset) else return floor
+  while descent.next_pointer(edit sweep) is some(pointer) {
+    cost = descent.cost_of(left, pointer.offset)
+    if sum + cost >= @ceiling { return min(floor, cost) }
+    floor = min(floor, cost + @follow(edit descent, left, pointer.bit, sum + cost))
+  }
+
+  floor
+}
+
+// Counts the chains that go through the pointer at `bit` of the block.
+fn Counter.follow(edit self, edit descent: Descent, left: Depth, bit: Int, sum: Int) -> Int {
+  descent.read_pointer(left, bit)
+  next = left - 1
+  if next == 0 {
+    offset = descent.offset_to_value() else return beyond_any_sum
+    if sum + offset < @ceiling { @add(1) }
+    return offset
+  }
+
+  known = descent.known_floor(next)
+  if sum + known >= @ceiling { return known }
+
+  // As many chains go on from a place each time that it's reached with the same sum.
+  recalled = @counts.recall(u8(next), descent.frames[next].bases, sum)
+  if recalled > 0 {
+    @add(recalled)
+    return known
+  }
+
+  count_before = @count
+  floor = @sweep(edit descent, next, sum, 0, u64(descent.max_offset))
+  descent.record_floor(next, floor)
+  @counts.record(u8(next), descent.frames[next].bases, sum, @count - count_before)
+  floor
+}
