@@ -51,9 +51,20 @@ fn Counter.sweep(
   first_offset: u64,
   last_offset: u64,
 ) -> Int {
+  proved require 1 <= left <= descent.depth and first_offset <= last_offset < 1 << 56
+  claim descent.has_same_task(old descent)
+  claim if succeeds {
+    descent.has_only_swept(old descent, left)
+      and descent.is_floor_between(result, left, first_offset, last_offset + 1)
+  }
+
   var floor = beyond_any_sum
   var sweep = descent.start_sweep(left, first_offset, last_offset) else return floor
   while descent.next_pointer(edit sweep) is some(pointer) {
+    invariant descent.has_same_task(old descent) and descent.has_only_swept(old descent, left)
+    invariant sweep.left == left and sweep.last_offset == last_offset and descent.can_resume(sweep)
+    invariant descent.is_floor_between(floor, left, first_offset, sweep.next_offset)
+
     cost = descent.cost_of(left, pointer.offset)
     if sum + cost >= @ceiling { return min(floor, cost) }
     floor = min(floor, cost + @follow(edit descent, left, pointer.bit, sum + cost))
@@ -64,6 +75,15 @@ fn Counter.sweep(
 
 // Counts the chains that go through the pointer at `bit` of the block.
 fn Counter.follow(edit self, edit descent: Descent, left: Depth, bit: Int, sum: Int) -> Int {
+  proved require 1 <= left <= descent.depth
+  claim descent.has_same_task(old descent)
+  claim if succeeds { descent.has_frames_from(old descent, left) }
+  claim every chain: Chain {
+    if succeeds and (old descent).meets_at_bit(chain, left, bit) {
+      result <= chain.sum_after(descent.depth - left + 1)
+    }
+  }
+
   descent.read_pointer(left, bit)
   next = left - 1
   if next == 0 {

@@ -88,6 +88,17 @@ type Pointer { offset: Int, bit: Int }
 
 // Returns none if no offset from this frame is aligned in every run.
 inline fn Descent.start_sweep(self, left: Depth, first_offset: u64, last_offset: u64) -> Sweep? {
+  proved require 1 <= left <= @depth and first_offset <= last_offset < 1 << 56
+  claim if result is some(sweep) {
+    sweep.left == left
+      and sweep.last_offset == last_offset
+      and sweep.next_offset == first_offset
+      and @can_resume(sweep)
+  }
+
+  claim if result is none { @has_no_chain_between(left, first_offset, last_offset + 1) }
+
+  proof chains_keep_to_trails(self, left, @frames[left].bases)
   Sweep {
     left,
     last_offset,
@@ -99,7 +110,31 @@ inline fn Descent.start_sweep(self, left: Depth, first_offset: u64, last_offset:
 
 // Returns the sweep's pointers in the order of their offsets. Each block takes a step.
 inline fn Descent.next_pointer(edit self, edit sweep: Sweep) -> Pointer? {
+  proved require @can_resume(sweep)
+  claim @has_only_swept(old self, sweep.left)
+  claim sweep.left == old sweep.left and sweep.last_offset == old sweep.last_offset
+
+  // It passes over no valid chain.
+  claim if succeeds and result is none {
+    @has_no_chain_between(sweep.left, old sweep.next_offset, sweep.last_offset + 1)
+  }
+
+  claim if succeeds and result is some(pointer) {
+    old sweep.next_offset <= pointer.offset <= sweep.last_offset
+      and sweep.next_offset == pointer.offset + 1
+      and @can_resume(sweep)
+      and @has_no_chain_between(sweep.left, old sweep.next_offset, pointer.offset)
+      and every chain: Chain {
+        if @meets_between(chain, sweep.left, pointer.offset, pointer.offset + 1) {
+          @meets_at_bit(chain, sweep.left, pointer.bit)
+        }
+      }
+  }
+
+  proof chains_keep_to_trails(self, sweep.left, @frames[sweep.left].bases)
   while sweep.block.bits == 0 {
+    invariant @has_only_swept(old self, sweep.left) and @can_resume(sweep)
+
     sweep.block_offset += sweep.block.size
     if sweep.block_offset > sweep.last_offset { return none }
     @take_step()
@@ -129,21 +164,34 @@ fn Descent.cost_of(self, left: Depth, offset: Int) -> Int {
 
 // Takes a step to read the pointer at `bit` of the block, in every run, into the next frame.
 inline fn Descent.read_pointer(edit self, left: Depth, bit: Int) {
-  @take_step()
-  next = left - 1
-  for i, run in @runs {
-    invariant every done in 0..i {
-      slot = old @frames[left].first_slots[done] + bit
-      0 <= slot < @runs[done].snapshot.slot_count()
-        and @frames[next].bases[done] == @runs[done].snapshot.word(slot)
+  proved require 1 <= left <= @depth
+  claim @has_frames_from(old self, left)
+  claim every chain: Chain {
+    if succeeds and (old self).meets_at_bit(chain, left, bit) {
+      @meets(chain, left - 1, @frames[left - 1].bases)
     }
-
-    @frames[next].bases[i] = run.snapshot.word(@frames[left].first_slots[i] + bit)
   }
+
+  @take_step()
+  sweeps.read_words(@runs, @frames[left].first_slots, bit, edit @frames[left - 1].bases)
 }
 
 // Returns the offset from the last pointer to the value, if it's allowed and the same in every run.
 fn Descent.offset_to_value(self) -> Int? {
+  claim if result is some(offset) { 0 <= offset <= @max_offset }
+  claim every chain: Chain {
+    if @depth >= 1 and @meets(chain, 0, @frames[0].bases) {
+      result is some(offset) and offset == chain.step(@depth) and offset == chain.sum_after(@depth)
+    }
+  }
+
+  prove every chain: Chain {
+    if @depth >= 1 and @meets(chain, 0, @frames[0].bases) {
+      chain.sum_after(@depth) == chain.step(@depth)
+        and every i in 0..@runs.size { @frames[0].bases[i] + chain.step(@depth) == @runs[i].marked }
+    }
+  }
+
   bases = @frames[0].bases
   offset = try @runs[0].marked.checked_sub(bases[0])
   for i in 1..@runs.size {
@@ -154,8 +202,16 @@ fn Descent.offset_to_value(self) -> Int? {
 }
 
 // Returns 0 for a place whose floor it doesn't know.
-fn Descent.known_floor(self, left: Depth) -> Int { @floors.recall(u8(left), @frames[left].bases) }
+fn Descent.known_floor(self, left: Depth) -> Int {
+  proved require left <= @depth
+  claim is_floor(result, @runs, @depth, @max_offset, left, @frames[left].bases)
+
+  @floors.recall(u8(left), @frames[left].bases)
+}
 
 fn Descent.record_floor(edit self, left: Depth, floor: Int) {
+  proved require left <= @depth
+    and is_floor(floor, @runs, @depth, @max_offset, left, @frames[left].bases)
+
   @floors.record(u8(left), @frames[left].bases, floor)
 }

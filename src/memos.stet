@@ -101,17 +101,40 @@ fn mix(hash: u64, word: u64) -> u64 { (hash.rotate_left(29) ^ word) *% 0x9e37_79
 pub type CountMemo { counts: Memo, sums: List<Int> }
   claim @sums.size == @counts.entry_count
 
+pub spec fn CountMemo.has(self, left: u8, bases: [u64], sum: Int, count: Int) -> Bool {
+  count > 0 and any entry in 0..@sums.size {
+    @sums[entry] == sum and @counts.entry_is(entry, left, bases, count)
+  }
+}
+
 pub fn CountMemo.new(run_count: Size, entry_count: Size) -> CountMemo {
+  claim result.counts.run_count() == run_count
+  claim every left: u8, bases: List<u64>, sum: Int, count: Int {
+    not result.has(left, bases, sum, count)
+  }
+
   CountMemo { counts: Memo(run_count, entry_count), sums: List.filled(entry_count, 0) }
 }
 
 // Returns 0 for a place that it doesn't know with this sum.
 pub fn CountMemo.recall(self, left: u8, bases: [u64], sum: Int) -> Int {
+  claim if bases.size == @counts.run_count() { result == 0 or @has(left, bases, sum, result) }
+
   entry = @entry_for(left, bases, sum)
   if @sums[entry] == sum { @counts.number_in(entry, left, bases) } else { 0 }
 }
 
 pub fn CountMemo.record(edit self, left: u8, bases: [u64], sum: Int, count: Int) {
+  // It learns nothing about any other place or sum.
+  claim if bases.size == @counts.run_count() {
+    every other_left: u8, other_bases: List<u64>, other_sum: Int, other_count: Int {
+      if @has(other_left, other_bases, other_sum, other_count)
+          and not (old self).has(other_left, other_bases, other_sum, other_count) {
+        other_left == left and other_bases == bases and other_sum == sum and other_count == count
+      }
+    }
+  }
+
   entry = @entry_for(left, bases, sum)
   @sums[entry] = sum
   @counts.fill(entry, left, bases, count)

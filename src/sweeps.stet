@@ -117,3 +117,14 @@ pub fn block_at(
   // The bits past the end of a region belong to the next one, which is at other addresses.
   Block { bits: bits & (u64.max_value() >> (64 - Int(size >> shift))), size }
 }
+
+// Reads the word that `bit` of a block stands for, in each snapshot.
+pub inline fn read_words(runs: [Run], first_slots: [Int], bit: Int, edit words: [u64]) {
+  require first_slots.size == runs.size and words.size == runs.size
+  claim every i in 0..runs.size {
+    slot = first_slots[i] + bit
+    0 <= slot < runs[i].snapshot.slot_count() and words[i] == runs[i].snapshot.word(slot)
+  }
+
+  for i, run in runs { words[i] = run.snapshot.word(first_slots[i] + bit) }
+}

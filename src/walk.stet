@@ -87,8 +87,7 @@ fn Walk.sweep(edit self, left: Depth, sum: Int, first_offset: u64, last_offset: 
     or (first_offset == 0 and last_offset == @descent.max_offset)
   claim @has_only_added_below(old self)
   claim if succeeds {
-    @has_returned_to(old self, left + 1)
-      and @descent.frames[left].bases == old @descent.frames[left].bases
+    @path == old @path and @descent.has_only_swept(old @descent, left)
   }
 
   claim if succeeds {
@@ -100,6 +99,15 @@ fn Walk.sweep(edit self, left: Depth, sum: Int, first_offset: u64, last_offset: 
   var floor = beyond_any_sum
   var sweep = @descent.start_sweep(left, first_offset, last_offset) else return floor
   while @descent.next_pointer(edit sweep) is some(pointer) {
+    invariant @path == old @path and @descent.has_only_swept(old @descent, left)
+    invariant sweep.left == left and sweep.last_offset == last_offset and @descent.can_resume(sweep)
+
+    // Each chain that it has listed has a smaller offset here, and it has dealt with all of those.
+    invariant @has_only_added_below(old self) and @has_only_passed(sweep.next_offset)
+    invariant first_offset <= sweep.next_offset <= last_offset + 1
+    invariant @has_lost_nothing(old self)
+      and @has_swept(first_offset, sweep.next_offset, left, sum, floor)
+
     cost = @descent.cost_of(left, pointer.offset)
     proof pruning_is_safe(self, pointer.offset, @shortlist.cutoff())
     if sum + cost >= @shortlist.cutoff() { return min(floor, cost) }

@@ -13,6 +13,44 @@ spec fn Descent.has_same_task(self, before: Descent) -> Bool {
   identical(@runs, before.runs) and @depth == before.depth and @max_offset == before.max_offset
 }
 
+// Whether the frames from `left` up are as they were before.
+spec fn Descent.has_frames_from(self, before: Descent, left: Size) -> Bool {
+  every i in left..@frames.size { before.frames.get(i) == @frames[i] }
+}
+
+// The same, except for the block in the frame at `left`.
+spec fn Descent.has_only_swept(self, before: Descent, left: Depth) -> Bool {
+  @has_frames_from(before, left + 1)
+    and left < @frames.size
+    and left < before.frames.size
+    and @frames[left].bases == before.frames[left].bases
+}
+
+// Whether the sweep's block has a bit for each valid chain that the sweep has yet to come to, up to
+// the block's end, and none for an offset that it has passed.
+spec fn Descent.can_resume(self, sweep: Sweep) -> Bool {
+  shift = @runs[0].snapshot.pointer_size.shift
+  end = sweep.block_offset + sweep.block.size
+  1 <= sweep.left <= @depth
+    and 0 <= sweep.next_offset <= end
+    and sweep.last_offset < 1 << 56
+    and sweeps.are_aligned(@runs, @frames[sweep.left].bases, end)
+    and (every bit in 0..64 {
+      if has_bit(sweep.block.bits, bit) {
+        sweep.next_offset <= sweep.block_offset + (bit << shift) < end
+      }
+    })
+    and every chain: Chain {
+      if @meets_between(chain, sweep.left, sweep.next_offset, end) {
+        bit = (chain.step(@depth - sweep.left) - sweep.block_offset) >> shift
+        0 <= bit < 64
+          and chain.step(@depth - sweep.left) == sweep.block_offset + (bit << shift)
+          and has_bit(sweep.block.bits, bit)
+          and @meets_at_bit(chain, sweep.left, bit)
+      }
+    }
+}
+
 // Whether the chain's next offset is added to `bases`, after `count` pointers.
 spec fn is_at(chain: Chain, runs: [Run], count: Int, bases: [u64]) -> Bool {
   bases.size == runs.size
@@ -25,6 +63,24 @@ spec fn Descent.wants(self, chain: Chain) -> Bool { @fits(chain) and chain.walks
 // Whether such a chain is at `bases` when it has `left` pointers to go.
 spec fn Descent.meets(self, chain: Chain, left: Int, bases: [u64]) -> Bool {
   @wants(chain) and is_at(chain, @runs, @depth - left, bases)
+}
+
+// Whether such a chain comes to this frame, and its next step is in `start..end`.
+spec fn Descent.meets_between(self, chain: Chain, left: Depth, start: Int, end: Int) -> Bool {
+  left <= @depth
+    and @meets(chain, left, @frames[left].bases)
+    and start <= chain.step(@depth - left) < end
+}
+
+spec fn Descent.has_no_chain_between(self, left: Depth, start: Int, end: Int) -> Bool {
+  every chain: Chain { not @meets_between(chain, left, start, end) }
+}
+
+// Whether `floor` is true of all those chains.
+spec fn Descent.is_floor_between(self, floor: Int, left: Depth, start: Int, end: Int) -> Bool {
+  every chain: Chain {
+    if @meets_between(chain, left, start, end) { floor <= chain.sum_after(@depth - left) }
+  }
 }
 
 // Whether such a chain reads its next pointer from the slots that `bit` of the block stands for.

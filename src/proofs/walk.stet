@@ -62,8 +62,7 @@ spec fn Walk.has_only_added_below(self, before: Walk) -> Bool {
 
 // Whether the path is as it was before, and so are the frames from `left` up.
 spec fn Walk.has_returned_to(self, before: Walk, left: Size) -> Bool {
-  @path == before.path
-    and every i in left..@descent.frames.size { before.descent.frames.get(i) == @descent.frames[i] }
+  @path == before.path and @descent.has_frames_from(before.descent, left)
 }
 
 // Whether the walk has dealt with a chain that it met, where it had `left` pointers to go and its
@@ -77,11 +76,8 @@ spec fn Walk.has_settled(self, chain: Chain, left: Int, sum: Int, floor: Int) ->
 // The same, for all the chains that meet it in this frame and whose next step is in
 // `start..end`.
 spec fn Walk.has_swept(self, start: Int, end: Int, left: Depth, sum: Int, floor: Int) -> Bool {
-  left <= @descent.depth and every chain: Chain {
-    if @descent.meets(chain, left, @descent.frames[left].bases)
-        and start <= chain.step(@descent.depth - left) < end {
-      @has_settled(chain, left, sum, floor)
-    }
+  every chain: Chain {
+    if @descent.meets_between(chain, left, start, end) { @has_settled(chain, left, sum, floor) }
   }
 }
 
