@@ -62,27 +62,31 @@ pub fn parse(take file: List<u8>) -> Snapshot fails Damaged {
   memory = after_header else fail Damaged { line: header.last_line, problem: :bad_region }
   if header.first_without_region() is some(line) { fail Damaged { line, problem: :empty_module } }
 
+  pointer_size = header.pointer_size
   (regions, modules) = lay_out(header, memory.size)
   header_size = file.size - memory.size
-  Snapshot(header.pointer_size, regions, modules, file, header_size)
+  Snapshot(pointer_size, regions, modules, file, header_size)
 }
 
 // Gives each region its bytes and its module. That's done a region at a time, so that the first one
 // with either kind of mistake is blamed.
-fn lay_out(header: Header, memory_size: Size) -> (List<Region>, Map<Text, Module>) fails Damaged {
+fn lay_out(take header: Header, memory_size: Size) -> (List<Region>, Map<Text, Module>)
+    fails Damaged {
   claim if succeeds {
-    is_laid_out(result.0, header.pointer_size, memory_size) and is_name_index(result.1, result.0)
+    is_laid_out(result.0, old header.pointer_size, memory_size)
+      and is_name_index(result.1, result.0)
   }
 
+  Header { pointer_size, module_lines, region_lines, last_line } = take header
   var regions = List<Region>(), modules = Map<Text, Module>()
-  regions.reserve(header.region_lines.size)
-  modules.reserve(header.region_lines.count(listed => listed.name is not none))
+  regions.reserve(region_lines.size)
+  modules.reserve(region_lines.count(listed => listed.name is not none))
   var position: Size = 0
-  for listed in header.region_lines {
-    invariant position % header.pointer_size.bytes == 0 and position <= memory_size
-    invariant is_laid_out(regions, header.pointer_size, position)
+  for listed in region_lines {
+    invariant position % pointer_size.bytes == 0 and position <= memory_size
+    invariant is_laid_out(regions, pointer_size, position)
     invariant is_name_index(modules, regions)
-    invariant every name, module in modules { agrees_with(module, header.base_of(name)) }
+    invariant every name, module in modules { agrees_with(module, module_lines.get(name)?.base) }
 
     line = listed.number
     if i128(listed.end - listed.start) > memory_size - position {
@@ -106,7 +110,7 @@ fn lay_out(header: Header, memory_size: Size) -> (List<Region>, Map<Text, Module
         }
       }
 
-      add_to_module(edit modules, name, region, header.base_of(name)) catch problem {
+      add_to_module(edit modules, name, region, module_lines.get(name)?.base) catch problem {
         fail Damaged { line, problem }
       }
     }
@@ -115,9 +119,7 @@ fn lay_out(header: Header, memory_size: Size) -> (List<Region>, Map<Text, Module
     regions.push(region)
   }
 
-  if position < memory_size {
-    fail Damaged { line: header.last_line, problem: :extra_bytes }
-  }
+  if position < memory_size { fail Damaged { line: last_line, problem: :extra_bytes } }
 
   (regions, modules)
 }

@@ -11,9 +11,6 @@ type Header {
     listed.start % u64(@pointer_size.bytes) == 0 and listed.end % u64(@pointer_size.bytes) == 0
   }
 
-// Returns none if the name has no module line.
-fn Header.base_of(self, name: Str) -> u64? { @module_lines.get(name)?.base }
-
 // Returns the number of the first module line whose name no region has.
 fn Header.first_without_region(self) -> Int? {
   var unused = Set.of(@module_lines.keys())
