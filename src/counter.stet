@@ -74,7 +74,7 @@ fn Counter.sweep(
 }
 
 // Counts the chains that go through the pointer at `bit` of the block.
-fn Counter.follow(edit self, edit descent: Descent, left: Depth, bit: Int, sum: Int) -> Int {
+fn Counter.follow(edit self, edit descent: Descent, left: Depth, bit: Bit, sum: Int) -> Int {
   proved require 1 <= left <= descent.depth
   claim descent.has_same_task(old descent)
   claim if succeeds { descent.has_frames_from(old descent, left) }

@@ -5,8 +5,8 @@ part of search
 // Where a descent is, after it has followed some of a chain's pointers. The lists have an item for
 // each run.
 type Frame {
-  bases: List<u64>,        // the addresses that the next offset is added to
-  first_slots: List<Int>,  // where the block that's being swept starts
+  bases: List<u64>,         // the addresses that the next offset is added to
+  first_slots: List<Size>,  // where the block that's being swept starts
 }
 
 // Its methods take `left`, which counts the pointers that are still to be followed.
@@ -43,7 +43,11 @@ fn Descent.new(
 ) -> Descent {
   proved require sweeps.have_one_pointer_size(runs) and are_whole(trails, runs, max_offset, depth)
 
-  frame = Frame { bases: List.filled(runs.size, u64(0)), first_slots: List.filled(runs.size, 0) }
+  frame = Frame {
+    bases: List.filled(runs.size, u64(0)),
+    first_slots: List.filled(runs.size, Size(0)),
+  }
+
   Descent {
     runs,
     trails,
@@ -84,7 +88,7 @@ type Sweep {
 
 // A pointer that's on all the trails, by its offset from the frame's bases and its bit of the
 // block.
-type Pointer { offset: Int, bit: Int }
+type Pointer { offset: Int, bit: Bit }
 
 // Returns none if no offset from this frame is aligned in every run.
 inline fn Descent.start_sweep(self, left: Depth, first_offset: u64, last_offset: u64) -> Sweep? {
@@ -163,7 +167,7 @@ fn Descent.cost_of(self, left: Depth, offset: Int) -> Int {
 }
 
 // Takes a step to read the pointer at `bit` of the block, in every run, into the next frame.
-inline fn Descent.read_pointer(edit self, left: Depth, bit: Int) {
+inline fn Descent.read_pointer(edit self, left: Depth, bit: Bit) {
   proved require 1 <= left <= @depth
   claim @has_frames_from(old self, left)
   claim every chain: Chain {

@@ -7,7 +7,7 @@ import ./chains { Chain, Offset, Run, is_best_first }
 import ./memos { CountMemo, Memo }
 import ./shortlists { Shortlist, beyond_any_sum }
 import ./spans { Span }
-import ./sweeps
+import ./sweeps { Bit }
 import ./trails { Trail }
 
 part descent, walk, counter, ceilings, proofs/search, proofs/descent, proofs/walk

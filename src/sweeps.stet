@@ -4,6 +4,8 @@
 import ./chains { Run }
 import ./trails { Trail }
 
+pub type Bit = Int where 0 <= it < 64
+
 // Bit i of `bits` stands for the i-th slot of the block. `size` is in bytes, and for a gap between
 // regions, it's that of the whole gap.
 pub data Block { bits: u64, size: u64 }
@@ -37,7 +39,7 @@ pub spec fn is_bit_for(
   runs: [Run],
   bases: [u64],
   offset: Int,
-  first_slots: [Int],
+  first_slots: [Size],
   bit: Int,
 ) -> Bool {
   first_slots.size == runs.size and bases.size == runs.size and every i in 0..runs.size {
@@ -70,10 +72,13 @@ pub fn block_at(
   depth: Int,
   bases: [u64],
   offset: u64,
-  edit first_slots: [Int],
+  edit first_slots: [Size],
 ) -> Block? {
   proved require have_one_pointer_size(runs) and are_aligned(runs, bases, offset)
   proved require first_slots.size == runs.size
+
+  // One test here takes the place of three in the loop.
+  require first_slots.size == runs.size and bases.size == runs.size and trails.size == runs.size
   spec pointer_size = runs[0].snapshot.pointer_size
   claim if result is some(block) {
     block.size % u64(pointer_size.bytes) == 0 and every bit in 0..64 {
@@ -108,8 +113,8 @@ pub fn block_at(
     region = try run.snapshot.regions.get(run.snapshot.region_from(address))
     if address < region.start { return Block { bits: 0, size: region.start - address } }
 
-    first_slots[i] = (region.position + Int(address - region.start)) >> shift
     size = min(size, region.end - address)
+    first_slots[i] = (region.position + Int(address - region.start)) >> shift
     bits &= trails[i].level(depth).window(first_slots[i])
     if bits == 0 { return Block { bits, size } }
   }
@@ -119,7 +124,7 @@ pub fn block_at(
 }
 
 // Reads the word that `bit` of a block stands for, in each snapshot.
-pub inline fn read_words(runs: [Run], first_slots: [Int], bit: Int, edit words: [u64]) {
+pub inline fn read_words(runs: [Run], first_slots: [Size], bit: Bit, edit words: [u64]) {
   require first_slots.size == runs.size and words.size == runs.size
   claim every i in 0..runs.size {
     slot = first_slots[i] + bit

@@ -120,7 +120,7 @@ fn Walk.sweep(edit self, left: Depth, sum: Int, first_offset: u64, last_offset: 
 }
 
 // Follows the pointer that's at `bit` of the block, in every run.
-fn Walk.follow(edit self, left: Depth, bit: Int, sum: Int) -> Int {
+fn Walk.follow(edit self, left: Depth, bit: Bit, sum: Int) -> Int {
   proved require 1 <= left <= @descent.depth and @is_ready(@descent.depth - left + 1)
   claim @has_only_added_below(old self)
   claim if succeeds {
