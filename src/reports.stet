@@ -49,36 +49,23 @@ pub fn describe(
   claim (result.exit_code == 1) == (findings.ending == :complete and findings.chains.size == 0)
 
   listing = list(findings.chains, pointer_size, is_folded)
-  match findings.ending {
-    :cut_short(depth) => Report {
-      listing,
-      notices: [
-        :message(
-          "the search was cut short at depth {depth}, so chains that long or longer may be missing. Raise --max-steps, lower --max-offset or add a snapshot"
-        ),
-      ],
-      exit_code: cut_short_code,
-    }
-    :enough_found => Report {
-      listing,
-      notices: [
-        :message(
-          "stopped at the best {limits.max_chains}, and there may be more. Raise --max-chains to look"
-        ),
-      ],
-      exit_code: 0,
-    }
-    :complete if findings.chains.is_empty() => Report {
-      listing,
-      notices: [
-        :message(
-          "no chain works in every snapshot, up to depth {limits.max_depth} and offset {hex.format(u64(limits.max_offset))}"
-        ),
-      ],
-      exit_code: none_exist_code,
-    }
-    :complete => Report { listing, notices: [], exit_code: 0 }
+  (message, exit_code) = match findings.ending {
+    :cut_short(depth) => (
+      "the search was cut short at depth {depth}, so chains that long or longer may be missing. Raise --max-steps, lower --max-offset or add a snapshot",
+      cut_short_code,
+    )
+    :enough_found => (
+      "stopped at the best {limits.max_chains}, and there may be more. Raise --max-chains to look",
+      u8(0),
+    )
+    :complete if findings.chains.is_empty() => (
+      "no chain works in every snapshot, up to depth {limits.max_depth} and offset {hex.format(u64(limits.max_offset))}",
+      none_exist_code,
+    )
+    :complete => return Report { listing, notices: [], exit_code: 0 }
   }
+
+  Report { listing, notices: [:message(message)], exit_code }
 }
 
 pub fn describe_left_out(names: [Text]) -> Text {
