@@ -17,18 +17,7 @@ fn has_enough_below(edit descent: Descent, globals: [Globals], ceiling: Int, eno
   counts = CountMemo(descent.runs.size, min(enough, max_memo_entries))
   var counter = Counter { ceiling, enough, counts }
   for each in globals {
-    descent.start_at(each)
-    for span in each.spans {
-      _ = counter.sweep(
-        edit descent,
-        descent.depth,
-        0,
-        u64(span.start),
-        u64(span.end - 1),
-      ) catch CountedEnough(_) {
-        return true
-      }
-    }
+    counter.start_from(edit descent, each) catch CountedEnough(_) { return true }
   }
 
   false
@@ -39,6 +28,16 @@ type CountedEnough {}
 fn Counter.add(edit self, count: Int) {
   @count += count
   if @count >= @enough { fail CountedEnough {} }
+}
+
+fn Counter.start_from(edit self, edit descent: Descent, globals: Globals) {
+  proved require descent.depth >= 1 and globals.bases.size == descent.runs.size
+  claim descent.has_same_task(old descent)
+
+  descent.start_at(globals)
+  for span in globals.spans {
+    _ = @sweep(edit descent, descent.depth, 0, u64(span.start), u64(span.end - 1))
+  }
 }
 
 // Counts the chains whose next offset is from `first_offset` to `last_offset`. `sum` is that of the

@@ -86,8 +86,7 @@ type Sweep {
   next_offset: ProofOnly<Int>,
 }
 
-// A pointer that's on all the trails, by its offset from the frame's bases and its bit of the
-// block.
+// A pointer that's on all the trails: its offset from the frame's bases, and its bit of the block.
 type Pointer { offset: Int, bit: Bit }
 
 // Returns none if no offset from this frame is aligned in every run.
