@@ -21,7 +21,7 @@ There are none.
 8. Checking what a complete `find` printed without `--fold` against more snapshots prints exactly what a
    complete `find` on all of them would, with the same limits.
 9. Folding loses no chain, and changes neither the exit code nor standard error.
-10. A damaged snapshot is refused with a reason, and no snapshot or list crashes the command.
+10. A damaged snapshot is refused with a reason, and never crashes the command. Nor does any list.
 
 ## Other rules
 These are the ones that neither SPEC.md nor README.md gives.
